@@ -2,7 +2,13 @@
 
 pub module
 
+import ./core/rules
 import ./core/tree
 
 pub trait Content = tree.Content
 pub type Node<Kind: Owned, Value: Owned> = tree.Node<Kind, Value>
+
+pub type Rule<Kind: Owned, Separator: Owned> = rules.Rule<Kind, Separator>
+pub type Place<Kind: Owned> = rules.Place<Kind>
+pub type Reach = rules.Reach
+pub type Request<Kind: Owned, Separator: Owned> = rules.Request<Kind, Separator>

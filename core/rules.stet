@@ -1,0 +1,111 @@
+// Rules, and the requests that they make at one boundary.
+
+// Where a rule wants its separator. A kind may be an item's or a group's.
+pub type Place<Kind: Owned> = before(Kind) | after(Kind) | between(Kind, Kind) | between_any
+
+// How far a rule looks for something on the other side of its separator. With `siblings`, both
+// sides have to be children of one group. With `neighbors`, the request also passes through the
+// edges of groups. With `ends`, it even stands at the start or the end of the output.
+pub type Reach = siblings | neighbors | ends
+
+// `parent`, `inside` and `depth` are about the groups around the item or group that the rule names.
+// For a rule between two, they're about the groups around both. All that are given have to hold.
+pub data Rule<Kind: Owned, Separator: Owned> {
+  place: Place<Kind>,
+  wants: Separator,
+  parent: Kind? = none,  // The nearest group is of this kind.
+  inside: Kind? = none,  // Some group, however far out, is of this kind.
+  depth: Size? = none,   // There are this many groups.
+  reach: Reach = :neighbors,
+}
+
+// One rule's wish at one boundary. `rule` is the rule's index, and `depth` counts groups as a
+// rule's does. It holds no position in the tree, since an empty piece would shift that.
+pub data Request<Kind: Owned, Separator: Owned> {
+  rule: Size,
+  place: Place<Kind>,
+  wants: Separator,
+  depth: Size,
+}
+
+// The gap between two items. `left` and `right` have the kinds on the way down to each, ending with
+// the item's own, and their first `shared` are the groups that hold both. At an end of the output,
+// one side is empty.
+pub data Boundary<Kind: Owned> { left: [Kind], right: [Kind], shared: Size }
+  where shared <= left.size and shared <= right.size
+
+fn Boundary.is_end(self) -> Bool { @left.is_empty() or @right.is_empty() }
+
+// Lists the requests in reading order: after what ends here, from the inside out, then between the
+// two sides, and then before what starts here, from the outside in.
+pub fn requests_at<Kind: Owned + Copy + Equal, Separator: Owned + Copy>(
+  boundary: Boundary<Kind>,
+  rules: [Rule<Kind, Separator>],
+) -> List<Request<Kind, Separator>> {
+  var requests = List<Request<Kind, Separator>>()
+  for depth in reverse boundary.shared..boundary.left.size {
+    add_requests(edit requests, boundary, rules, :left, depth)
+  }
+
+  add_requests(edit requests, boundary, rules, :both, boundary.shared)
+  for depth in boundary.shared..boundary.right.size {
+    add_requests(edit requests, boundary, rules, :right, depth)
+  }
+
+  requests
+}
+
+type Side = left | both | right
+
+fn add_requests<Kind: Owned + Copy + Equal, Separator: Owned + Copy>(
+  edit requests: List<Request<Kind, Separator>>,
+  boundary: Boundary<Kind>,
+  rules: [Rule<Kind, Separator>],
+  side: Side,
+  depth: Size,
+) {
+  groups = if side == :right { boundary.right[..depth] } else { boundary.left[..depth] }
+  for index, rule in rules {
+    if rule.names(boundary, side, depth) and rule.reaches(boundary, depth) and rule.fits(groups) {
+      requests.push(Request { rule: index, place: rule.place, wants: rule.wants, depth })
+    }
+  }
+}
+
+// Whether the rule's place is this side of the boundary, at this depth.
+fn Rule.names<Kind: Owned + Equal, Separator: Owned>(
+  self,
+  boundary: Boundary<Kind>,
+  side: Side,
+  depth: Size,
+) -> Bool {
+  match @place {
+    :after(kind) => side == :left and boundary.left[depth] == kind
+    :before(kind) => side == :right and boundary.right[depth] == kind
+    :between(first, second) => side == :both
+      and @sees(first, boundary.left[depth..])
+      and @sees(second, boundary.right[depth..])
+    :between_any => side == :both and not boundary.is_end()
+  }
+}
+
+// `edge` has the kinds that touch one side of a boundary, outermost first.
+fn Rule.sees<Kind: Owned + Equal, Separator: Owned>(self, kind: Kind, edge: [Kind]) -> Bool {
+  if @reach == :siblings { edge.first_items(1).has(kind) } else { edge.has(kind) }
+}
+
+fn Rule.reaches(self, boundary: Boundary<Kind>, depth: Size) -> Bool {
+  match @reach {
+    :siblings => not boundary.is_end() and depth == boundary.shared
+    :neighbors => not boundary.is_end()
+    :ends => true
+  }
+}
+
+// Whether the rule's conditions on nesting hold within these groups, which are outermost first.
+fn Rule.fits<Kind: Owned + Equal, Separator: Owned>(self, groups: [Kind]) -> Bool {
+  if @depth is some(depth) and groups.size != depth { return false }
+  if @parent is some(kind) and not groups.last_items(1).has(kind) { return false }
+  if @inside is some(kind) and not groups.has(kind) { return false }
+  true
+}
