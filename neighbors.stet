@@ -2,6 +2,7 @@
 
 pub module
 
+import ./core/meetings
 import ./core/rules
 import ./core/tree
 
@@ -12,3 +13,6 @@ pub type Rule<Kind: Owned, Separator: Owned> = rules.Rule<Kind, Separator>
 pub type Place<Kind: Owned> = rules.Place<Kind>
 pub type Reach = rules.Reach
 pub type Request<Kind: Owned, Separator: Owned> = rules.Request<Kind, Separator>
+
+pub type Entry<Separator: Owned> = meetings.Entry<Separator>
+pub type Contradiction<Separator: Owned> = meetings.Contradiction<Separator>
