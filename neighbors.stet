@@ -2,6 +2,7 @@
 
 pub module
 
+import ./core/contest
 import ./core/meetings
 import ./core/rules
 import ./core/tree
@@ -16,3 +17,4 @@ pub type Request<Kind: Owned, Separator: Owned> = rules.Request<Kind, Separator>
 
 pub type Entry<Separator: Owned> = meetings.Entry<Separator>
 pub type Contradiction<Separator: Owned> = meetings.Contradiction<Separator>
+pub type Step<Separator: Owned> = contest.Step<Separator>

@@ -87,9 +87,13 @@ fn Table.lists_as_weaker(self, strong: Separator, weak: Separator) -> Bool {
 }
 
 pub fn Table.combination(self, first: Separator, second: Separator) -> read Separator? {
+  from self
+
   @in_order(first, second) else @in_order(second, first)
 }
 
 fn Table.in_order(self, first: Separator, second: Separator) -> read Separator? {
+  from self
+
   (try @combinations.get(first)).get(second)
 }
