@@ -1,20 +1,45 @@
 // Chooses what goes between adjacent items, from rules about their kinds and nesting.
+//
+// Make a Style from rules and a table, and give a tree of Nodes to its `arrange`. That drops the
+// empty pieces, and returns the rest with at most one separator at each boundary.
 
 pub module
 
 import ./core/contest
 import ./core/meetings
 import ./core/rules
+import ./core/style
 import ./core/tree
 
-pub trait Content = tree.Content
+// The tree.
 pub type Node<Kind: Owned, Value: Owned> = tree.Node<Kind, Value>
+pub trait Content = tree.Content
 
+// The rules and the table.
+pub type Style<Kind: Owned, Separator: Owned + Key> = style.Style<Kind, Separator>
 pub type Rule<Kind: Owned, Separator: Owned> = rules.Rule<Kind, Separator>
 pub type Place<Kind: Owned> = rules.Place<Kind>
 pub type Reach = rules.Reach
-pub type Request<Kind: Owned, Separator: Owned> = rules.Request<Kind, Separator>
-
 pub type Entry<Separator: Owned> = meetings.Entry<Separator>
 pub type Contradiction<Separator: Owned> = meetings.Contradiction<Separator>
+
+// The output.
+pub type Piece<Kind: Owned, Value: Owned, Separator: Owned> = style.Piece<Kind, Value, Separator>
+pub type Reason<Kind: Owned, Separator: Owned> = style.Reason<Kind, Separator>
+pub type Request<Kind: Owned, Separator: Owned> = rules.Request<Kind, Separator>
 pub type Step<Separator: Owned> = contest.Step<Separator>
+
+// Writes the pieces as one text, with each value and separator as it prints.
+pub fn join<Kind: Owned, Value: Owned + Shown, Separator: Owned + Shown>(
+  pieces: [Piece<Kind, Value, Separator>],
+) -> Text {
+  var text = ""
+  for piece in pieces {
+    match piece {
+      :item(_, value) => text.add("{value}")
+      :separator(separator, _) => text.add("{separator}")
+    }
+  }
+
+  text
+}

@@ -1,0 +1,79 @@
+// Walks through a tree, and puts a separator at each boundary where a rule asks for one.
+
+import ./contest { Step, settle }
+import ./meetings { Contradiction, Entry, Table }
+import ./rules { Boundary, Request, Rule, requests_at }
+import ./tree { Content, Mark, Node, flatten }
+
+// Why a separator is there: all that was requested, in reading order, and how that became one.
+pub data Reason<Kind: Owned, Separator: Owned> {
+  requests: List<Request<Kind, Separator>>,
+  steps: List<Step<Separator>>,
+}
+
+pub type Piece<Kind: Owned, Value: Owned, Separator: Owned> =
+  | item(Kind, Value)
+  | separator(Separator, Reason<Kind, Separator>)
+
+// Rules and a table. Make one once, and use it for any number of trees.
+pub type Style<Kind: Owned, Separator: Owned + Key> {
+  pub readonly rules: List<Rule<Kind, Separator>>,
+  meetings: Table<Separator>,
+}
+
+pub fn Style.new<Kind: Owned, Separator: Owned + Key + Copy>(
+  take rules: List<Rule<Kind, Separator>>,
+  entries: [Entry<Separator>] = [],
+) -> Style<Kind, Separator> fails Contradiction<Separator> {
+  Style { rules, meetings: Table.new(entries) }
+}
+
+// Returns the items that aren't empty, in order, with at most one separator at each boundary.
+pub fn Style.arrange<Kind: Owned + Copy + Equal, Separator: Owned + Key + Copy, Value: Owned + Copy + Content>(
+  self,
+  nodes: [Node<Kind, Value>],
+) -> List<Piece<Kind, Value, Separator>> {
+  @separate(flatten(nodes))
+}
+
+fn Style.separate<Kind: Owned + Copy + Equal, Separator: Owned + Key + Copy, Value: Owned + Copy>(
+  self,
+  marks: [Mark<Kind, Value>],
+) -> List<Piece<Kind, Value, Separator>> {
+  var pieces = List<Piece<Kind, Value, Separator>>()
+
+  // `left` leads down to the last item, and `right` has the groups that are open now.
+  var left = List<Kind>(), right = List<Kind>(), shared: Size = 0
+  for mark in marks {
+    match mark {
+      :open(kind) => right.push(kind)
+      :close => {
+        _ = right.pop()
+        shared = min(shared, right.size)
+      }
+      :item(kind, value) => {
+        right.push(kind)
+        @add_separator(edit pieces, Boundary { left, right, shared })
+        pieces.push(:item(kind, value))
+
+        left.truncate(shared)
+        left.extend(right[shared..])
+        _ = right.pop()
+        shared = right.size
+      }
+    }
+  }
+
+  @add_separator(edit pieces, Boundary { left, right: [], shared: 0 })
+  pieces
+}
+
+fn Style.add_separator<Kind: Owned + Copy + Equal, Separator: Owned + Key + Copy, Value: Owned>(
+  self,
+  edit pieces: List<Piece<Kind, Value, Separator>>,
+  boundary: Boundary<Kind>,
+) {
+  requests = requests_at(boundary, @rules)
+  verdict = settle(requests, @meetings) else return
+  pieces.push(:separator(verdict.separator, Reason { requests, steps: verdict.steps }))
+}

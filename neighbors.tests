@@ -1,0 +1,79 @@
+type Field = citation | author | title | source | journal | volume | year
+
+fn citation_style() -> Style<Field, Text> {
+  Style.new(
+    [
+      Rule { place: :between(:author, :author), wants: ", " },
+      Rule { place: :before(:title), wants: ". " },
+      Rule { place: :before(:source), wants: ". " },
+      Rule { place: :between_any, wants: ", ", parent: :source },
+      Rule { place: :before(:year), wants: " (", reach: :ends },
+      Rule { place: :after(:year), wants: ")", reach: :ends },
+      Rule { place: :after(:citation), wants: ".", reach: :ends },
+      Rule { place: :between(:citation, :citation), wants: "\n" },
+    ],
+    [
+      :absorbs(" (", ". "),
+      :absorbs(". ", ", "),
+      :combines(")", ".", ")."),
+      :combines(".", "\n", ".\n"),
+      :combines(").", "\n", ").\n"),
+    ],
+  )
+}
+
+fn citation(authors: [Str], title: Str, journal: Str, volume: Str, year: Str) -> Node<Field, Text> {
+  source: Node<Field, Text> =
+    :group(:source, [:item(:journal, journal), :item(:volume, volume), :item(:year, year)])
+  :group(
+    :citation,
+    authors.map(name => Node<Field, Text>.item(:author, name)) + [:item(:title, title), source],
+  )
+}
+
+fn written(nodes: [Node<Field, Text>]) -> Text { join(citation_style().arrange(nodes)) }
+
+test "a citation stays tidy as its fields vanish" {
+  expect written([citation(["Ada", "Bo"], "Tides", "Nature", "7", "1999")])
+    == "Ada, Bo. Tides. Nature, 7 (1999)."
+  expect written([citation(["Ada", "", "Bo"], "", "Nature", "", "")]) == "Ada, Bo. Nature."
+  expect written([citation(["Ada"], "Tides", "", "", "1999")]) == "Ada. Tides (1999)."
+  expect written([citation([], "Tides", "", "", "")]) == "Tides."
+}
+
+test "an empty tree gives nothing, even with rules that reach the ends" {
+  expect citation_style().arrange(List<Node<Field, Text>>()).is_empty()
+  expect citation_style().arrange([citation([""], "", "", "", "")]).is_empty()
+}
+
+test "a rule that reaches the ends stands at the start too" {
+  expect written([citation([], "", "", "", "1999")]) == " (1999)."
+}
+
+test "two groups of one kind aren't mistaken for one, with or without an empty one between" {
+  first = citation(["Ada"], "", "", "", "1999")
+  second = citation(["Bo"], "", "", "", "")
+  expect written([first, second]) == "Ada (1999).\nBo."
+  expect written([first, citation([], "", "", "", ""), second]) == "Ada (1999).\nBo."
+}
+
+test "a separator comes with every request that met there, and how they were settled" {
+  pieces = citation_style().arrange([citation([], "Tides", "", "", "1999")])
+  expect pieces[0] == :item(:title, "Tides")
+  expect pieces[1] == :separator(" (", Reason {
+    requests: [
+      Request { rule: 2, place: :before(:source), wants: ". ", depth: 1 },
+      Request { rule: 4, place: :before(:year), wants: " (", depth: 2 },
+    ],
+    steps: [:absorbs(" (", ". ")],
+  })
+}
+
+test "a style needs no table, and refuses one that contradicts itself" {
+  rules: List<Rule<Field, Text>> = [Rule { place: :between_any, wants: " " }]
+  expect join(Style.new(rules).arrange([citation(["Ada"], "Tides", "", "7", "")])) == "Ada Tides 7"
+  expect Style.new(rules, [:absorbs(",", "."), :absorbs(".", ",")]) fails :absorb_each_other(
+    ".",
+    ",",
+  )
+}
