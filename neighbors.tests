@@ -77,3 +77,31 @@ test "a style needs no table, and refuses one that contradicts itself" {
     ",",
   )
 }
+
+test "a reason can be printed for a person to read" {
+  style = Style<Field, Text>.new(
+    [
+      Rule { place: :after(:author), wants: "," },
+      Rule { place: :between(:author, :title), wants: "." },
+      Rule { place: :between_any, wants: "." },
+      Rule { place: :before(:title), wants: "(" },
+      Rule { place: :before(:title), wants: "/" },
+    ],
+    [:absorbs(".", ","), :combines(".", "(", ". (")],
+  )
+
+  pieces = style.arrange([citation(["Ada"], "Tides", "", "", "")])
+  :separator(_, reason) = pieces[1] else panic("a separator follows the author")
+  expect "{reason}"
+    == [
+      "rule 0 wants ',' after author",
+      "rule 1 wants '.' between author and title",
+      "rule 2 wants '.' between any two",
+      "rule 3 wants '(' before title",
+      "rule 4 wants '/' before title",
+      "'.' absorbs ','",
+      "'.' is repeated",
+      "'.' and '(' combine into '. ('",
+      "'. (' overrules '/', as the table has no entry for them",
+    ].join("; ")
+}

@@ -10,6 +10,18 @@ pub type Step<Separator: Owned> =
   | combines(Separator, Separator, Separator)
   | overrules(Separator, Separator)
 
+pub Step<Separator: Owned + Shown> is Shown {
+  fn text(self) -> Text {
+    match self {
+      :absorbs(kept, dropped) => "'{kept}' absorbs '{dropped}'"
+      :repeats(separator) => "'{separator}' is repeated"
+      :combines(first, second, into) => "'{first}' and '{second}' combine into '{into}'"
+      :overrules(kept, dropped) =>
+        "'{kept}' overrules '{dropped}', as the table has no entry for them"
+    }
+  }
+}
+
 pub data Verdict<Separator: Owned> { separator: Separator, steps: List<Step<Separator>> }
 
 // The depth and then the index of the rule that asked. The lowest wins where the table is silent.

@@ -28,6 +28,19 @@ pub data Request<Kind: Owned, Separator: Owned> {
   depth: Size,
 }
 
+pub Request<Kind: Owned + Shown, Separator: Owned + Shown> is Shown {
+  fn text(self) -> Text {
+    place = match @place {
+      :before(kind) => "before {kind}"
+      :after(kind) => "after {kind}"
+      :between(first, second) => "between {first} and {second}"
+      :between_any => "between any two"
+    }
+
+    "rule {@rule} wants '{@wants}' {place}"
+  }
+}
+
 // The gap between two items. `left` and `right` have the kinds on the way down to each, ending with
 // the item's own, and their first `shared` are the groups that hold both. At an end of the output,
 // one side is empty.

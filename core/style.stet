@@ -11,6 +11,12 @@ pub data Reason<Kind: Owned, Separator: Owned> {
   steps: List<Step<Separator>>,
 }
 
+pub Reason<Kind: Owned + Shown, Separator: Owned + Shown> is Shown {
+  fn text(self) -> Text {
+    (@requests.map(request => "{request}") + @steps.map(step => "{step}")).join("; ")
+  }
+}
+
 pub type Piece<Kind: Owned, Value: Owned, Separator: Owned> =
   | item(Kind, Value)
   | separator(Separator, Reason<Kind, Separator>)
