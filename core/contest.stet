@@ -53,7 +53,8 @@ pub fn settle<Kind: Owned, Separator: Owned + Key + Copy>(
   contest.finish()
 }
 
-// Puts a newcomer at a position, unless it's absorbed or a repeat, and drops those that it absorbs.
+// Puts a newcomer at a position, unless it's absorbed, and drops those that it absorbs. A repeat
+// merges with its twin, at the earlier position and with the better rank.
 fn Contest.admit<Separator: Owned + Key + Copy>(
   edit self,
   take newcomer: Contender<Separator>,
@@ -70,7 +71,8 @@ fn Contest.admit<Separator: Owned + Key + Copy>(
 
   if @standing.find_where(other => other.separator == separator) is some(twin)
       and meetings.combination(separator, separator) is none {
-    @standing[twin].rank = min(@standing[twin].rank, newcomer.rank)
+    rank = min(@standing.remove(twin).rank, newcomer.rank)
+    @standing.insert(min(twin, at), Contender { separator, rank })
     @steps.push(:repeats(separator))
     return
   }

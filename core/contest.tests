@@ -9,6 +9,8 @@ const entries: List<Entry<Text>> = [
   :combines(")", ")", "))"),
   :combines("))", ".", "))."),
   :combines("\n", "\n", "\n\n"),
+  :combines("\n\n", "*", "\n\n*"),
+  :combines("*", "\n\n", "*\n\n"),
 ]
 
 // Settles requests that are each given as a separator, a depth and a rule's index.
@@ -59,6 +61,11 @@ test "a separator that combines with itself isn't a repeat" {
 test "a combination meets the others as a request would" {
   expect settled([".", "\n", "\n"]).steps == [:combines("\n", "\n", "\n\n"), :absorbs("\n\n", ".")]
   expect settled(["\n\n", "\n", "\n"]).steps == [:combines("\n", "\n", "\n\n"), :repeats("\n\n")]
+}
+
+test "a repeated separator stands where it came first, even if it came as a combination" {
+  expect settled(["\n\n", "*", "\n\n"]).separator == "\n\n*"
+  expect settled(["\n", "\n", "*", "\n\n"]).separator == "\n\n*"
 }
 
 test "where the table is silent, the outer request wins, and then the earlier rule" {

@@ -1,0 +1,92 @@
+// Tries the package, as a user sees it, on drawn trees, rules and tables.
+
+import neighbors { Entry, Reason, Style }
+import random { Rng }
+import ./model { Survey }
+import ./samples { Kind, Sign, Tree, draw_entries, draw_rules, draw_tree, draw_trees }
+
+fn draw_sound_entries(edit rng: Rng) -> List<Entry<Sign>> {
+  var entries = draw_entries(edit rng)
+  while model.is_contradictory(entries) { _ = entries.pop() }
+  entries
+}
+
+test "a table is refused exactly when it contradicts itself" (seed: u64) {
+  var rng = random.new(seed)
+  entries = draw_entries(edit rng)
+  is_refused = {
+    _ = Style<Kind, Sign>.new([], entries)
+    false
+  } catch _ {
+    true
+  }
+
+  expect is_refused == model.is_contradictory(entries)
+}
+
+test "the items, requests and separators are the model's, and each reason is true" (seed: u64) {
+  var rng = random.new(seed)
+  for _ in 0..10 {
+    (rules, entries, nodes) =
+      (draw_rules(edit rng), draw_sound_entries(edit rng), draw_trees(edit rng))
+    survey = Survey(nodes)
+    var pieces = Style.new(rules, entries).arrange(nodes).reversed()
+    for gap in 0..=survey.items.size {
+      requests = survey.requests(rules, gap)
+      if model.winner(requests, entries) is some(expected) {
+        some(:separator(separator, reason)) = pieces.pop() else panic("a separator is missing")
+        expect separator == expected and reason.requests == requests
+        expect replay(reason, entries) == [separator]
+      }
+
+      if survey.items.get(gap) is some((kind, value)) { expect pieces.pop() == :item(kind, value) }
+    }
+
+    expect pieces.is_empty()
+  }
+}
+
+// Takes a reason's steps on its requests, checks each against the table, and returns what's left.
+fn replay(reason: Reason<Kind, Sign>, entries: [Entry<Sign>]) -> List<Sign> {
+  var left = reason.requests.map(request => request.wants)
+  for step in reason.steps {
+    (first, second, kept, is_allowed) = match step {
+      :absorbs(a, b) => (a, b, a, model.absorbs(entries, a, b))
+      :repeats(a) => (a, a, a, model.combination(entries, a, a) is none)
+      :combines(a, b, into) => (a, b, into, model.combination(entries, a, b) == into)
+      :overrules(a, b) => (a, b, a, is_silent(entries, a, b))
+    }
+
+    expect is_allowed
+    for used in [first, second] {
+      _ = left.remove(left.find(used) else panic("it wasn't there"))
+    }
+
+    left.push(kept)
+  }
+
+  left
+}
+
+fn is_silent(entries: [Entry<Sign>], a: Sign, b: Sign) -> Bool {
+  a != b
+    and model.combination(entries, a, b) is none
+    and not (model.absorbs(entries, a, b) or model.absorbs(entries, b, a))
+}
+
+test "empty pieces, added anywhere, change nothing" (seed: u64) {
+  var rng = random.new(seed)
+  style = Style.new(draw_rules(edit rng), draw_sound_entries(edit rng))
+  nodes = draw_trees(edit rng)
+  var padded = copy nodes
+  pad(edit padded, edit rng)
+  expect style.arrange(padded) == style.arrange(nodes)
+}
+
+fn pad(edit nodes: List<Tree>, edit rng: Rng) {
+  for edit node in nodes {
+    if edit node is :group(_, children) { pad(edit children, edit rng) }
+  }
+
+  nodes.insert(rng.below(nodes.size + 1), draw_tree(edit rng, 2, is_empty: true))
+}

@@ -1,0 +1,57 @@
+// Draws trees, rules and tables. There are few kinds and signs, so that rules often match and
+// requests often meet.
+
+import neighbors { Entry, Node, Place, Reach, Rule, Style }
+import random { Rng }
+
+pub type Kind = a | b | c
+pub type Sign = space | comma | colon | period | dash
+pub type Tree = Node<Kind, Int>
+
+fn pick<T: Copy>(edit rng: Rng, choices: [T]) -> T { choices[rng.below(choices.size)] }
+
+// About a third of the items are empty, or all of them if `is_empty` says so.
+pub fn draw_tree(edit rng: Rng, levels: Size, is_empty: Bool = false) -> Tree {
+  kind = pick(edit rng, Kind.all)
+  if levels == 0 or rng.below(3) == 0 {
+    return :item(kind, if is_empty or rng.below(3) == 0 { none } else { rng.below(1000) })
+  }
+
+  :group(kind, List.filled_by(rng.below(4), _ => draw_tree(edit rng, levels - 1, is_empty)))
+}
+
+pub fn draw_trees(edit rng: Rng) -> List<Tree> {
+  List.filled_by(rng.below(5), _ => draw_tree(edit rng, 4))
+}
+
+pub fn draw_rules(edit rng: Rng) -> List<Rule<Kind, Sign>> {
+  List.filled_by(rng.below(16), _ => {
+    (first, second) = (pick(edit rng, Kind.all), pick(edit rng, Kind.all))
+    places: List<Place<Kind>> = [
+      :before(first),
+      :after(first),
+      :between(first, second),
+      :between_any,
+    ]
+    Rule {
+      place: pick(edit rng, places),
+      wants: pick(edit rng, Sign.all),
+      parent: if rng.below(5) == 0 { pick(edit rng, Kind.all) } else { none },
+      inside: if rng.below(5) == 0 { pick(edit rng, Kind.all) } else { none },
+      depth: if rng.below(5) == 0 { rng.below(4) } else { none },
+      reach: pick(edit rng, Reach.all),
+    }
+  })
+}
+
+// These may contradict each other.
+pub fn draw_entries(edit rng: Rng) -> List<Entry<Sign>> {
+  List.filled_by(rng.below(7), _ => {
+    (first, second) = (pick(edit rng, Sign.all), pick(edit rng, Sign.all))
+    if rng.below(3) == 0 {
+      Entry<Sign>.absorbs(first, second)
+    } else {
+      :combines(first, second, pick(edit rng, Sign.all))
+    }
+  })
+}
