@@ -21,7 +21,8 @@ pub type Rule<Kind: Owned, Separator: Owned> = rules.Rule<Kind, Separator>
 pub type Place<Kind: Owned> = rules.Place<Kind>
 pub type Reach = rules.Reach
 pub type Entry<Separator: Owned> = meetings.Entry<Separator>
-pub type Contradiction<Separator: Owned> = meetings.Contradiction<Separator>
+pub type Contradiction = meetings.Contradiction
+pub type Clash = meetings.Clash
 
 // The output.
 pub type Piece<Kind: Owned, Value: Owned, Separator: Owned> = style.Piece<Kind, Value, Separator>

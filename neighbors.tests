@@ -72,10 +72,10 @@ test "a separator comes with every request that met there, and how they were set
 test "a style needs no table, and refuses one that contradicts itself" {
   rules: List<Rule<Field, Text>> = [Rule { place: :between_any, wants: " " }]
   expect join(Style.new(rules).arrange([citation(["Ada"], "Tides", "", "7", "")])) == "Ada Tides 7"
-  expect Style.new(rules, [:absorbs(",", "."), :absorbs(".", ",")]) fails :absorb_each_other(
-    ".",
-    ",",
-  )
+  expect Style.new(rules, [:absorbs(",", "."), :absorbs(".", ",")]) fails Contradiction {
+    entry: 1,
+    clash: :absorb_each_other,
+  }
 }
 
 test "a reason can be printed for a person to read" {

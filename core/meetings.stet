@@ -7,21 +7,22 @@ pub type Entry<Separator: Owned> =
   | absorbs(Separator, Separator)
   | combines(Separator, Separator, Separator)
 
-// Two things that a table says about one pair. It's refused, since obeying one would break the
-// other.
-pub type Contradiction<Separator: Owned> =
-  | absorb_each_other(Separator, Separator)
-  | absorbs_and_combines(Separator, Separator)
-  | combines_two_ways(Separator, Separator)
+// The table says two things about one pair, so obeying one would break the other. `entry` is the
+// index of an entry that takes part. This holds no separator, because a function that makes two
+// styles couldn't fail with two versions of a generic type.
+pub data Contradiction { entry: Size, clash: Clash }
 
-pub Contradiction<Separator: Owned + Shown> is Shown {
+pub type Clash = absorb_each_other | absorb_and_combine | combine_two_ways
+
+pub Contradiction is Shown {
   fn text(self) -> Text {
-    match self {
-      :absorb_each_other(a, b) => "'{a}' and '{b}' absorb each other, directly or through others"
-      :absorbs_and_combines(a, b) =>
-        "'{a}' absorbs '{b}', directly or through others, so they can't also combine"
-      :combines_two_ways(a, b) => "'{a}' and '{b}' combine into two different separators"
+    what = match @clash {
+      :absorb_each_other => "absorb each other, directly or through others"
+      :absorb_and_combine => "combine, but one absorbs the other, directly or through others"
+      :combine_two_ways => "already combine into a different one"
     }
+
+    "the separators of table entry {@entry} {what}"
   }
 }
 
@@ -33,15 +34,19 @@ pub type Table<Separator: Owned + Key> {
 }
 
 pub fn Table.new<Separator: Owned + Key + Copy>(entries: [Entry<Separator>]) -> Table<Separator>
-    fails Contradiction<Separator> {
+    fails Contradiction {
   var built = Table<Separator> { weaker: Map(), combinations: Map() }
-  for entry in entries {
-    if entry is :absorbs(strong, weak) { built.add_absorption(strong, weak) }
+  for index, entry in entries {
+    :absorbs(strong, weak) = entry else continue
+    built.add_absorption(strong, weak) catch clash { fail Contradiction { entry: index, clash } }
   }
 
   // These come second, so that each is checked against every absorption.
-  for entry in entries {
-    if entry is :combines(first, second, into) { built.add_combination(first, second, into) }
+  for index, entry in entries {
+    :combines(first, second, into) = entry else continue
+    built.add_combination(first, second, into) catch clash {
+      fail Contradiction { entry: index, clash }
+    }
   }
 
   built
@@ -51,8 +56,8 @@ fn Table.add_absorption<Separator: Owned + Key + Copy>(
   edit self,
   strong: Separator,
   weak: Separator,
-) fails Contradiction<Separator> {
-  if @absorbs(weak, strong) { fail :absorb_each_other(strong, weak) }
+) fails Clash {
+  if @absorbs(weak, strong) { fail :absorb_each_other }
 
   var gained = Set.of([weak])
   if @weaker.get(weak) is some(weakest) { gained.add_all(weakest) }
@@ -67,13 +72,9 @@ fn Table.add_combination<Separator: Owned + Key + Copy>(
   first: Separator,
   second: Separator,
   into: Separator,
-) fails Contradiction<Separator> {
-  if @lists_as_weaker(first, second) { fail :absorbs_and_combines(first, second) }
-  if @lists_as_weaker(second, first) { fail :absorbs_and_combines(second, first) }
-  if @in_order(first, second) is some(other) and other != into {
-    fail :combines_two_ways(first, second)
-  }
-
+) fails Clash {
+  if @lists_as_weaker(first, second) or @lists_as_weaker(second, first) { fail :absorb_and_combine }
+  if @in_order(first, second) is some(other) and other != into { fail :combine_two_ways }
   @combinations.get_or_insert(first, Map()).put(second, into)
 }
 

@@ -31,20 +31,20 @@ test "a table that contradicts itself is refused" {
     :absorbs(:period, :comma),
     :absorbs(:comma, :space),
     :absorbs(:space, :period),
-  ]) fails :absorb_each_other(:space, :period)
+  ]) fails Contradiction { entry: 2, clash: :absorb_each_other }
   expect table_of([
     :combines(:space, :period, :comma),
     :absorbs(:period, :comma),
     :absorbs(:comma, :space),
-  ]) fails :absorbs_and_combines(:period, :space)
+  ]) fails Contradiction { entry: 0, clash: :absorb_and_combine }
   expect table_of([
     :absorbs(:comma, :comma),
     :combines(:comma, :comma, :period),
-  ]) fails :absorbs_and_combines(:comma, :comma)
+  ]) fails Contradiction { entry: 1, clash: :absorb_and_combine }
   expect table_of([
     :combines(:comma, :space, :comma),
     :combines(:comma, :space, :period),
-  ]) fails :combines_two_ways(:comma, :space)
+  ]) fails Contradiction { entry: 1, clash: :combine_two_ways }
 }
 
 test "an entry that only repeats what's known is accepted" {
@@ -57,7 +57,10 @@ test "an entry that only repeats what's known is accepted" {
   expect table_of(entries + entries).absorbs(:comma, :space)
 }
 
-test "a contradiction names its pair" {
-  expect "{Contradiction<Text>.combines_two_ways(", ", " ")}"
-    == "', ' and ' ' combine into two different separators"
+test "a contradiction names its entry" {
+  expect Clash.all.map(clash => "{Contradiction { entry: 3, clash }}") == [
+    "the separators of table entry 3 absorb each other, directly or through others",
+    "the separators of table entry 3 combine, but one absorbs the other, directly or through others",
+    "the separators of table entry 3 already combine into a different one",
+  ]
 }

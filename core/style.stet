@@ -30,7 +30,7 @@ pub type Style<Kind: Owned, Separator: Owned + Key> {
 pub fn Style.new<Kind: Owned, Separator: Owned + Key + Copy>(
   take rules: List<Rule<Kind, Separator>>,
   entries: [Entry<Separator>] = [],
-) -> Style<Kind, Separator> fails Contradiction<Separator> {
+) -> Style<Kind, Separator> fails Contradiction {
   Style { rules, meetings: Table.new(entries) }
 }
 
