@@ -24,6 +24,8 @@ pub type Mark<Kind: Owned, Value: Owned> = open(Kind) | item(Kind, Value) | clos
 pub fn flatten<Kind: Owned + Copy, Value: Owned + Copy + Content>(
   nodes: [Node<Kind, Value>],
 ) -> List<Mark<Kind, Value>> {
+  claim identical(result, nodes.flat_map(node => marks_of(node)))
+
   var marks = List<Mark<Kind, Value>>()
   add_marks(nodes, edit marks)
   marks
@@ -33,7 +35,11 @@ fn add_marks<Kind: Owned + Copy, Value: Owned + Copy + Content>(
   nodes: [Node<Kind, Value>],
   edit marks: List<Mark<Kind, Value>>,
 ) {
-  for node in nodes {
+  claim identical(marks, old marks + nodes.flat_map(node => marks_of(node)))
+
+  for at, node in nodes {
+    invariant identical(marks, old marks + nodes[..at].flat_map(node => marks_of(node)))
+
     match node {
       :item(kind, value) => if value is some(content) and content.has_content() {
         marks.push(:item(kind, content))
@@ -45,5 +51,34 @@ fn add_marks<Kind: Owned + Copy, Value: Owned + Copy + Content>(
         if marks.size == start + 1 { marks.truncate(start) } else { marks.push(:close) }
       }
     }
+  }
+}
+
+// The claims are written in terms of these definitions, which are never compiled.
+
+pub spec fn marks_of<Kind: Owned + Copy, Value: Owned + Copy + Content>(
+  node: Node<Kind, Value>,
+) -> [Mark<Kind, Value>] {
+  match node {
+    :item(kind, value) => if value is some(content) and content.has_content() {
+      [:item(kind, content)]
+    } else {
+      []
+    }
+    :group(kind, children) => {
+      inner = children.flat_map(child => marks_of(child))
+      if inner.size == 0 {
+        []
+      } else {
+        [Mark<Kind, Value>.open(kind)] + inner + [Mark<Kind, Value>.close]
+      }
+    }
+  }
+}
+
+pub spec fn is_empty<Kind: Owned, Value: Owned + Content>(node: Node<Kind, Value>) -> Bool {
+  match node {
+    :item(_, value) => not (value is some(content) and content.has_content())
+    :group(_, children) => children.all(child => is_empty(child))
   }
 }

@@ -1,0 +1,81 @@
+// This file is only here for its proofs, and the package's users can't import it.
+
+import ./core/style { Piece, Style }
+import ./core/tree { Node, is_empty, marks_of }
+
+type Tree = Node<Int, Text>
+
+// Whether `after` is `before` with one more piece, which is empty. `path` has the index of each
+// group on the way down to it, and then its own.
+spec fn adds_empty_at(before: [Tree], after: [Tree], path: [Int]) -> Bool {
+  decreases path.size
+
+  at = path.first() else return false
+  if not (0 <= at < after.size) { return false }
+  if path.size == 1 {
+    return is_empty(after[at]) and identical(before, after.without(at))
+  }
+
+  before.size == after.size
+    and identical(before.without(at), after.without(at))
+    and before[at] is :group(kind, children)
+    and after[at] is :group(same_kind, more_children)
+    and kind == same_kind
+    and adds_empty_at(children, more_children, path[1..])
+}
+
+pub proof fn an_empty_piece_changes_nothing(
+  style: Style<Int, Text>,
+  before: [Tree],
+  after: [Tree],
+  path: [Int],
+) {
+  require adds_empty_at(before, after, path)
+
+  claim identical(style.arrange(before), style.arrange(after))
+
+  marks_stay(before, after, path)
+}
+
+proof fn marks_stay(before: [Tree], after: [Tree], path: [Int]) {
+  require adds_empty_at(before, after, path)
+  decreases path.size
+
+  claim identical(before.flat_map(node => marks_of(node)), after.flat_map(node => marks_of(node)))
+
+  at = path[0]
+  split_marks(after, at)
+  if path.size == 1 {
+    empty_has_no_marks(after[at])
+    flat_map_join(after[..at], after[at + 1..], node => marks_of(node))
+  } else {
+    split_marks(before, at)
+    prove identical(before[..at], after[..at]) and identical(before[at + 1..], after[at + 1..])
+    if before[at] is :group(_, children) and after[at] is :group(_, more_children) {
+      marks_stay(children, more_children, path[1..])
+    }
+  }
+}
+
+proof fn split_marks(nodes: [Tree], at: Int) {
+  require 0 <= at < nodes.size
+
+  claim identical(
+    nodes.flat_map(node => marks_of(node)),
+    nodes[..at].flat_map(node => marks_of(node))
+      + marks_of(nodes[at])
+      + nodes[at + 1..].flat_map(node => marks_of(node)),
+  )
+}
+
+proof fn empty_has_no_marks(node: Tree) {
+  claim if is_empty(node) { marks_of(node).size == 0 }
+
+  if node is :group(_, children) {
+    prove every child in children {
+      if is_empty(child) { marks_of(child).size == 0 }
+    } by {
+      empty_has_no_marks(child)
+    }
+  }
+}
