@@ -79,3 +79,8 @@ proof fn empty_has_no_marks(node: Tree) {
     }
   }
 }
+
+// Generic code is proved for the types that it's called with.
+pub fn arrange(style: Style<Int, Text>, nodes: [Tree]) -> List<Piece<Int, Text, Text>> {
+  style.arrange(nodes)
+}

@@ -3,7 +3,7 @@
 import ./contest { Step, settle }
 import ./meetings { Contradiction, Entry, Table }
 import ./rules { Boundary, Request, Rule, requests_at }
-import ./tree { Content, Mark, Node, flatten }
+import ./tree { Content, Mark, Node, flatten, item_in, items_of }
 
 // Why a separator is there: all that was requested, in reading order, and how that became one.
 pub data Reason<Kind: Owned, Separator: Owned> {
@@ -39,6 +39,9 @@ pub fn Style.arrange<Kind: Owned + Copy + Equal, Separator: Owned + Key + Copy, 
   self,
   nodes: [Node<Kind, Value>],
 ) -> List<Piece<Kind, Value, Separator>> {
+  claim identical(result.flat_map(piece => item_of(piece)), nodes.flat_map(node => items_of(node)))
+  claim has_no_double(result)
+
   @separate(flatten(nodes))
 }
 
@@ -46,11 +49,21 @@ fn Style.separate<Kind: Owned + Copy + Equal, Separator: Owned + Key + Copy, Val
   self,
   marks: [Mark<Kind, Value>],
 ) -> List<Piece<Kind, Value, Separator>> {
+  claim identical(result.flat_map(piece => item_of(piece)), marks.flat_map(mark => item_in(mark)))
+  claim has_no_double(result)
+
   var pieces = List<Piece<Kind, Value, Separator>>()
 
   // `left` leads down to the last item, and `right` has the groups that are open now.
   var left = List<Kind>(), right = List<Kind>(), shared: Size = 0
-  for mark in marks {
+  for at, mark in marks {
+    invariant shared <= left.size and shared <= right.size
+    invariant identical(
+      pieces.flat_map(piece => item_of(piece)),
+      marks[..at].flat_map(mark => item_in(mark)),
+    )
+    invariant has_no_double(pieces) and (pieces.size == 0 or pieces[pieces.size - 1] is :item(_, _))
+
     match mark {
       :open(kind) => right.push(kind)
       :close => {
@@ -82,4 +95,19 @@ fn Style.add_separator<Kind: Owned + Copy + Equal, Separator: Owned + Key + Copy
   requests = requests_at(boundary, @rules)
   verdict = settle(requests, @meetings) else return
   pieces.push(:separator(verdict.separator, Reason { requests, steps: verdict.steps }))
+}
+
+// The claims are written in terms of these definitions, which are never compiled.
+
+spec fn item_of<Kind: Owned + Copy, Value: Owned + Copy, Separator: Owned>(
+  piece: Piece<Kind, Value, Separator>,
+) -> [(Kind, Value)] {
+  if piece is :item(kind, value) { [(kind, value)] } else { [] }
+}
+
+// No two separators stand side by side.
+spec fn has_no_double<Kind: Owned, Value: Owned, Separator: Owned>(
+  pieces: [Piece<Kind, Value, Separator>],
+) -> Bool {
+  every i in 1..pieces.size { pieces[i - 1] is :item(_, _) or pieces[i] is :item(_, _) }
 }

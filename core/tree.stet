@@ -25,6 +25,12 @@ pub fn flatten<Kind: Owned + Copy, Value: Owned + Copy + Content>(
   nodes: [Node<Kind, Value>],
 ) -> List<Mark<Kind, Value>> {
   claim identical(result, nodes.flat_map(node => marks_of(node)))
+  claim identical(
+    result.flat_map(mark => item_in(mark)),
+    nodes.flat_map(node => items_of(node)),
+  ) by {
+    marks_keep_items(nodes)
+  }
 
   var marks = List<Mark<Kind, Value>>()
   add_marks(nodes, edit marks)
@@ -80,5 +86,40 @@ pub spec fn is_empty<Kind: Owned, Value: Owned + Content>(node: Node<Kind, Value
   match node {
     :item(_, value) => not (value is some(content) and content.has_content())
     :group(_, children) => children.all(child => is_empty(child))
+  }
+}
+
+// The items that have content, in reading order.
+pub spec fn items_of<Kind: Owned + Copy, Value: Owned + Copy + Content>(
+  node: Node<Kind, Value>,
+) -> [(Kind, Value)] {
+  match node {
+    :item(kind, value) => if value is some(content) and content.has_content() {
+      [(kind, content)]
+    } else {
+      []
+    }
+    :group(_, children) => children.flat_map(child => items_of(child))
+  }
+}
+
+pub spec fn item_in<Kind: Owned + Copy, Value: Owned + Copy>(
+  mark: Mark<Kind, Value>,
+) -> [(Kind, Value)] {
+  if mark is :item(kind, value) { [(kind, value)] } else { [] }
+}
+
+proof fn marks_keep_items<Kind: Owned + Copy, Value: Owned + Copy + Content>(
+  nodes: [Node<Kind, Value>],
+) {
+  claim identical(
+    nodes.flat_map(node => marks_of(node)).flat_map(mark => item_in(mark)),
+    nodes.flat_map(node => items_of(node)),
+  )
+
+  if nodes.last() is some(last) {
+    marks_keep_items(nodes[..nodes.size - 1])
+    if last is :group(_, children) { marks_keep_items(children) }
+    prove identical(marks_of(last).flat_map(mark => item_in(mark)), items_of(last))
   }
 }
