@@ -42,13 +42,30 @@ pub fn settle<Kind: Owned, Separator: Owned + Key + Copy>(
   requests: [Request<Kind, Separator>],
   meetings: Table<Separator>,
 ) -> Verdict<Separator>? {
+  claim (result is none) == requests.is_empty()
+  claim if result is some(verdict) {
+    explains(verdict.steps, requests, verdict.separator, meetings)
+  }
+
   var contest = Contest<Separator> {}
-  for request in requests {
+  for at, request in requests {
+    invariant contest.is_sound(meetings) and (at == 0) == contest.standing.is_empty()
+    invariant every s: Separator {
+      contest.tally(s) == requests[..at].count(earlier => earlier.wants == s)
+    }
+
     contender = Contender { separator: request.wants, rank: (request.depth, request.rule) }
     contest.admit(contender, contest.standing.size, meetings)
   }
 
-  while contest.combine_first_pair(meetings) { decreases contest.standing.size }
+  while contest.combine_first_pair(meetings) {
+    invariant contest.is_sound(meetings) and requests.is_empty() == contest.standing.is_empty()
+    invariant every s: Separator {
+      contest.tally(s) == requests.count(request => request.wants == s)
+    }
+
+    decreases contest.standing.size
+  }
 
   contest.finish()
 }
@@ -62,6 +79,12 @@ fn Contest.admit<Separator: Owned + Key + Copy>(
   meetings: Table<Separator>,
 ) {
   require at <= @standing.size
+
+  claim 1 <= @standing.size <= old @standing.size + 1
+  claim if (old self).is_sound(meetings) { @is_sound(meetings) }
+  claim every s: Separator {
+    @tally(s) == (old self).tally(s) + one_if(old newcomer.separator == s)
+  }
 
   separator = newcomer.separator
   if @standing.first_where(other => meetings.absorbs(other.separator, separator)) is some(strong) {
@@ -77,7 +100,21 @@ fn Contest.admit<Separator: Owned + Key + Copy>(
     return
   }
 
-  for other in @standing {
+  for seen, other in @standing {
+    invariant if (old self).is_sound(meetings) {
+      every step in @steps { step.is_allowed(meetings) }
+    }
+
+    invariant every s: Separator {
+      @steps.sum(step => step.uses_up(s))
+        == (old @steps).sum(step => step.uses_up(s))
+          + if meetings.absorbs(separator, s) {
+            @standing[..seen].count(each => each.separator == s)
+          } else {
+            0
+          }
+    }
+
     if meetings.absorbs(separator, other.separator) {
       @steps.push(:absorbs(separator, other.separator))
     }
@@ -93,6 +130,11 @@ fn Contest.combine_first_pair<Separator: Owned + Key + Copy>(
   edit self,
   meetings: Table<Separator>,
 ) -> Bool {
+  claim result or @is_at_rest(meetings)
+  claim if result { 1 <= @standing.size < old @standing.size } else { identical(self, old self) }
+  claim if (old self).is_sound(meetings) { @is_sound(meetings) }
+  claim every s: Separator { @tally(s) == (old self).tally(s) }
+
   for i in 0..@standing.size {
     for j in i + 1..@standing.size {
       into = meetings.combination(@standing[i].separator, @standing[j].separator) else continue
@@ -108,15 +150,100 @@ fn Contest.combine_first_pair<Separator: Owned + Key + Copy>(
 }
 
 // Chooses by rank among those that the table has nothing more to say about.
-fn Contest.finish<Separator: Owned + Copy>(take self) -> Verdict<Separator>? {
+fn Contest.finish<Separator: Owned + Key + Copy>(take self) -> Verdict<Separator>? {
+  claim (result is none) == (old @standing).is_empty()
+  claim if result is some(verdict) {
+    every meetings: Table<Separator> {
+      if (old self).is_sound(meetings) and (old self).is_at_rest(meetings) {
+        every step in verdict.steps { step.is_allowed(meetings) }
+      }
+    }
+  }
+
+  claim if result is some(verdict) {
+    every s: Separator {
+      (old self).tally(s)
+        == verdict.steps.sum(step => step.uses_up(s)) + one_if(verdict.separator == s)
+    }
+  }
+
   Contest { standing, steps } = take self
   best = try standing.find_min_by(contender => contender.rank)
   var verdict = Verdict { separator: standing[best].separator, steps }
   for at, loser in standing {
+    invariant verdict.separator == standing[best].separator
+    invariant every s: Separator {
+      verdict.steps.sum(step => step.uses_up(s)) + one_if(at > best and verdict.separator == s)
+        == (old @steps).sum(step => step.uses_up(s))
+          + standing[..at].count(each => each.separator == s)
+    }
+
     if at != best {
       verdict.steps.push(:overrules(verdict.separator, loser.separator))
     }
   }
 
   verdict
+}
+
+// The claims are written in terms of these definitions, which are never compiled.
+
+// The table allows each step, and together they use up all that was requested, except for `winner`.
+// So no request goes missing, and no separator comes from nowhere.
+pub spec fn explains<Kind: Owned, Separator: Owned + Key + Copy>(
+  steps: [Step<Separator>],
+  requests: [Request<Kind, Separator>],
+  winner: Separator,
+  meetings: Table<Separator>,
+) -> Bool {
+  (every step in steps { step.is_allowed(meetings) }) and every s: Separator {
+    requests.count(request => request.wants == s)
+      == steps.sum(step => step.uses_up(s)) + one_if(winner == s)
+  }
+}
+
+spec fn Step.is_allowed<Separator: Owned + Key + Copy>(self, meetings: Table<Separator>) -> Bool {
+  match self {
+    :absorbs(kept, dropped) => meetings.absorbs(kept, dropped)
+    :repeats(separator) => meetings.combination(separator, separator) is none
+    :combines(first, second, into) =>
+      meetings.combination(first, second) is some(listed) and listed == into
+    :overrules(kept, dropped) => meetings.combination(kept, dropped) is none
+      and not (meetings.absorbs(kept, dropped) or meetings.absorbs(dropped, kept))
+  }
+}
+
+// How many of one separator the step takes, less how many it gives.
+spec fn Step.uses_up<Separator: Owned + Key>(self, s: Separator) -> Int {
+  match self {
+    :absorbs(_, dropped) | :repeats(dropped) | :overrules(_, dropped) => one_if(dropped == s)
+    :combines(first, second, into) => one_if(first == s) + one_if(second == s) - one_if(into == s)
+  }
+}
+
+// How many of one separator are standing or used up.
+spec fn Contest.tally<Separator: Owned + Key>(self, s: Separator) -> Int {
+  @standing.count(each => each.separator == s) + @steps.sum(step => step.uses_up(s))
+}
+
+spec fn Contest.is_sound<Separator: Owned + Key + Copy>(self, meetings: Table<Separator>) -> Bool {
+  (every step in @steps { step.is_allowed(meetings) }) and every a in @standing {
+    every b in @standing { not meetings.absorbs(a.separator, b.separator) }
+  }
+}
+
+// No two that are standing combine.
+spec fn Contest.is_at_rest<Separator: Owned + Key + Copy>(
+  self,
+  meetings: Table<Separator>,
+) -> Bool {
+  every i in 0..@standing.size {
+    every j in i + 1..@standing.size {
+      meetings.combination(@standing[i].separator, @standing[j].separator) is none
+    }
+  }
+}
+
+spec fn one_if(condition: Bool) -> Int {
+  if condition { 1 } else { 0 }
 }

@@ -55,6 +55,8 @@ pub fn requests_at<Kind: Owned + Copy + Equal, Separator: Owned + Copy>(
   boundary: Boundary<Kind>,
   rules: [Rule<Kind, Separator>],
 ) -> List<Request<Kind, Separator>> {
+  claim every request in result { request.is_from(rules, at_end: boundary.is_end()) }
+
   var requests = List<Request<Kind, Separator>>()
   for depth in reverse boundary.shared..boundary.left.size {
     add_requests(edit requests, boundary, rules, :left, depth)
@@ -77,6 +79,10 @@ fn add_requests<Kind: Owned + Copy + Equal, Separator: Owned + Copy>(
   side: Side,
   depth: Size,
 ) {
+  claim if every request in old requests { request.is_from(rules, at_end: boundary.is_end()) } {
+    every request in requests { request.is_from(rules, at_end: boundary.is_end()) }
+  }
+
   groups = if side == :right { boundary.right[..depth] } else { boundary.left[..depth] }
   for index, rule in rules {
     if rule.names(boundary, side, depth) and rule.reaches(boundary, depth) and rule.fits(groups) {
@@ -121,4 +127,17 @@ fn Rule.fits<Kind: Owned + Equal, Separator: Owned>(self, groups: [Kind]) -> Boo
   if @parent is some(kind) and not groups.last_items(1).has(kind) { return false }
   if @inside is some(kind) and not groups.has(kind) { return false }
   true
+}
+
+// Whether the request repeats the rule that it names, and that rule may ask at an end if this is
+// one.
+pub spec fn Request.is_from<Kind: Owned, Separator: Owned>(
+  self,
+  rules: [Rule<Kind, Separator>],
+  at_end: Bool,
+) -> Bool {
+  rules.get(@rule) is some(rule)
+    and identical(@place, rule.place)
+    and identical(@wants, rule.wants)
+    and (not at_end or rule.reach == :ends)
 }

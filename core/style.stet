@@ -1,6 +1,6 @@
 // Walks through a tree, and puts a separator at each boundary where a rule asks for one.
 
-import ./contest { Step, settle }
+import ./contest { Step, explains, settle }
 import ./meetings { Contradiction, Entry, Table }
 import ./rules { Boundary, Request, Rule, requests_at }
 import ./tree { Content, Mark, Node, flatten, item_in, items_of }
@@ -41,6 +41,7 @@ pub fn Style.arrange<Kind: Owned + Copy + Equal, Separator: Owned + Key + Copy, 
 ) -> List<Piece<Kind, Value, Separator>> {
   claim identical(result.flat_map(piece => item_of(piece)), nodes.flat_map(node => items_of(node)))
   claim has_no_double(result)
+  claim every at, piece in result { @justifies(piece, at_end: at == 0 or at == result.size - 1) }
 
   @separate(flatten(nodes))
 }
@@ -51,12 +52,15 @@ fn Style.separate<Kind: Owned + Copy + Equal, Separator: Owned + Key + Copy, Val
 ) -> List<Piece<Kind, Value, Separator>> {
   claim identical(result.flat_map(piece => item_of(piece)), marks.flat_map(mark => item_in(mark)))
   claim has_no_double(result)
+  claim every at, piece in result { @justifies(piece, at_end: at == 0 or at == result.size - 1) }
 
   var pieces = List<Piece<Kind, Value, Separator>>()
 
   // `left` leads down to the last item, and `right` has the groups that are open now.
   var left = List<Kind>(), right = List<Kind>(), shared: Size = 0
   for at, mark in marks {
+    invariant pieces.size > 0 or left.size == 0
+    invariant every index, piece in pieces { @justifies(piece, at_end: index == 0) }
     invariant shared <= left.size and shared <= right.size
     invariant identical(
       pieces.flat_map(piece => item_of(piece)),
@@ -110,4 +114,16 @@ spec fn has_no_double<Kind: Owned, Value: Owned, Separator: Owned>(
   pieces: [Piece<Kind, Value, Separator>],
 ) -> Bool {
   every i in 1..pieces.size { pieces[i - 1] is :item(_, _) or pieces[i] is :item(_, _) }
+}
+
+// If the piece is a separator, some rules asked for one, and its reason leads from those to it.
+spec fn Style.justifies<Kind: Owned, Separator: Owned + Key + Copy, Value: Owned>(
+  self,
+  piece: Piece<Kind, Value, Separator>,
+  at_end: Bool,
+) -> Bool {
+  :separator(separator, reason) = piece else return true
+  reason.requests.size > 0
+    and (every request in reason.requests { request.is_from(@rules, at_end) })
+    and explains(reason.steps, reason.requests, separator, @meetings)
 }
