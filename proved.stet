@@ -47,7 +47,6 @@ proof fn marks_stay(before: [Tree], after: [Tree], path: [Int]) {
   split_marks(after, at)
   if path.size == 1 {
     empty_has_no_marks(after[at])
-    flat_map_join(after[..at], after[at + 1..], node => marks_of(node))
   } else {
     split_marks(before, at)
     prove identical(before[..at], after[..at]) and identical(before[at + 1..], after[at + 1..])

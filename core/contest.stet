@@ -50,9 +50,6 @@ pub fn settle<Kind: Owned, Separator: Owned + Key + Copy>(
   var contest = Contest<Separator> {}
   for at, request in requests {
     invariant contest.is_sound(meetings) and (at == 0) == contest.standing.is_empty()
-    invariant every s: Separator {
-      contest.tally(s) == requests[..at].count(earlier => earlier.wants == s)
-    }
 
     contender = Contender { separator: request.wants, rank: (request.depth, request.rule) }
     contest.admit(contender, contest.standing.size, meetings)
@@ -171,7 +168,6 @@ fn Contest.finish<Separator: Owned + Key + Copy>(take self) -> Verdict<Separator
   best = try standing.find_min_by(contender => contender.rank)
   var verdict = Verdict { separator: standing[best].separator, steps }
   for at, loser in standing {
-    invariant verdict.separator == standing[best].separator
     invariant every s: Separator {
       verdict.steps.sum(step => step.uses_up(s)) + one_if(at > best and verdict.separator == s)
         == (old @steps).sum(step => step.uses_up(s))

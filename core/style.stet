@@ -61,7 +61,6 @@ fn Style.separate<Kind: Owned + Copy + Equal, Separator: Owned + Key + Copy, Val
   for at, mark in marks {
     invariant pieces.size > 0 or left.size == 0
     invariant every index, piece in pieces { @justifies(piece, at_end: index == 0) }
-    invariant shared <= left.size and shared <= right.size
     invariant identical(
       pieces.flat_map(piece => item_of(piece)),
       marks[..at].flat_map(mark => item_in(mark)),

@@ -43,9 +43,7 @@ fn add_marks<Kind: Owned + Copy, Value: Owned + Copy + Content>(
 ) {
   claim identical(marks, old marks + nodes.flat_map(node => marks_of(node)))
 
-  for at, node in nodes {
-    invariant identical(marks, old marks + nodes[..at].flat_map(node => marks_of(node)))
-
+  for node in nodes {
     match node {
       :item(kind, value) => if value is some(content) and content.has_content() {
         marks.push(:item(kind, content))
