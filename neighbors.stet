@@ -5,6 +5,8 @@
 
 pub module
 
+must only panic explicitly
+
 import ./core/contest
 import ./core/meetings
 import ./core/rules

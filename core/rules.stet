@@ -72,6 +72,15 @@ pub fn requests_at<Kind: Owned + Copy + Equal, Separator: Owned + Copy>(
 
 type Side = left | both | right
 
+// Whether something at this depth touches that side of the boundary.
+fn Boundary.has_level(self, side: Side, depth: Size) -> Bool {
+  match side {
+    :left => @shared <= depth < @left.size
+    :both => depth == @shared
+    :right => @shared <= depth < @right.size
+  }
+}
+
 fn add_requests<Kind: Owned + Copy + Equal, Separator: Owned + Copy>(
   edit requests: List<Request<Kind, Separator>>,
   boundary: Boundary<Kind>,
@@ -79,6 +88,8 @@ fn add_requests<Kind: Owned + Copy + Equal, Separator: Owned + Copy>(
   side: Side,
   depth: Size,
 ) {
+  require boundary.has_level(side, depth)
+
   claim if every request in old requests { request.is_from(rules, at_end: boundary.is_end()) } {
     every request in requests { request.is_from(rules, at_end: boundary.is_end()) }
   }
@@ -98,6 +109,8 @@ fn Rule.names<Kind: Owned + Equal, Separator: Owned>(
   side: Side,
   depth: Size,
 ) -> Bool {
+  require boundary.has_level(side, depth)
+
   match @place {
     :after(kind) => side == :left and boundary.left[depth] == kind
     :before(kind) => side == :right and boundary.right[depth] == kind
