@@ -16,3 +16,13 @@
 5. A boundary has a separator exactly when one of my rules asks for one there.
 6. A separator is one that a rule asked for there, or one that my table made from those.
 7. A reason is true: it names my rules, and each of its steps is one that my table allows.
+
+## Other rules
+- Text that isn't blank comes out as it went in, with any spaces around it.
+- An item's own text is never looked at for punctuation. A title that ends in "?" needs a kind of its
+  own if no period should follow it.
+- A rule between two kinds makes one request at a boundary, however many nested pairs match there.
+- A repeated or combined separator keeps the earliest position and the best rank of its parts. One
+  that absorbs another gains nothing from it.
+- A table may repeat an entry, or say that a separator absorbs itself. Neither changes anything,
+  though a separator can't both absorb and combine with itself.
