@@ -1,9 +1,11 @@
 // Tries the package, as a user sees it, on drawn trees, rules and tables.
 
-import neighbors { Entry, Reason, Style }
+import neighbors { Entry, Reason, Rule, Style }
 import random { Rng }
 import ./model { Survey }
-import ./samples { Kind, Sign, Tree, draw_entries, draw_rules, draw_tree, draw_trees }
+import ./samples {
+  Kind, Sign, Tree, draw_deep_trees, draw_entries, draw_rules, draw_tree, draw_trees,
+}
 
 fn draw_sound_entries(edit rng: Rng) -> List<Entry<Sign>> {
   var entries = draw_entries(edit rng)
@@ -29,21 +31,43 @@ test "the items, requests and separators are the model's, and each reason is tru
   for _ in 0..10 {
     (rules, entries, nodes) =
       (draw_rules(edit rng), draw_sound_entries(edit rng), draw_trees(edit rng))
-    survey = Survey(nodes)
-    var pieces = Style.new(rules, entries).arrange(nodes).reversed()
-    for gap in 0..=survey.items.size {
-      requests = survey.requests(rules, gap)
-      if model.winner(requests, entries) is some(expected) {
-        some(:separator(separator, reason)) = pieces.pop() else panic("a separator is missing")
-        expect separator == expected and reason.requests == requests
-        expect replay(reason, entries) == [separator]
-      }
+    expect_as_modeled(rules, entries, nodes)
+  }
+}
 
-      if survey.items.get(gap) is some((kind, value)) { expect pieces.pop() == :item(kind, value) }
+test "they're the model's with hundreds of rules" (seed: u64) {
+  var rng = random.new(seed)
+  rules = draw_rules(edit rng, count: 300)
+  expect_as_modeled(rules, draw_sound_entries(edit rng), [draw_tree(edit rng, 2)])
+}
+
+test "they're the model's under dozens of groups" (seed: u64) {
+  var rng = random.new(seed)
+  rules = draw_rules(edit rng, levels: 40)
+  expect_as_modeled(rules, draw_sound_entries(edit rng), draw_deep_trees(edit rng, runs: 4))
+}
+
+test "they're the model's for hundreds of items" (seed: u64) {
+  var rng = random.new(seed)
+  nodes = List.filled_by(rng.below(400), _ => draw_tree(edit rng, 2))
+  expect_as_modeled(draw_rules(edit rng), draw_sound_entries(edit rng), nodes)
+}
+
+fn expect_as_modeled(rules: [Rule<Kind, Sign>], entries: [Entry<Sign>], nodes: [Tree]) {
+  survey = Survey(nodes)
+  var pieces = Style.new(rules, entries).arrange(nodes).reversed()
+  for gap in 0..=survey.items.size {
+    requests = survey.requests(rules, gap)
+    if model.winner(requests, entries) is some(expected) {
+      some(:separator(separator, reason)) = pieces.pop() else panic("a separator is missing")
+      expect separator == expected and reason.requests == requests
+      expect replay(reason, entries) == [separator]
     }
 
-    expect pieces.is_empty()
+    if survey.items.get(gap) is some((kind, value)) { expect pieces.pop() == :item(kind, value) }
   }
+
+  expect pieces.is_empty()
 }
 
 // Takes a reason's steps on its requests, checks each against the table, and returns what's left.

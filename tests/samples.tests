@@ -24,8 +24,22 @@ pub fn draw_trees(edit rng: Rng) -> List<Tree> {
   List.filled_by(rng.below(5), _ => draw_tree(edit rng, 4))
 }
 
-pub fn draw_rules(edit rng: Rng) -> List<Rule<Kind, Sign>> {
-  List.filled_by(rng.below(16), _ => {
+// Wraps small trees in long runs of groups. A run is all of one kind, so that the nearest group of
+// another kind is often far out.
+pub fn draw_deep_trees(edit rng: Rng, runs: Size) -> List<Tree> {
+  var nodes = List.filled_by(3, _ => draw_tree(edit rng, 2))
+  for _ in 0..runs {
+    kind = pick(edit rng, Kind.all)
+    for _ in 0..rng.below(20) { nodes = [:group(kind, take nodes)] }
+    nodes.insert(rng.below(2), draw_tree(edit rng, 2))
+  }
+
+  nodes
+}
+
+// There are fewer than `count` rules, and one that asks for a depth asks for less than `levels`.
+pub fn draw_rules(edit rng: Rng, count: Size = 16, levels: Size = 4) -> List<Rule<Kind, Sign>> {
+  List.filled_by(rng.below(count), _ => {
     (first, second) = (pick(edit rng, Kind.all), pick(edit rng, Kind.all))
     places: List<Place<Kind>> = [
       :before(first),
@@ -38,7 +52,7 @@ pub fn draw_rules(edit rng: Rng) -> List<Rule<Kind, Sign>> {
       wants: pick(edit rng, Sign.all),
       parent: if rng.below(5) == 0 { pick(edit rng, Kind.all) } else { none },
       inside: if rng.below(5) == 0 { pick(edit rng, Kind.all) } else { none },
-      depth: if rng.below(5) == 0 { rng.below(4) } else { none },
+      depth: if rng.below(5) == 0 { rng.below(levels) } else { none },
       reach: pick(edit rng, Reach.all),
     }
   })
