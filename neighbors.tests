@@ -1,3 +1,5 @@
+import random
+
 type Field = citation | author | title | source | journal | volume | year
 
 fn citation_style() -> Style<Field, Text> {
@@ -104,4 +106,20 @@ test "a reason can be printed for a person to read" {
       "'.' and '(' combine into '. ('",
       "'. (' overrules '/', as the table has no entry for them",
     ].join("; ")
+}
+
+test "every entry of a long table counts, in whatever order they're listed" (seed: u64) {
+  // Each number below 100 absorbs the one before it, and combines with its own negative.
+  var entries = List<Entry<Int>>()
+  for n in 1..100 {
+    entries.push(:absorbs(n, n - 1))
+    entries.push(:combines(n, -n, 1000 + n))
+  }
+
+  var rng = random.new(seed)
+  rng.shuffle(edit entries)
+  n = 1 + rng.below(99)
+  rules = [0, -n, n].map(wants => Rule<Field, Int> { place: :between_any, wants })
+  pieces = Style.new(rules, entries).arrange([citation(["Ada"], "Tides", "", "", "")])
+  expect join(pieces) == "Ada{1000 + n}Tides"
 }

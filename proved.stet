@@ -1,5 +1,7 @@
 // This file is only here for its proofs, and the package's users can't import it.
 
+import ./core/meetings { Entry }
+import ./core/rules { Rule }
 import ./core/style { Piece, Style }
 import ./core/tree { Node, is_empty, marks_of }
 
@@ -82,4 +84,8 @@ proof fn empty_has_no_marks(node: Tree) {
 // Generic code is proved for the types that it's called with.
 pub fn arrange(style: Style<Int, Text>, nodes: [Tree]) -> List<Piece<Int, Text, Text>> {
   style.arrange(nodes)
+}
+
+pub fn new_style(take rules: List<Rule<Int, Text>>, entries: [Entry<Text>]) -> Style<Int, Text> {
+  Style.new(rules, entries)
 }

@@ -1,5 +1,7 @@
 // The user's table of what happens when two separators meet.
 
+part lemmas/meetings
+
 // `absorbs(a, b)` drops b wherever it meets a, in either order, along with all that b absorbs.
 // `combines(a, b, c)` turns a and then b into c. It covers b and then a too, unless that order has
 // an entry of its own.
@@ -35,20 +37,37 @@ pub type Table<Separator: Owned + Key> {
 
 pub fn Table.new<Separator: Owned + Key + Copy>(entries: [Entry<Separator>]) -> Table<Separator>
     fails Contradiction {
+  claim fails == entries.any(entry => entry.clashes(entries))
+  claim if fails Contradiction { entry, .. } {
+    entry < entries.size and entries[entry].clashes(entries)
+  }
+
+  claim if succeeds { result.follows(entries) and result.is_ordered() }
+
   var built = Table<Separator> { weaker: Map(), combinations: Map() }
   for index, entry in entries {
+    invariant built.lists_absorptions(entries[..index]) and built.combinations.size == 0
+
+    proof leads_is_transitive(entries[..index])
+    proof built.absorption_clashes(entries, index)
     :absorbs(strong, weak) = entry else continue
     built.add_absorption(strong, weak) catch clash { fail Contradiction { entry: index, clash } }
   }
 
   // These come second, so that each is checked against every absorption.
+  spec weaker = built.weaker
   for index, entry in entries {
+    invariant identical(built.weaker, weaker) and built.lists_absorptions(entries)
+    invariant built.lists_combinations(entries[..index])
+
+    proof built.combination_clashes(entries, index)
     :combines(first, second, into) = entry else continue
     built.add_combination(first, second, into) catch clash {
       fail Contradiction { entry: index, clash }
     }
   }
 
+  proof built.is_complete(entries)
   built
 }
 
@@ -57,12 +76,41 @@ fn Table.add_absorption<Separator: Owned + Key + Copy>(
   strong: Separator,
   weak: Separator,
 ) fails Clash {
+  claim fails == (old self).absorbs(weak, strong)
+  claim identical(@combinations, old @combinations)
+  claim if succeeds {
+    every a: Separator, b: Separator {
+      @lists_as_weaker(a, b)
+        == ((old self).lists_as_weaker(a, b)
+          or ((a == strong or (old self).lists_as_weaker(a, strong))
+            and (b == weak or (old self).lists_as_weaker(weak, b))))
+    }
+  }
+
   if @absorbs(weak, strong) { fail :absorb_each_other }
 
   var gained = Set.of([weak])
   if @weaker.get(weak) is some(weakest) { gained.add_all(weakest) }
   _ = @weaker.get_or_insert(strong, Set())
+  prove every b: Separator {
+    gained.has(b) == (b == weak or (old self).lists_as_weaker(weak, b))
+  }
+
+  prove every a: Separator, b: Separator {
+    @lists_as_weaker(a, b) == (old self).lists_as_weaker(a, b)
+  }
+
+  spec before = self
   for separator, edit absorbed in @weaker {
+    invariant every a: Separator { @weaker.has(a) == before.weaker.has(a) }
+    invariant every a: Separator, b: Separator {
+      @lists_as_weaker(a, b)
+        == (before.lists_as_weaker(a, b)
+          or (not _rest.has(a)
+            and (a == strong or before.lists_as_weaker(a, strong))
+            and gained.has(b)))
+    }
+
     if separator == strong or absorbed.has(strong) { absorbed.add_all(gained) }
   }
 }
@@ -73,6 +121,17 @@ fn Table.add_combination<Separator: Owned + Key + Copy>(
   second: Separator,
   into: Separator,
 ) fails Clash {
+  claim fails == (old self).refuses(first, second, into)
+  claim identical(@weaker, old @weaker)
+  claim if succeeds {
+    every a: Separator, b: Separator {
+      identical(
+        @in_order(a, b),
+        if a == first and b == second { into } else { (old self).in_order(a, b) },
+      )
+    }
+  }
+
   if @lists_as_weaker(first, second) or @lists_as_weaker(second, first) { fail :absorb_and_combine }
   if @in_order(first, second) is some(other) and other != into { fail :combine_two_ways }
   @combinations.get_or_insert(first, Map()).put(second, into)
@@ -97,4 +156,82 @@ fn Table.in_order(self, first: Separator, second: Separator) -> read Separator? 
   from self
 
   (try @combinations.get(first)).get(second)
+}
+
+// The claims are written in terms of these definitions, which are never compiled.
+
+// The table says all that the entries do, and nothing else.
+pub spec fn Table.follows<Separator: Owned + Key + Copy>(
+  self,
+  entries: [Entry<Separator>],
+) -> Bool {
+  opaque
+
+  (every a: Separator, b: Separator { @absorbs(a, b) == (a != b and is_chained(entries, a, b)) })
+    and every a: Separator, b: Separator, into: Separator {
+      (@combination(a, b) is some(made) and made == into) == makes(entries, a, b, into)
+    }
+}
+
+// Whether obeying this entry would break another of the entries.
+pub spec fn Entry.clashes<Separator: Owned + Key + Copy>(
+  self,
+  entries: [Entry<Separator>],
+) -> Bool {
+  opaque
+
+  match self {
+    :absorbs(strong, weak) => strong != weak and is_chained(entries, weak, strong)
+    :combines(a, b, into) => is_chained(entries, a, b)
+      or is_chained(entries, b, a)
+      or any other: Separator { other != into and entries.has(:combines(a, b, other)) }
+  }
+}
+
+// Whether the entries say that a absorbs b, directly or through others.
+spec fn is_chained<Separator: Owned + Key + Copy>(
+  entries: [Entry<Separator>],
+  a: Separator,
+  b: Separator,
+) -> Bool {
+  opaque
+
+  any chain: Chain<Separator> { chain.joins(entries, a, b) }
+}
+
+spec data Chain<Separator: Owned> { links: List<Separator> }
+
+spec fn Chain.joins<Separator: Owned + Key + Copy>(
+  self,
+  entries: [Entry<Separator>],
+  a: Separator,
+  b: Separator,
+) -> Bool {
+  @links.size >= 2
+    and @links[0] == a
+    and @links[@links.size - 1] == b
+    and every i in 1..@links.size { entries.has(:absorbs(@links[i - 1], @links[i])) }
+}
+
+// Whether a and then b make `into`, by an entry for that order, or else by one for the other.
+spec fn makes<Separator: Owned + Key + Copy>(
+  entries: [Entry<Separator>],
+  a: Separator,
+  b: Separator,
+  into: Separator,
+) -> Bool {
+  if entries.any(entry => entry is :combines(first, second, _) and first == a and second == b) {
+    entries.has(:combines(a, b, into))
+  } else {
+    entries.has(:combines(b, a, into))
+  }
+}
+
+// What a separator absorbs, those that absorb it do too. So no two absorb each other.
+pub spec fn Table.is_ordered<Separator: Owned + Key + Copy>(self) -> Bool {
+  opaque
+
+  every a: Separator, b: Separator, c: Separator {
+    if @absorbs(a, b) and @absorbs(b, c) { @absorbs(a, c) }
+  }
 }

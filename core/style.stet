@@ -31,6 +31,11 @@ pub fn Style.new<Kind: Owned, Separator: Owned + Key + Copy>(
   take rules: List<Rule<Kind, Separator>>,
   entries: [Entry<Separator>] = [],
 ) -> Style<Kind, Separator> fails Contradiction {
+  claim fails == entries.any(entry => entry.clashes(entries))
+  claim if succeeds {
+    identical(result.rules, old rules) and result.meetings.follows(entries)
+  }
+
   Style { rules, meetings: Table.new(entries) }
 }
 
