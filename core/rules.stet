@@ -1,5 +1,7 @@
 // Rules, and the requests that they make at one boundary.
 
+part lemmas/rules
+
 // Where a rule wants its separator. A kind may be an item's or a group's.
 pub type Place<Kind: Owned> = before(Kind) | after(Kind) | between(Kind, Kind) | between_any
 
@@ -56,14 +58,22 @@ pub fn requests_at<Kind: Owned + Copy + Equal, Separator: Owned + Copy>(
   rules: [Rule<Kind, Separator>],
 ) -> List<Request<Kind, Separator>> {
   claim every request in result { request.is_from(rules, at_end: boundary.is_end()) }
+  claim asks_in(result) == asks_at(boundary.gap(), rules)
 
   var requests = List<Request<Kind, Separator>>()
   for depth in reverse boundary.shared..boundary.left.size {
+    invariant asks_in(requests) == asks_after(boundary.gap(), rules, depth)
+
     add_requests(edit requests, boundary, rules, :left, depth)
   }
 
   add_requests(edit requests, boundary, rules, :both, boundary.shared)
   for depth in boundary.shared..boundary.right.size {
+    invariant asks_in(requests)
+      == asks_after(boundary.gap(), rules, boundary.shared)
+        + asks_of(boundary.gap(), rules, :both, boundary.shared)
+        + asks_before(boundary.gap(), rules, depth)
+
     add_requests(edit requests, boundary, rules, :right, depth)
   }
 
@@ -94,8 +104,14 @@ fn add_requests<Kind: Owned + Copy + Equal, Separator: Owned + Copy>(
     every request in requests { request.is_from(rules, at_end: boundary.is_end()) }
   }
 
+  claim asks_in(requests) == asks_in(old requests) + asks_of(boundary.gap(), rules, side, depth)
+
   groups = if side == :right { boundary.right[..depth] } else { boundary.left[..depth] }
   for index, rule in rules {
+    invariant asks_in(requests)
+      == asks_in(old requests) + asks_of(boundary.gap(), rules[..index], side, depth)
+
+    proof rule.matches_as_defined(boundary, side, depth)
     if rule.names(boundary, side, depth) and rule.reaches(boundary, depth) and rule.fits(groups) {
       requests.push(Request { rule: index, place: rule.place, wants: rule.wants, depth })
     }
@@ -140,6 +156,132 @@ fn Rule.fits<Kind: Owned + Equal, Separator: Owned>(self, groups: [Kind]) -> Boo
   if @parent is some(kind) and not groups.last_items(1).has(kind) { return false }
   if @inside is some(kind) and not groups.has(kind) { return false }
   true
+}
+
+// The claims are written in terms of these definitions, which are never compiled. They follow the
+// tables in README.md, and call none of the code above.
+
+// A Boundary, as a proof sees it.
+pub spec data Gap<Kind: Owned> { left: List<Kind>, right: List<Kind>, shared: Int }
+
+pub spec fn Boundary.gap<Kind: Owned + Copy>(self) -> Gap<Kind> {
+  Gap { left: @left, right: @right, shared: @shared }
+}
+
+// A request, by the index of its rule and its depth.
+pub spec data Ask { rule: Int, depth: Int }
+
+pub spec fn asks_in<Kind: Owned, Separator: Owned>(requests: [Request<Kind, Separator>]) -> [Ask] {
+  requests.map(request => Ask { rule: request.rule, depth: request.depth })
+}
+
+// All that the rules ask for at a gap, in reading order.
+pub spec fn asks_at<Kind: Owned + Copy + Equal, Separator: Owned + Copy>(
+  gap: Gap<Kind>,
+  rules: [Rule<Kind, Separator>],
+) -> [Ask] {
+  opaque
+
+  asks_after(gap, rules, gap.shared)
+    + asks_of(gap, rules, :both, gap.shared)
+    + asks_before(gap, rules, gap.right.size)
+}
+
+// After what ends at the gap, from the item out to `depth`.
+spec fn asks_after<Kind: Owned + Copy + Equal, Separator: Owned + Copy>(
+  gap: Gap<Kind>,
+  rules: [Rule<Kind, Separator>],
+  depth: Int,
+) -> [Ask] {
+  decreases gap.left.size - depth
+
+  if depth >= gap.left.size { return [] }
+  asks_after(gap, rules, depth + 1) + asks_of(gap, rules, :left, depth)
+}
+
+// Before what starts at the gap, from the outside in, and stopping short of `depth`.
+spec fn asks_before<Kind: Owned + Copy + Equal, Separator: Owned + Copy>(
+  gap: Gap<Kind>,
+  rules: [Rule<Kind, Separator>],
+  depth: Int,
+) -> [Ask] {
+  decreases depth - gap.shared
+
+  if depth <= gap.shared { return [] }
+  asks_before(gap, rules, depth - 1) + asks_of(gap, rules, :right, depth - 1)
+}
+
+// On one side and at one depth, in the order of the rules.
+spec fn asks_of<Kind: Owned + Copy + Equal, Separator: Owned + Copy>(
+  gap: Gap<Kind>,
+  rules: [Rule<Kind, Separator>],
+  side: Side,
+  depth: Int,
+) -> [Ask] {
+  last = rules.last() else return []
+  earlier = asks_of(gap, rules[..rules.size - 1], side, depth)
+  if last.side() == side and last.asks(gap, depth) {
+    earlier + [Ask { rule: rules.size - 1, depth }]
+  } else {
+    earlier
+  }
+}
+
+spec fn Rule.side(self) -> Side {
+  match @place {
+    :after(_) => :left
+    :between(_, _) | :between_any => :both
+    :before(_) => :right
+  }
+}
+
+// Whether the rule asks at this gap, for something that has `depth` groups around it.
+spec fn Rule.asks<Kind: Owned + Copy + Equal, Separator: Owned>(
+  self,
+  gap: Gap<Kind>,
+  depth: Int,
+) -> Bool {
+  is_between_two = gap.left.size > 0 and gap.right.size > 0 and depth == gap.shared
+  match @place {
+    :after(kind) => @finds(kind, gap, gap.left, depth) and @allows(gap.left, depth)
+    :before(kind) => @finds(kind, gap, gap.right, depth) and @allows(gap.right, depth)
+    :between(first, second) => is_between_two
+      and (any level in 0..gap.left.size { @finds(first, gap, gap.left, level) })
+      and (any level in 0..gap.right.size { @finds(second, gap, gap.right, level) })
+      and @allows(gap.left, depth)
+    :between_any => is_between_two and @allows(gap.left, depth)
+  }
+}
+
+// Whether what's at this depth of `path` is of that kind, touches the gap, and is within reach.
+spec fn Rule.finds<Kind: Owned + Copy + Equal, Separator: Owned>(
+  self,
+  kind: Kind,
+  gap: Gap<Kind>,
+  path: [Kind],
+  depth: Int,
+) -> Bool {
+  is_inner = gap.left.size > 0 and gap.right.size > 0
+  0 <= gap.shared <= depth < path.size
+    and path[depth] == kind
+    and (is_inner or @reach == :ends)
+    and (depth == gap.shared or @reach != :siblings)
+}
+
+// Whether `parent`, `inside` and `depth` hold of the first groups of `path`.
+spec fn Rule.allows<Kind: Owned + Copy + Equal, Separator: Owned>(
+  self,
+  path: [Kind],
+  groups: Int,
+) -> Bool {
+  0 <= groups <= path.size
+    and (if @depth is some(wanted) { groups == wanted } else { true })
+    and (if @parent is some(kind) { groups > 0 and path[groups - 1] == kind } else { true })
+    and (if @inside is some(kind) {
+      any level in 0..groups { path[level] == kind }
+    } else {
+      true
+    })
 }
 
 // Whether the request repeats the rule that it names, and that rule may ask at an end if this is

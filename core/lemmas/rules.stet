@@ -1,0 +1,90 @@
+// Why the code finds just the requests that `Rule.asks` defines.
+
+part of rules
+
+proof fn Rule.matches_as_defined<Kind: Owned + Copy + Equal, Separator: Owned>(
+  self,
+  boundary: Boundary<Kind>,
+  side: Side,
+  depth: Size,
+) {
+  require boundary.has_level(side, depth)
+
+  spec path = if side == :right { boundary.right } else { boundary.left }
+  claim (@names(boundary, side, depth) and @reaches(boundary, depth) and @fits(path[..depth]))
+    == (@side() == side and @asks(boundary.gap(), depth))
+
+  prove @fits(path[..depth]) == @allows(path, depth)
+}
+
+// A gap has one request for each rule and depth at which that rule asks, and no others.
+pub proof fn asks_are_exact<Kind: Owned + Copy + Equal, Separator: Owned + Copy>(
+  gap: Gap<Kind>,
+  rules: [Rule<Kind, Separator>],
+  ask: Ask,
+) {
+  claim asks_at(gap, rules).count_of(ask)
+    == if rules.get(ask.rule) is some(rule) and rule.asks(gap, ask.depth) { 1 } else { 0 }
+
+  count_after(gap, rules, ask, gap.shared)
+  count_at_level(gap, rules, ask, :both, gap.shared)
+  count_before(gap, rules, ask, gap.right.size)
+}
+
+spec fn is_asked<Kind: Owned + Copy + Equal, Separator: Owned + Copy>(
+  gap: Gap<Kind>,
+  rules: [Rule<Kind, Separator>],
+  ask: Ask,
+  side: Side,
+) -> Bool {
+  rules.get(ask.rule) is some(rule) and rule.side() == side and rule.asks(gap, ask.depth)
+}
+
+proof fn count_at_level<Kind: Owned + Copy + Equal, Separator: Owned + Copy>(
+  gap: Gap<Kind>,
+  rules: [Rule<Kind, Separator>],
+  ask: Ask,
+  side: Side,
+  depth: Int,
+) {
+  claim asks_of(gap, rules, side, depth).count_of(ask)
+    == if ask.depth == depth and is_asked(gap, rules, ask, side) { 1 } else { 0 }
+
+  if rules.size > 0 {
+    count_at_level(gap, rules[..rules.size - 1], ask, side, depth)
+  }
+}
+
+proof fn count_after<Kind: Owned + Copy + Equal, Separator: Owned + Copy>(
+  gap: Gap<Kind>,
+  rules: [Rule<Kind, Separator>],
+  ask: Ask,
+  depth: Int,
+) {
+  decreases gap.left.size - depth
+
+  claim asks_after(gap, rules, depth).count_of(ask)
+    == if depth <= ask.depth < gap.left.size and is_asked(gap, rules, ask, :left) { 1 } else { 0 }
+
+  if depth < gap.left.size {
+    count_after(gap, rules, ask, depth + 1)
+    count_at_level(gap, rules, ask, :left, depth)
+  }
+}
+
+proof fn count_before<Kind: Owned + Copy + Equal, Separator: Owned + Copy>(
+  gap: Gap<Kind>,
+  rules: [Rule<Kind, Separator>],
+  ask: Ask,
+  depth: Int,
+) {
+  decreases depth - gap.shared
+
+  claim asks_before(gap, rules, depth).count_of(ask)
+    == if gap.shared <= ask.depth < depth and is_asked(gap, rules, ask, :right) { 1 } else { 0 }
+
+  if depth > gap.shared {
+    count_before(gap, rules, ask, depth - 1)
+    count_at_level(gap, rules, ask, :right, depth - 1)
+  }
+}
