@@ -2,8 +2,8 @@
 
 import ./contest { Step, explains, settle }
 import ./meetings { Contradiction, Entry, Table }
-import ./rules { Boundary, Request, Rule, requests_at }
-import ./tree { Content, Mark, Node, flatten, item_in, items_of }
+import ./rules { Ask, Boundary, Gap, Request, Rule, asks_at, asks_in, requests_at }
+import ./tree { Content, Mark, Node, Spot, flatten, item_in, items_of, spots_of, walk }
 
 // Why a separator is there: all that was requested, in reading order, and how that became one.
 pub data Reason<Kind: Owned, Separator: Owned> {
@@ -47,6 +47,7 @@ pub fn Style.arrange<Kind: Owned + Copy + Equal, Separator: Owned + Key + Copy, 
   claim identical(result.flat_map(piece => item_of(piece)), nodes.flat_map(node => items_of(node)))
   claim has_no_double(result)
   claim every at, piece in result { @justifies(piece, at_end: at == 0 or at == result.size - 1) }
+  claim identical(outline(result), wanted(spots_of(nodes, [], 0), @rules))
 
   @separate(flatten(nodes))
 }
@@ -58,6 +59,7 @@ fn Style.separate<Kind: Owned + Copy + Equal, Separator: Owned + Key + Copy, Val
   claim identical(result.flat_map(piece => item_of(piece)), marks.flat_map(mark => item_in(mark)))
   claim has_no_double(result)
   claim every at, piece in result { @justifies(piece, at_end: at == 0 or at == result.size - 1) }
+  claim identical(outline(result), wanted(walk(marks).spots, @rules))
 
   var pieces = List<Piece<Kind, Value, Separator>>()
 
@@ -71,6 +73,10 @@ fn Style.separate<Kind: Owned + Copy + Equal, Separator: Owned + Key + Copy, Val
       marks[..at].flat_map(mark => item_in(mark)),
     )
     invariant has_no_double(pieces) and (pieces.size == 0 or pieces[pieces.size - 1] is :item(_, _))
+    invariant identical(outline(pieces), wanted_up_to_last(walk(marks[..at]).spots, @rules))
+    invariant identical(left, last_path(walk(marks[..at]).spots))
+    invariant identical(right, walk(marks[..at]).groups) and shared == walk(marks[..at]).shared
+    invariant shared <= left.size and identical(left[..shared], right[..shared])
 
     match mark {
       :open(kind) => right.push(kind)
@@ -95,11 +101,16 @@ fn Style.separate<Kind: Owned + Copy + Equal, Separator: Owned + Key + Copy, Val
   pieces
 }
 
-fn Style.add_separator<Kind: Owned + Copy + Equal, Separator: Owned + Key + Copy, Value: Owned>(
+fn Style.add_separator<Kind: Owned + Copy + Equal, Separator: Owned + Key + Copy, Value: Owned + Copy>(
   self,
   edit pieces: List<Piece<Kind, Value, Separator>>,
   boundary: Boundary<Kind>,
 ) {
+  claim identical(
+    outline(pieces),
+    outline(old pieces) + wanted_at<Kind, Separator, Value>(boundary.gap(), @rules),
+  )
+
   requests = requests_at(boundary, @rules)
   verdict = settle(requests, @meetings) else return
   pieces.push(:separator(verdict.separator, Reason { requests, steps: verdict.steps }))
@@ -111,6 +122,52 @@ spec fn item_of<Kind: Owned + Copy, Value: Owned + Copy, Separator: Owned>(
   piece: Piece<Kind, Value, Separator>,
 ) -> [(Kind, Value)] {
   if piece is :item(kind, value) { [(kind, value)] } else { [] }
+}
+
+// A piece, with a separator known only by what asked for it.
+spec type Slot<Kind: Owned, Value: Owned> = item(Kind, Value) | separator(List<Ask>)
+
+spec fn outline<Kind: Owned + Copy, Value: Owned + Copy, Separator: Owned>(
+  pieces: [Piece<Kind, Value, Separator>],
+) -> [Slot<Kind, Value>] {
+  pieces.map(piece => match piece {
+    :item(kind, value) => Slot<Kind, Value>.item(kind, value)
+    :separator(_, reason) => :separator(asks_in(reason.requests))
+  })
+}
+
+// The outline that the rules call for: each item, and a separator at each gap where any rule asks.
+spec fn wanted<Kind: Owned + Copy + Equal, Separator: Owned + Copy, Value: Owned + Copy>(
+  spots: [Spot<Kind, Value>],
+  rules: [Rule<Kind, Separator>],
+) -> [Slot<Kind, Value>] {
+  wanted_up_to_last(spots, rules)
+    + wanted_at<Kind, Separator, Value>(Gap { left: last_path(spots), right: [], shared: 0 }, rules)
+}
+
+spec fn wanted_up_to_last<Kind: Owned + Copy + Equal, Separator: Owned + Copy, Value: Owned + Copy>(
+  spots: [Spot<Kind, Value>],
+  rules: [Rule<Kind, Separator>],
+) -> [Slot<Kind, Value>] {
+  last = spots.last() else return []
+  earlier = spots[..spots.size - 1]
+  gap = Gap { left: last_path(earlier), right: last_path(spots), shared: last.shared }
+  wanted_up_to_last(earlier, rules)
+    + wanted_at<Kind, Separator, Value>(gap, rules)
+    + [Slot<Kind, Value>.item(last.kind, last.value)]
+}
+
+spec fn wanted_at<Kind: Owned + Copy + Equal, Separator: Owned + Copy, Value: Owned>(
+  gap: Gap<Kind>,
+  rules: [Rule<Kind, Separator>],
+) -> [Slot<Kind, Value>] {
+  asks = asks_at(gap, rules)
+  if asks.size == 0 { [] } else { [:separator(asks)] }
+}
+
+// The kinds on the way down to the last item, ending with its own.
+spec fn last_path<Kind: Owned + Copy, Value: Owned>(spots: [Spot<Kind, Value>]) -> [Kind] {
+  if spots.last() is some(last) { last.groups + [last.kind] } else { [] }
 }
 
 // No two separators stand side by side.

@@ -1,5 +1,7 @@
 // The tree that a user supplies, and what's left of it once the empty pieces are dropped.
 
+part lemmas/tree
+
 // What an item may hold. A type that always has content needs only `Button is Content {}`.
 pub trait Content {
   has_content(self) -> Bool { true }
@@ -31,6 +33,8 @@ pub fn flatten<Kind: Owned + Copy, Value: Owned + Copy + Content>(
   ) by {
     marks_keep_items(nodes)
   }
+
+  claim identical(walk(result).spots, spots_of(nodes, [], 0)) by { walk_finds_spots(nodes, []) }
 
   var marks = List<Mark<Kind, Value>>()
   add_marks(nodes, edit marks)
@@ -107,17 +111,60 @@ pub spec fn item_in<Kind: Owned + Copy, Value: Owned + Copy>(
   if mark is :item(kind, value) { [(kind, value)] } else { [] }
 }
 
-proof fn marks_keep_items<Kind: Owned + Copy, Value: Owned + Copy + Content>(
-  nodes: [Node<Kind, Value>],
-) {
-  claim identical(
-    nodes.flat_map(node => marks_of(node)).flat_map(mark => item_in(mark)),
-    nodes.flat_map(node => items_of(node)),
-  )
+// An item that has content, and where it stands. `groups` has the kinds of the groups around it,
+// outermost first, and the first `shared` of those groups also hold the item before it.
+pub spec data Spot<Kind: Owned, Value: Owned> {
+  kind: Kind,
+  value: Value,
+  groups: List<Kind>,
+  shared: Int,
+}
 
-  if nodes.last() is some(last) {
-    marks_keep_items(nodes[..nodes.size - 1])
-    if last is :group(_, children) { marks_keep_items(children) }
-    prove identical(marks_of(last).flat_map(mark => item_in(mark)), items_of(last))
+// The spots of nodes that stand side by side in `groups`. Their first item shares `shared` of those
+// with the item before it.
+pub spec fn spots_of<Kind: Owned + Copy, Value: Owned + Copy + Content>(
+  nodes: [Node<Kind, Value>],
+  groups: [Kind],
+  shared: Int,
+) -> [Spot<Kind, Value>] {
+  last = nodes.last() else return []
+  earlier = spots_of(nodes[..nodes.size - 1], groups, shared)
+  common = if earlier.size == 0 { shared } else { groups.size }
+  match last {
+    :item(kind, value) => if value is some(content) and content.has_content() {
+      earlier + [Spot { kind, value: content, groups, shared: common }]
+    } else {
+      earlier
+    }
+    :group(kind, children) => earlier + spots_of(children, groups + [kind], common)
+  }
+}
+
+// What a reader of marks knows: the spots so far, the groups that are open, and how many of those
+// have been open since the last item.
+pub spec data Walk<Kind: Owned, Value: Owned> {
+  spots: List<Spot<Kind, Value>>,
+  groups: List<Kind>,
+  shared: Int,
+}
+
+pub spec fn walk<Kind: Owned + Copy, Value: Owned + Copy>(
+  marks: [Mark<Kind, Value>],
+) -> Walk<Kind, Value> {
+  claim 0 <= result.shared <= result.groups.size
+
+  last = marks.last() else return Walk { spots: [], groups: [], shared: 0 }
+  Walk { spots, groups, shared } = walk(marks[..marks.size - 1])
+  match last {
+    :open(kind) => Walk { spots, groups: groups + [kind], shared }
+    :item(kind, value) => Walk {
+      spots: spots + [Spot { kind, value, groups, shared }],
+      groups,
+      shared: groups.size,
+    }
+    :close => {
+      depth = max(groups.size - 1, 0)
+      Walk { spots, groups: groups[..depth], shared: min(shared, depth) }
+    }
   }
 }

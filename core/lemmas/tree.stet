@@ -1,0 +1,52 @@
+// Why the marks hold all that's needed of a tree.
+
+part of tree
+
+proof fn marks_keep_items<Kind: Owned + Copy, Value: Owned + Copy + Content>(
+  nodes: [Node<Kind, Value>],
+) {
+  claim identical(
+    nodes.flat_map(node => marks_of(node)).flat_map(mark => item_in(mark)),
+    nodes.flat_map(node => items_of(node)),
+  )
+
+  if nodes.last() is some(last) {
+    marks_keep_items(nodes[..nodes.size - 1])
+    if last is :group(_, children) { marks_keep_items(children) }
+    prove identical(marks_of(last).flat_map(mark => item_in(mark)), items_of(last))
+  }
+}
+
+// The marks of some nodes add their spots, and leave the same groups open.
+proof fn walk_finds_spots<Kind: Owned + Copy, Value: Owned + Copy + Content>(
+  nodes: [Node<Kind, Value>],
+  before: [Mark<Kind, Value>],
+) {
+  spec marks = nodes.flat_map(node => marks_of(node))
+  spec start = walk(before)
+  spec end = walk(before + marks)
+  spec spots = spots_of(nodes, start.groups, start.shared)
+
+  claim (spots.size == 0) == (marks.size == 0)
+  claim identical(end.spots, start.spots + spots) and identical(end.groups, start.groups)
+  claim end.shared == if spots.size == 0 { start.shared } else { start.groups.size }
+
+  last = nodes.last() else return
+  rest = nodes[..nodes.size - 1]
+  walk_finds_spots(rest, before)
+  middle = before + rest.flat_map(node => marks_of(node))
+  prove identical(before + marks, middle + marks_of(last))
+  if last is :group(kind, children) {
+    opened = middle + [Mark<Kind, Value>.open(kind)]
+    inner = children.flat_map(child => marks_of(child))
+    prove identical(opened[..opened.size - 1], middle)
+    walk_finds_spots(children, opened)
+    if inner.size > 0 {
+      closed = opened + inner + [Mark<Kind, Value>.close]
+      prove identical(before + marks, closed)
+      prove identical(closed[..closed.size - 1], opened + inner)
+    } else {
+      prove identical(before + marks, middle)
+    }
+  }
+}
