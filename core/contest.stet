@@ -50,6 +50,7 @@ pub fn settle<Kind: Owned, Separator: Owned + Key + Copy>(
   var contest = Contest<Separator> {}
   for at, request in requests {
     invariant contest.is_sound(meetings) and (at == 0) == contest.standing.is_empty()
+    invariant every s: Separator { needed(contest.steps, s) <= contest.tally(s) }
 
     contender = Contender { separator: request.wants, rank: (request.depth, request.rule) }
     contest.admit(contender, contest.standing.size, meetings)
@@ -60,6 +61,8 @@ pub fn settle<Kind: Owned, Separator: Owned + Key + Copy>(
     invariant every s: Separator {
       contest.tally(s) == requests.count(request => request.wants == s)
     }
+
+    invariant every s: Separator { needed(contest.steps, s) <= contest.tally(s) }
 
     decreases contest.standing.size
   }
@@ -82,6 +85,8 @@ fn Contest.admit<Separator: Owned + Key + Copy>(
   claim every s: Separator {
     @tally(s) == (old self).tally(s) + one_if(old newcomer.separator == s)
   }
+
+  claim every s: Separator { needed(@steps, s) <= max(needed(old @steps, s), @tally(s)) }
 
   separator = newcomer.separator
   if @standing.first_where(other => meetings.absorbs(other.separator, separator)) is some(strong) {
@@ -112,6 +117,10 @@ fn Contest.admit<Separator: Owned + Key + Copy>(
           }
     }
 
+    invariant every s: Separator {
+      needed(@steps, s) <= max(needed(old @steps, s), (old self).tally(s) + one_if(separator == s))
+    }
+
     if meetings.absorbs(separator, other.separator) {
       @steps.push(:absorbs(separator, other.separator))
     }
@@ -131,6 +140,7 @@ fn Contest.combine_first_pair<Separator: Owned + Key + Copy>(
   claim if result { 1 <= @standing.size < old @standing.size } else { identical(self, old self) }
   claim if (old self).is_sound(meetings) { @is_sound(meetings) }
   claim every s: Separator { @tally(s) == (old self).tally(s) }
+  claim every s: Separator { needed(@steps, s) <= max(needed(old @steps, s), @tally(s)) }
 
   for i in 0..@standing.size {
     for j in i + 1..@standing.size {
@@ -164,6 +174,12 @@ fn Contest.finish<Separator: Owned + Key + Copy>(take self) -> Verdict<Separator
     }
   }
 
+  claim if result is some(verdict) {
+    every s: Separator {
+      needed(verdict.steps, s) <= max(needed(old @steps, s), (old self).tally(s))
+    }
+  }
+
   Contest { standing, steps } = take self
   best = try standing.find_min_by(contender => contender.rank)
   var verdict = Verdict { separator: standing[best].separator, steps }
@@ -172,6 +188,10 @@ fn Contest.finish<Separator: Owned + Key + Copy>(take self) -> Verdict<Separator
       verdict.steps.sum(step => step.uses_up(s)) + one_if(at > best and verdict.separator == s)
         == (old @steps).sum(step => step.uses_up(s))
           + standing[..at].count(each => each.separator == s)
+    }
+
+    invariant every s: Separator {
+      needed(verdict.steps, s) <= max(needed(old @steps, s), (old self).tally(s))
     }
 
     if at != best {
@@ -184,8 +204,9 @@ fn Contest.finish<Separator: Owned + Key + Copy>(take self) -> Verdict<Separator
 
 // The claims are written in terms of these definitions, which are never compiled.
 
-// The table allows each step, and together they use up all that was requested, except for `winner`.
-// So no request goes missing, and no separator comes from nowhere.
+// The table allows each step, the two separators that it takes are there by then, and together the
+// steps use up all that was requested, except for `winner`. So no request goes missing, and no
+// separator comes from nowhere.
 pub spec fn explains<Kind: Owned, Separator: Owned + Key + Copy>(
   steps: [Step<Separator>],
   requests: [Request<Kind, Separator>],
@@ -194,8 +215,16 @@ pub spec fn explains<Kind: Owned, Separator: Owned + Key + Copy>(
 ) -> Bool {
   (every step in steps { step.is_allowed(meetings) }) and every s: Separator {
     requests.count(request => request.wants == s)
-      == steps.sum(step => step.uses_up(s)) + one_if(winner == s)
+        == steps.sum(step => step.uses_up(s)) + one_if(winner == s)
+      and needed(steps, s) <= requests.count(request => request.wants == s)
   }
+}
+
+// How many of one separator there have to be at the start, for each step to find what it takes.
+spec fn needed<Separator: Owned + Key>(steps: [Step<Separator>], s: Separator) -> Int {
+  last = steps.last() else return 0
+  earlier = steps[..steps.size - 1]
+  max(needed(earlier, s), earlier.sum(step => step.uses_up(s)) + last.takes(s))
 }
 
 spec fn Step.is_allowed<Separator: Owned + Key + Copy>(self, meetings: Table<Separator>) -> Bool {
@@ -206,6 +235,14 @@ spec fn Step.is_allowed<Separator: Owned + Key + Copy>(self, meetings: Table<Sep
       meetings.combination(first, second) is some(listed) and listed == into
     :overrules(kept, dropped) => meetings.combination(kept, dropped) is none
       and not (meetings.absorbs(kept, dropped) or meetings.absorbs(dropped, kept))
+  }
+}
+
+// How many of the two separators that meet in this step are s.
+spec fn Step.takes<Separator: Owned + Key>(self, s: Separator) -> Int {
+  match self {
+    :absorbs(a, b) | :overrules(a, b) | :combines(a, b, _) => one_if(a == s) + one_if(b == s)
+    :repeats(a) => 2 * one_if(a == s)
   }
 }
 
