@@ -1,5 +1,7 @@
 // Settles the requests that meet at one boundary into a single separator.
 
+part lemmas/contest
+
 import ./meetings { Table }
 import ./rules { Request }
 
@@ -42,17 +44,24 @@ pub fn settle<Kind: Owned, Separator: Owned + Key + Copy>(
   requests: [Request<Kind, Separator>],
   meetings: Table<Separator>,
 ) -> Verdict<Separator>? {
+  proved require meetings.is_ordered()
+
   claim (result is none) == requests.is_empty()
   claim if result is some(verdict) {
     explains(verdict.steps, requests, verdict.separator, meetings)
   }
 
+  claim if result is some(verdict) { is_winner(verdict.separator, requests, meetings) }
+
   var contest = Contest<Separator> {}
   for at, request in requests {
     invariant contest.is_sound(meetings) and (at == 0) == contest.standing.is_empty()
     invariant every s: Separator { needed(contest.steps, s) <= contest.tally(s) }
+    invariant stands_for(contest.standing, line_up(requests[..at]), meetings)
 
     contender = Contender { separator: request.wants, rank: (request.depth, request.rule) }
+    proof tidying_can_wait(contest.standing, line_up(requests[..at]), contender, meetings)
+    prove identical(line_up(requests[..at + 1]), line_up(requests[..at]) + [contender])
     contest.admit(contender, contest.standing.size, meetings)
   }
 
@@ -63,6 +72,10 @@ pub fn settle<Kind: Owned, Separator: Owned + Key + Copy>(
     }
 
     invariant every s: Separator { needed(contest.steps, s) <= contest.tally(s) }
+    invariant identical(
+      winner(contest.standing, meetings),
+      winner(tidied(line_up(requests), meetings), meetings),
+    )
 
     decreases contest.standing.size
   }
@@ -79,23 +92,27 @@ fn Contest.admit<Separator: Owned + Key + Copy>(
   meetings: Table<Separator>,
 ) {
   require at <= @standing.size
+  proved require meetings.is_ordered(), @is_sound(meetings)
 
   claim 1 <= @standing.size <= old @standing.size + 1
-  claim if (old self).is_sound(meetings) { @is_sound(meetings) }
+  claim @is_sound(meetings)
   claim every s: Separator {
     @tally(s) == (old self).tally(s) + one_if(old newcomer.separator == s)
   }
 
   claim every s: Separator { needed(@steps, s) <= max(needed(old @steps, s), @tally(s)) }
+  claim identical(@standing, tidied(inserted(old @standing, at, old newcomer), meetings))
 
   separator = newcomer.separator
   if @standing.first_where(other => meetings.absorbs(other.separator, separator)) is some(strong) {
+    proof tidied_when_absorbed(@standing, at, newcomer, meetings)
     @steps.push(:absorbs(strong.separator, separator))
     return
   }
 
   if @standing.find_where(other => other.separator == separator) is some(twin)
       and meetings.combination(separator, separator) is none {
+    proof tidied_when_repeated(@standing, at, newcomer, twin, meetings)
     rank = min(@standing.remove(twin).rank, newcomer.rank)
     @standing.insert(min(twin, at), Contender { separator, rank })
     @steps.push(:repeats(separator))
@@ -103,10 +120,7 @@ fn Contest.admit<Separator: Owned + Key + Copy>(
   }
 
   for seen, other in @standing {
-    invariant if (old self).is_sound(meetings) {
-      every step in @steps { step.is_allowed(meetings) }
-    }
-
+    invariant every step in @steps { step.is_allowed(meetings) }
     invariant every s: Separator {
       @steps.sum(step => step.uses_up(s))
         == (old @steps).sum(step => step.uses_up(s))
@@ -126,6 +140,7 @@ fn Contest.admit<Separator: Owned + Key + Copy>(
     }
   }
 
+  proof tidied_when_new(@standing, at, newcomer, meetings)
   @standing.insert(at, newcomer)
   @standing.retain(other => not meetings.absorbs(separator, other.separator))
 }
@@ -136,15 +151,31 @@ fn Contest.combine_first_pair<Separator: Owned + Key + Copy>(
   edit self,
   meetings: Table<Separator>,
 ) -> Bool {
+  proved require meetings.is_ordered(), @is_sound(meetings)
+
   claim result or @is_at_rest(meetings)
   claim if result { 1 <= @standing.size < old @standing.size } else { identical(self, old self) }
-  claim if (old self).is_sound(meetings) { @is_sound(meetings) }
+  claim @is_sound(meetings)
   claim every s: Separator { @tally(s) == (old self).tally(s) }
   claim every s: Separator { needed(@steps, s) <= max(needed(old @steps, s), @tally(s)) }
+  claim result == (first_pair(old @standing, 0, 1, meetings) is not none)
+  claim identical(winner(@standing, meetings), winner(old @standing, meetings))
 
   for i in 0..@standing.size {
+    invariant identical(
+      first_pair(@standing, 0, 1, meetings),
+      first_pair(@standing, i, i + 1, meetings),
+    )
+
     for j in i + 1..@standing.size {
+      invariant identical(
+        first_pair(@standing, 0, 1, meetings),
+        first_pair(@standing, i, j, meetings),
+      )
+
       into = meetings.combination(@standing[i].separator, @standing[j].separator) else continue
+      proof stays_tidy(@standing, j, meetings)
+      proof stays_tidy(@standing.without(j), i, meetings)
       second = @standing.remove(j)
       first = @standing.remove(i)
       @steps.push(:combines(first.separator, second.separator, into))
@@ -180,6 +211,10 @@ fn Contest.finish<Separator: Owned + Key + Copy>(take self) -> Verdict<Separator
     }
   }
 
+  claim if result is some(verdict) {
+    best_ranked(old @standing) is some(best) and best.separator == verdict.separator
+  }
+
   Contest { standing, steps } = take self
   best = try standing.find_min_by(contender => contender.rank)
   var verdict = Verdict { separator: standing[best].separator, steps }
@@ -195,6 +230,7 @@ fn Contest.finish<Separator: Owned + Key + Copy>(take self) -> Verdict<Separator
     }
 
     if at != best {
+      proof each_stands_once(standing, best, at)
       verdict.steps.push(:overrules(verdict.separator, loser.separator))
     }
   }
@@ -203,6 +239,130 @@ fn Contest.finish<Separator: Owned + Key + Copy>(take self) -> Verdict<Separator
 }
 
 // The claims are written in terms of these definitions, which are never compiled.
+
+// Whether the steps in README.md, taken one at a time, leave this separator.
+pub spec fn is_winner<Kind: Owned, Separator: Owned + Key + Copy>(
+  separator: Separator,
+  requests: [Request<Kind, Separator>],
+  meetings: Table<Separator>,
+) -> Bool {
+  winner(tidied(line_up(requests), meetings), meetings) is some(last) and last == separator
+}
+
+spec fn line_up<Kind: Owned, Separator: Owned + Copy>(
+  requests: [Request<Kind, Separator>],
+) -> [Contender<Separator>] {
+  requests.map(request => Contender {
+    separator: request.wants,
+    rank: (request.depth, request.rule),
+  })
+}
+
+// Steps 1 and 2: what's left when nothing more can be absorbed or is repeated.
+spec fn tidied<Separator: Owned + Key + Copy>(
+  line: [Contender<Separator>],
+  meetings: Table<Separator>,
+) -> [Contender<Separator>] {
+  opaque
+
+  claim result.size <= line.size
+
+  merged(unabsorbed(line, line, meetings), meetings)
+}
+
+spec fn unabsorbed<Separator: Owned + Key + Copy>(
+  line: [Contender<Separator>],
+  rivals: [Contender<Separator>],
+  meetings: Table<Separator>,
+) -> [Contender<Separator>] {
+  line.filter(each => not is_absorbed(each.separator, rivals, meetings))
+}
+
+spec fn is_absorbed<Separator: Owned + Key + Copy>(
+  s: Separator,
+  rivals: [Contender<Separator>],
+  meetings: Table<Separator>,
+) -> Bool {
+  rivals.any(rival => meetings.absorbs(rival.separator, s))
+}
+
+// A repeat is kept where it came first, with the best of its ranks.
+spec fn merged<Separator: Owned + Key + Copy>(
+  line: [Contender<Separator>],
+  meetings: Table<Separator>,
+) -> [Contender<Separator>] {
+  claim result.size <= line.size
+
+  last = line.last() else return []
+  earlier = merged(line[..line.size - 1], meetings)
+  if is_repeat(last.separator, earlier, meetings) {
+    promoted(earlier, last)
+  } else {
+    earlier + [last]
+  }
+}
+
+spec fn is_repeat<Separator: Owned + Key + Copy>(
+  s: Separator,
+  earlier: [Contender<Separator>],
+  meetings: Table<Separator>,
+) -> Bool {
+  earlier.any(each => each.separator == s) and meetings.combination(s, s) is none
+}
+
+spec fn promoted<Separator: Owned + Key + Copy>(
+  line: [Contender<Separator>],
+  twin: Contender<Separator>,
+) -> [Contender<Separator>] {
+  line.map(each => if each.separator == twin.separator {
+    Contender { ..each, rank: min(each.rank, twin.rank) }
+  } else {
+    each
+  })
+}
+
+// Steps 3 and 4, for a line that's been tidied.
+spec fn winner<Separator: Owned + Key + Copy>(
+  line: [Contender<Separator>],
+  meetings: Table<Separator>,
+) -> Separator? {
+  opaque
+
+  decreases line.size
+
+  some(Pair { first, second, into }) =
+    first_pair(line, 0, 1, meetings) else return best_ranked(line)?.separator
+  combined = Contender { separator: into, rank: min(line[first].rank, line[second].rank) }
+  next = tidied(line.without(second).with_item_at(first, combined), meetings)
+  winner(next, meetings)
+}
+
+spec data Pair<Separator: Owned> { first: Int, second: Int, into: Separator }
+
+// The first that combines with a later one, and the nearest such partner, looking from i and j on.
+spec fn first_pair<Separator: Owned + Key + Copy>(
+  line: [Contender<Separator>],
+  i: Int,
+  j: Int,
+  meetings: Table<Separator>,
+) -> Pair<Separator>? {
+  decreases (line.size - i, line.size - j)
+
+  claim if result is some(pair) { 0 <= pair.first < pair.second < line.size }
+
+  if not (0 <= i < line.size and i < j) { return none }
+  if j >= line.size { return first_pair(line, i + 1, i + 2, meetings) }
+  into = meetings.combination(line[i].separator, line[j].separator)
+    else return first_pair(line, i, j + 1, meetings)
+  Pair { first: i, second: j, into }
+}
+
+// The first that no other outranks.
+spec fn best_ranked<Separator: Owned + Key + Copy>(
+  line: [Contender<Separator>],
+) -> Contender<Separator>? {
+  line.first_where(each => line.all(other => each.rank <= other.rank))
+}
 
 // The table allows each step, the two separators that it takes are there by then, and together the
 // steps use up all that was requested, except for `winner`. So no request goes missing, and no
@@ -233,7 +393,8 @@ spec fn Step.is_allowed<Separator: Owned + Key + Copy>(self, meetings: Table<Sep
     :repeats(separator) => meetings.combination(separator, separator) is none
     :combines(first, second, into) =>
       meetings.combination(first, second) is some(listed) and listed == into
-    :overrules(kept, dropped) => meetings.combination(kept, dropped) is none
+    :overrules(kept, dropped) => kept != dropped
+      and meetings.combination(kept, dropped) is none
       and not (meetings.absorbs(kept, dropped) or meetings.absorbs(dropped, kept))
   }
 }
@@ -260,9 +421,7 @@ spec fn Contest.tally<Separator: Owned + Key>(self, s: Separator) -> Int {
 }
 
 spec fn Contest.is_sound<Separator: Owned + Key + Copy>(self, meetings: Table<Separator>) -> Bool {
-  (every step in @steps { step.is_allowed(meetings) }) and every a in @standing {
-    every b in @standing { not meetings.absorbs(a.separator, b.separator) }
-  }
+  (every step in @steps { step.is_allowed(meetings) }) and is_tidy(@standing, meetings)
 }
 
 // No two that are standing combine.

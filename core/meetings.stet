@@ -228,7 +228,7 @@ spec fn makes<Separator: Owned + Key + Copy>(
 }
 
 // What a separator absorbs, those that absorb it do too. So no two absorb each other.
-pub spec fn Table.is_ordered<Separator: Owned + Key + Copy>(self) -> Bool {
+pub spec fn Table.is_ordered(self) -> Bool {
   opaque
 
   every a: Separator, b: Separator, c: Separator {

@@ -1,6 +1,6 @@
 // Walks through a tree, and puts a separator at each boundary where a rule asks for one.
 
-import ./contest { Step, explains, settle }
+import ./contest { Step, explains, is_winner, settle }
 import ./meetings { Contradiction, Entry, Table }
 import ./rules { Ask, Boundary, Gap, Request, Rule, asks_at, asks_in, requests_at }
 import ./tree { Content, Mark, Node, Spot, flatten, item_in, items_of, spots_of, walk }
@@ -26,6 +26,7 @@ pub type Style<Kind: Owned, Separator: Owned + Key> {
   pub readonly rules: List<Rule<Kind, Separator>>,
   meetings: Table<Separator>,
 }
+  claim @meetings.is_ordered()
 
 pub fn Style.new<Kind: Owned, Separator: Owned + Key + Copy>(
   take rules: List<Rule<Kind, Separator>>,
@@ -177,7 +178,8 @@ spec fn has_no_double<Kind: Owned, Value: Owned, Separator: Owned>(
   every i in 1..pieces.size { pieces[i - 1] is :item(_, _) or pieces[i] is :item(_, _) }
 }
 
-// If the piece is a separator, some rules asked for one, and its reason leads from those to it.
+// If the piece is a separator, some rules asked for one, it's the winner of their requests, and its
+// reason leads from those to it.
 spec fn Style.justifies<Kind: Owned, Separator: Owned + Key + Copy, Value: Owned>(
   self,
   piece: Piece<Kind, Value, Separator>,
@@ -187,4 +189,5 @@ spec fn Style.justifies<Kind: Owned, Separator: Owned + Key + Copy, Value: Owned
   reason.requests.size > 0
     and (every request in reason.requests { request.is_from(@rules, at_end) })
     and explains(reason.steps, reason.requests, separator, @meetings)
+    and is_winner(separator, reason.requests, @meetings)
 }
