@@ -59,6 +59,11 @@ pub fn requests_at<Kind: Owned + Copy + Equal, Separator: Owned + Copy>(
 ) -> List<Request<Kind, Separator>> {
   claim every request in result { request.is_from(rules, at_end: boundary.is_end()) }
   claim asks_in(result) == asks_at(boundary.gap(), rules)
+  claim if has_fallback(rules) and not boundary.is_end() { result.size > 0 } by {
+    if rules.find_where(rule => is_fallback(rule)) is some(rule) {
+      asks_are_exact(boundary.gap(), rules, Ask { rule, depth: boundary.shared })
+    }
+  }
 
   var requests = List<Request<Kind, Separator>>()
   for depth in reverse boundary.shared..boundary.left.size {
@@ -282,6 +287,15 @@ spec fn Rule.allows<Kind: Owned + Copy + Equal, Separator: Owned>(
     } else {
       true
     })
+}
+
+// Whether some rule asks between any two items, wherever they are.
+pub spec fn has_fallback<Kind: Owned, Separator: Owned>(rules: [Rule<Kind, Separator>]) -> Bool {
+  rules.any(rule => is_fallback(rule))
+}
+
+spec fn is_fallback<Kind: Owned, Separator: Owned>(rule: Rule<Kind, Separator>) -> Bool {
+  rule.place is :between_any and rule.parent is none and rule.inside is none and rule.depth is none
 }
 
 // Whether the request repeats the rule that it names, and that rule may ask at an end if this is

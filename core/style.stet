@@ -2,7 +2,7 @@
 
 import ./contest { Step, explains, is_winner, settle }
 import ./meetings { Contradiction, Entry, Table }
-import ./rules { Ask, Boundary, Gap, Request, Rule, asks_at, asks_in, requests_at }
+import ./rules { Ask, Boundary, Gap, Request, Rule, asks_at, asks_in, has_fallback, requests_at }
 import ./tree { Content, Mark, Node, Spot, flatten, item_in, items_of, spots_of, walk }
 
 // Why a separator is there: all that was requested, in reading order, and how that became one.
@@ -37,6 +37,8 @@ pub fn Style.new<Kind: Owned, Separator: Owned + Key + Copy>(
     identical(result.rules, old rules) and result.meetings.follows(entries)
   }
 
+  claim terminates
+
   Style { rules, meetings: Table.new(entries) }
 }
 
@@ -49,6 +51,8 @@ pub fn Style.arrange<Kind: Owned + Copy + Equal, Separator: Owned + Key + Copy, 
   claim has_no_double(result)
   claim every at, piece in result { @justifies(piece, at_end: at == 0 or at == result.size - 1) }
   claim identical(outline(result), wanted(spots_of(nodes, [], 0), @rules))
+  claim if has_fallback(@rules) { keeps_items_apart(result) }
+  claim terminates
 
   @separate(flatten(nodes))
 }
@@ -61,13 +65,15 @@ fn Style.separate<Kind: Owned + Copy + Equal, Separator: Owned + Key + Copy, Val
   claim has_no_double(result)
   claim every at, piece in result { @justifies(piece, at_end: at == 0 or at == result.size - 1) }
   claim identical(outline(result), wanted(walk(marks).spots, @rules))
+  claim if has_fallback(@rules) { keeps_items_apart(result) }
 
   var pieces = List<Piece<Kind, Value, Separator>>()
 
   // `left` leads down to the last item, and `right` has the groups that are open now.
   var left = List<Kind>(), right = List<Kind>(), shared: Size = 0
   for at, mark in marks {
-    invariant pieces.size > 0 or left.size == 0
+    invariant (pieces.size == 0) == (left.size == 0)
+    invariant if has_fallback(@rules) { keeps_items_apart(pieces) }
     invariant every index, piece in pieces { @justifies(piece, at_end: index == 0) }
     invariant identical(
       pieces.flat_map(piece => item_of(piece)),
@@ -176,6 +182,15 @@ spec fn has_no_double<Kind: Owned, Value: Owned, Separator: Owned>(
   pieces: [Piece<Kind, Value, Separator>],
 ) -> Bool {
   every i in 1..pieces.size { pieces[i - 1] is :item(_, _) or pieces[i] is :item(_, _) }
+}
+
+// No two items run together.
+spec fn keeps_items_apart<Kind: Owned, Value: Owned, Separator: Owned>(
+  pieces: [Piece<Kind, Value, Separator>],
+) -> Bool {
+  every i in 1..pieces.size {
+    pieces[i - 1] is :separator(_, _) or pieces[i] is :separator(_, _)
+  }
 }
 
 // If the piece is a separator, some rules asked for one, it's the winner of their requests, and its
