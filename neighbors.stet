@@ -36,6 +36,8 @@ pub type Step<Separator: Owned> = contest.Step<Separator>
 pub fn join<Kind: Owned, Value: Owned + Shown, Separator: Owned + Shown>(
   pieces: [Piece<Kind, Value, Separator>],
 ) -> Text {
+  claim result.bytes == pieces.flat_map(piece => printed(piece))
+
   var text = ""
   for piece in pieces {
     match piece {
@@ -45,4 +47,13 @@ pub fn join<Kind: Owned, Value: Owned + Shown, Separator: Owned + Shown>(
   }
 
   text
+}
+
+spec fn printed<Kind: Owned, Value: Owned + Shown, Separator: Owned + Shown>(
+  piece: Piece<Kind, Value, Separator>,
+) -> [u8] {
+  match piece {
+    :item(_, value) => "{value}".bytes
+    :separator(separator, _) => "{separator}".bytes
+  }
 }
