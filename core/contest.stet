@@ -231,6 +231,9 @@ fn Contest.finish<Separator: Owned + Key + Copy>(take self) -> Verdict<Separator
 
     if at != best {
       proof each_stands_once(standing, best, at)
+
+      // Neither of the two has been used up yet.
+      proof both_are_counted(standing, best, at)
       verdict.steps.push(:overrules(verdict.separator, loser.separator))
     }
   }

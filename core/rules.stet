@@ -59,11 +59,7 @@ pub fn requests_at<Kind: Owned + Copy + Equal, Separator: Owned + Copy>(
 ) -> List<Request<Kind, Separator>> {
   claim every request in result { request.is_from(rules, at_end: boundary.is_end()) }
   claim asks_in(result) == asks_at(boundary.gap(), rules)
-  claim if has_fallback(rules) and not boundary.is_end() { result.size > 0 } by {
-    if rules.find_where(rule => is_fallback(rule)) is some(rule) {
-      asks_are_exact(boundary.gap(), rules, Ask { rule, depth: boundary.shared })
-    }
-  }
+  claim if has_fallback(rules) and not boundary.is_end() { result.size > 0 }
 
   var requests = List<Request<Kind, Separator>>()
   for depth in reverse boundary.shared..boundary.left.size {
@@ -116,7 +112,6 @@ fn add_requests<Kind: Owned + Copy + Equal, Separator: Owned + Copy>(
     invariant asks_in(requests)
       == asks_in(old requests) + asks_of(boundary.gap(), rules[..index], side, depth)
 
-    proof rule.matches_as_defined(boundary, side, depth)
     if rule.names(boundary, side, depth) and rule.reaches(boundary, depth) and rule.fits(groups) {
       requests.push(Request { rule: index, place: rule.place, wants: rule.wants, depth })
     }

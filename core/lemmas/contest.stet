@@ -66,9 +66,21 @@ proof fn each_stands_once<Separator: Owned + Key + Copy>(
       meetings.combination(line[i].separator, line[j].separator) is not none
     }
   }
+}
 
-  prove line[i].separator != line[j].separator
-    or line.count(each => each.separator == line[i].separator) >= 2
+proof fn both_are_counted<Separator: Owned + Key + Copy>(
+  line: [Contender<Separator>],
+  best: Int,
+  at: Int,
+) {
+  require 0 <= best < line.size, 0 <= at < line.size
+
+  claim every s: Separator {
+    line[..at].count(each => each.separator == s)
+        + one_if(line[at].separator == s)
+        + one_if(at < best and line[best].separator == s)
+      <= line.count(each => each.separator == s)
+  }
 }
 
 proof fn merged_without_repeats<Separator: Owned + Key + Copy>(
@@ -98,7 +110,6 @@ proof fn tidied_when_absorbed<Separator: Owned + Key + Copy>(
   prove every each in line { not is_absorbed(each.separator, all, meetings) }
   prove identical(unabsorbed(line[..at], all, meetings), line[..at])
   prove identical(unabsorbed(line[at..], all, meetings), line[at..])
-  prove identical(unabsorbed(all, all, meetings), line)
   merged_without_repeats(line, meetings)
 }
 
@@ -125,7 +136,6 @@ proof fn tidied_when_new<Separator: Owned + Key + Copy>(
 
   prove identical(unabsorbed(all, all, meetings), kept)
   prove has_no_repeat(all, meetings)
-  prove has_no_repeat(kept, meetings)
   merged_without_repeats(kept, meetings)
 }
 
@@ -259,8 +269,6 @@ proof fn absorbs_as_much<Separator: Owned + Key + Copy>(
   } else if is_repeat(newcomer.separator, line, meetings) {
     twin = line.find_where(each => each.separator == newcomer.separator) else return
     tidied_when_repeated(line, line.size, newcomer, twin, meetings)
-    prove tidied(all, meetings).size == line.size
-    prove every k in 0..line.size { tidied(all, meetings)[k].separator == line[k].separator }
   } else {
     tidied_when_new(line, line.size, newcomer, meetings)
     prove tidied(all, meetings).has(newcomer)

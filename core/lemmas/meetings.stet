@@ -90,7 +90,6 @@ proof fn chain_leads<Separator: Owned + Key + Copy>(
   entries_lead(entries)
   leads_is_transitive(entries)
   end = chain.links.size - 1
-  prove leads(entries, chain.links[end - 1], b)
   if end > 1 {
     chain_leads(entries, Chain { links: chain.links[..end] }, a, chain.links[end - 1])
   }
@@ -170,21 +169,8 @@ proof fn Table.is_complete<Separator: Owned + Key + Copy>(self, entries: [Entry<
 
   claim @is_ordered() by { leads_is_transitive(entries) }
   claim every entry in entries { not entry.clashes(entries) } by {
-    leads_by_chains(entries)
     entries_lead(entries)
-    match entry {
-      :absorbs(strong, weak) => {
-        prove @lists_as_weaker(strong, weak)
-        prove strong == weak or not is_chained(entries, weak, strong)
-      }
-      :combines(a, b, into) => {
-        prove entries.has(:combines(a, b, into))
-        prove not is_chained(entries, a, b) and not is_chained(entries, b, a)
-        prove every other: Separator {
-          if entries.has(:combines(a, b, other)) { other == into }
-        }
-      }
-    }
+    if entry is :combines(a, b, into) { prove entries.has(:combines(a, b, into)) }
   }
 }
 

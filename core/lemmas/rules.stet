@@ -2,21 +2,6 @@
 
 part of rules
 
-proof fn Rule.matches_as_defined<Kind: Owned + Copy + Equal, Separator: Owned>(
-  self,
-  boundary: Boundary<Kind>,
-  side: Side,
-  depth: Size,
-) {
-  require boundary.has_level(side, depth)
-
-  spec path = if side == :right { boundary.right } else { boundary.left }
-  claim (@names(boundary, side, depth) and @reaches(boundary, depth) and @fits(path[..depth]))
-    == (@side() == side and @asks(boundary.gap(), depth))
-
-  prove @fits(path[..depth]) == @allows(path, depth)
-}
-
 // A gap has one request for each rule and depth at which that rule asks, and no others.
 pub proof fn asks_are_exact<Kind: Owned + Copy + Equal, Separator: Owned + Copy>(
   gap: Gap<Kind>,
