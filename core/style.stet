@@ -33,6 +33,10 @@ pub fn Style.new<Kind: Owned, Separator: Owned + Key + Copy>(
   entries: [Entry<Separator>] = [],
 ) -> Style<Kind, Separator> fails Contradiction {
   claim fails == entries.any(entry => entry.clashes(entries))
+  claim if fails Contradiction { entry, .. } {
+    entry < entries.size and entries[entry].clashes(entries)
+  }
+
   claim if succeeds {
     identical(result.rules, old rules) and result.meetings.follows(entries)
   }
