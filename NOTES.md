@@ -26,3 +26,5 @@
   that absorbs another gains nothing from it.
 - A table may repeat an entry, or say that a separator absorbs itself. Neither changes anything,
   though a separator can't both absorb and combine with itself.
+- A reason lists absorptions and repeats as the requests arrive, so a separator may be "repeated" and
+  then absorbed. The separator that's left is the same as by the README's order.

@@ -109,23 +109,50 @@ tree that's a million levels deep overflows the stack, which is a panic. Time ca
 square of the depth, which shows at about ten thousand levels.
 
 ## What's proved
-For every tree, set of rules and table:
-- The items that have content all come out, once each and in order, and no others do.
-- No two separators stand side by side.
-- Adding an empty item or group, at any depth, changes nothing in the output, including the reasons.
-- Every separator has at least one request, and each request repeats one of your rules. At either end
-  of the output, those are all rules with `reach: :ends`.
-- A reason's steps use up exactly what was requested, and leave the separator that you get. Each step
-  agrees with the table that `Style.new` built, and one separator overrules another only if that
-  table neither absorbs nor combines them.
+For every tree, set of rules and table, of any size:
 
-The package is generic. These are proved with Int kinds and Text values and separators, and all but
-the third also with the demo's types. They take `has_content` as the meaning of empty.
+**Items**
+- The items that have content all come out, once each and in order, and no others do.
+- Adding an empty item or group, at any depth, changes nothing in the output, including the reasons.
+
+**Where separators go**
+- A boundary has a separator exactly when one of your rules asks for one there, as "Rules" describes.
+  Its reason has the requests of all the rules that match there, in reading order, and no others.
+- No two separators stand side by side, and at either end of the output, only rules with
+  `reach: :ends` ask.
+- If you have a `:between_any` rule with no `parent`, `inside` or `depth`, no two items run together.
+
+**Which separator you get**
+- It's the one that the four steps under "The table" leave, including who wins the last of them.
+- A reason's steps can be taken in the order given. Each finds both of its separators there, and your
+  table allows it. They use up exactly what was requested, and leave the separator that you get. One
+  separator overrules another only if they differ, and your table neither absorbs nor combines them.
+
+**The table**
+- One separator absorbs another exactly when a chain of your entries says so, and two combine exactly
+  as your entries say.
+- `Style.new` fails exactly when your entries contradict each other, and names one that takes part.
+
+`join` writes every piece as it prints, in order, and nothing else. No index or sum goes out of
+range, and `Style.new` and `arrange` can't loop forever.
+
+### Where the proofs stop
+- The package is generic. It's proved with Int kinds and Text values and separators, and all but the
+  claim about adding an empty piece also with the demo's types. `join` is proved for the Text values
+  and separators of the demo. To have a claim proved for your own types, state it on a function of
+  yours that calls the package.
+- The proofs take `has_content` as the meaning of empty.
+- "Rules" and "The table" are restated for the prover, in the definitions at the end of each file in
+  core/. That those say what this page does is for a reader to judge. The lemmas in core/lemmas/ only
+  help the prover.
+- Nothing is proved about time, memory or the stack. Stack overflow is caught at run time, as a panic.
 
 ## What's only tested
-- Which rules ask at which boundary, and so that a separator is there whenever one is asked for.
-- That the table is built as your entries say, and that contradictions are refused.
-- The order of the four steps, and who wins the last of them.
-- What counts as blank, `join`, and the wording of reasons.
+- What counts as blank.
+- Which steps a reason lists, where several lists would be true.
+- Which `clash` a `Contradiction` reports, and the wording of contradictions and reasons.
+- The example on this page, which test/readme.sh runs from an empty project.
+- A million items, and ten thousand levels, in a built program.
 
-The first three are compared with a separate, slow model on random trees, rules and tables.
+The output is also compared with a separate, slow model on random trees, rules and tables, with up to
+hundreds of rules, hundreds of items and dozens of levels.

@@ -50,6 +50,10 @@ test "a separator is absorbed before it can combine" {
   expect settled([")", ",", "."]).steps == [:absorbs(".", ","), :combines(")", ".", ").")]
 }
 
+test "a reason can list a repeat of a separator that's then absorbed" {
+  expect settled([",", ",", "."]).steps == [:repeats(","), :absorbs(".", ",")]
+}
+
 test "a repeat isn't combined a second time" {
   expect settled([".", ")", "."]).steps == [:repeats("."), :combines(".", ")", ").")]
 }
