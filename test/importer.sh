@@ -1,0 +1,30 @@
+#!/bin/sh
+# Adds the package to an empty project, and releases a program whose types are its own.
+set -eu
+
+package=$(pwd)
+project=$(mktemp -d)
+trap 'rm -rf "$project"' EXIT
+
+cd "$project"
+cp "$package/package.stet" .
+cat > main.stet <<'END'
+import local/neighbors { Node, Rule, Style }
+
+type Gap = pixels(Int) | label(Text) | line
+
+fn main() {
+  nodes: List<Node<Int, Text>> = [:item(0, "a"), :item(1, "b")]
+  gaps = Style<Int, Gap>.new(
+    [Rule { place: :after(0), wants: :pixels(4) }, Rule { place: :before(1), wants: :line }],
+    [:absorbs(:line, :pixels(4))],
+  )
+
+  widths = Style<Int, u8>.new([Rule { place: :between_any, wants: 8 }])
+  Console.print("{neighbors.join(gaps.arrange(nodes))} {neighbors.join(widths.arrange(nodes))}")
+}
+END
+
+stet add "$package" local/neighbors
+stet release main.stet
+test "$(out/main)" = "alineb a8b"
