@@ -26,5 +26,14 @@ fn main() {
 END
 
 stet add "$package" local/neighbors
+
+# A proof that's found for one type may not be found for another. So a program that claims nothing
+# must be left nothing to prove, and then its types can't matter.
+stet prove -v main.stet > proved.txt || true
+if grep claim proved.txt; then
+  echo "the package makes its user prove a claim"
+  exit 1
+fi
+
 stet release main.stet
 test "$(out/main)" = "alineb a8b"
