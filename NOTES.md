@@ -16,6 +16,8 @@
 5. A boundary has a separator exactly when one of my rules asks for one there.
 6. A separator is one that a rule asked for there, or one that my table made from those.
 7. A reason is true: it names my rules, and each of its steps is one that my table allows.
+8. Using the package leaves me nothing to prove, whatever my types are. So its code has no
+   `proved require`, which my release would have to prove again.
 
 ## Other rules
 - Text that isn't blank comes out as it went in, with any spaces around it.

@@ -33,10 +33,13 @@ type Contender<Separator: Owned> { separator: Separator, rank: Rank }
 
 // `standing` is in reading order. None of it absorbs another, and a separator is there twice only
 // if it combines with itself.
-type Contest<Separator: Owned> {
+type Contest<Separator: Owned + Key + Copy> {
+  meetings: read Table<Separator>,
   standing: List<Contender<Separator>> = [],
   steps: List<Step<Separator>> = [],
 }
+  claim every step in @steps { step.is_allowed(@meetings) }
+  claim is_tidy(@standing, @meetings)
 
 // Returns none if there are no requests. Absorbing comes before combining, so that a separator
 // can't escape what absorbs it by first combining with a third.
@@ -44,8 +47,6 @@ pub fn settle<Kind: Owned, Separator: Owned + Key + Copy>(
   requests: [Request<Kind, Separator>],
   meetings: Table<Separator>,
 ) -> Verdict<Separator>? {
-  proved require meetings.is_ordered()
-
   claim (result is none) == requests.is_empty()
   claim if result is some(verdict) {
     explains(verdict.steps, requests, verdict.separator, meetings)
@@ -53,20 +54,21 @@ pub fn settle<Kind: Owned, Separator: Owned + Key + Copy>(
 
   claim if result is some(verdict) { is_winner(verdict.separator, requests, meetings) }
 
-  var contest = Contest<Separator> {}
+  var contest = Contest<Separator> { meetings }
   for at, request in requests {
-    invariant contest.is_sound(meetings) and (at == 0) == contest.standing.is_empty()
+    invariant identical(contest.meetings, meetings) and (at == 0) == contest.standing.is_empty()
     invariant every s: Separator { needed(contest.steps, s) <= contest.tally(s) }
     invariant stands_for(contest.standing, line_up(requests[..at]), meetings)
 
     contender = Contender { separator: request.wants, rank: (request.depth, request.rule) }
     proof tidying_can_wait(contest.standing, line_up(requests[..at]), contender, meetings)
     prove identical(line_up(requests[..at + 1]), line_up(requests[..at]) + [contender])
-    contest.admit(contender, contest.standing.size, meetings)
+    contest.admit(contender, contest.standing.size)
   }
 
-  while contest.combine_first_pair(meetings) {
-    invariant contest.is_sound(meetings) and requests.is_empty() == contest.standing.is_empty()
+  while contest.combine_first_pair() {
+    invariant identical(contest.meetings, meetings)
+      and requests.is_empty() == contest.standing.is_empty()
     invariant every s: Separator {
       contest.tally(s) == requests.count(request => request.wants == s)
     }
@@ -85,34 +87,28 @@ pub fn settle<Kind: Owned, Separator: Owned + Key + Copy>(
 
 // Puts a newcomer at a position, unless it's absorbed, and drops those that it absorbs. A repeat
 // merges with its twin, at the earlier position and with the better rank.
-fn Contest.admit<Separator: Owned + Key + Copy>(
-  edit self,
-  take newcomer: Contender<Separator>,
-  at: Size,
-  meetings: Table<Separator>,
-) {
+fn Contest.admit(edit self, take newcomer: Contender<Separator>, at: Size) {
   require at <= @standing.size
-  proved require meetings.is_ordered(), @is_sound(meetings)
 
   claim 1 <= @standing.size <= old @standing.size + 1
-  claim @is_sound(meetings)
+  claim identical(@meetings, old @meetings)
   claim every s: Separator {
     @tally(s) == (old self).tally(s) + one_if(old newcomer.separator == s)
   }
 
   claim every s: Separator { needed(@steps, s) <= max(needed(old @steps, s), @tally(s)) }
-  claim identical(@standing, tidied(inserted(old @standing, at, old newcomer), meetings))
+  claim identical(@standing, tidied(inserted(old @standing, at, old newcomer), @meetings))
 
   separator = newcomer.separator
-  if @standing.first_where(other => meetings.absorbs(other.separator, separator)) is some(strong) {
-    proof tidied_when_absorbed(@standing, at, newcomer, meetings)
+  if @standing.first_where(other => @meetings.absorbs(other.separator, separator)) is some(strong) {
+    proof tidied_when_absorbed(@standing, at, newcomer, @meetings)
     @steps.push(:absorbs(strong.separator, separator))
     return
   }
 
   if @standing.find_where(other => other.separator == separator) is some(twin)
-      and meetings.combination(separator, separator) is none {
-    proof tidied_when_repeated(@standing, at, newcomer, twin, meetings)
+      and @meetings.combination(separator, separator) is none {
+    proof tidied_when_repeated(@standing, at, newcomer, twin, @meetings)
     rank = min(@standing.remove(twin).rank, newcomer.rank)
     @standing.insert(min(twin, at), Contender { separator, rank })
     @steps.push(:repeats(separator))
@@ -120,11 +116,11 @@ fn Contest.admit<Separator: Owned + Key + Copy>(
   }
 
   for seen, other in @standing {
-    invariant every step in @steps { step.is_allowed(meetings) }
+    invariant every step in @steps { step.is_allowed(@meetings) }
     invariant every s: Separator {
       @steps.sum(step => step.uses_up(s))
         == (old @steps).sum(step => step.uses_up(s))
-          + if meetings.absorbs(separator, s) {
+          + if @meetings.absorbs(separator, s) {
             @standing[..seen].count(each => each.separator == s)
           } else {
             0
@@ -135,51 +131,46 @@ fn Contest.admit<Separator: Owned + Key + Copy>(
       needed(@steps, s) <= max(needed(old @steps, s), (old self).tally(s) + one_if(separator == s))
     }
 
-    if meetings.absorbs(separator, other.separator) {
+    if @meetings.absorbs(separator, other.separator) {
       @steps.push(:absorbs(separator, other.separator))
     }
   }
 
-  proof tidied_when_new(@standing, at, newcomer, meetings)
+  proof tidied_when_new(@standing, at, newcomer, @meetings)
   @standing.insert(at, newcomer)
-  @standing.retain(other => not meetings.absorbs(separator, other.separator))
+  @standing.retain(other => not @meetings.absorbs(separator, other.separator))
 }
 
 // Replaces the first separator that combines with a later one, and the nearest such partner, by
 // their combination. Returns false if no two combine.
-fn Contest.combine_first_pair<Separator: Owned + Key + Copy>(
-  edit self,
-  meetings: Table<Separator>,
-) -> Bool {
-  proved require meetings.is_ordered(), @is_sound(meetings)
-
-  claim result or @is_at_rest(meetings)
+fn Contest.combine_first_pair(edit self) -> Bool {
+  claim result or @is_at_rest()
   claim if result { 1 <= @standing.size < old @standing.size } else { identical(self, old self) }
-  claim @is_sound(meetings)
+  claim identical(@meetings, old @meetings)
   claim every s: Separator { @tally(s) == (old self).tally(s) }
   claim every s: Separator { needed(@steps, s) <= max(needed(old @steps, s), @tally(s)) }
-  claim result == (first_pair(old @standing, 0, 1, meetings) is not none)
-  claim identical(winner(@standing, meetings), winner(old @standing, meetings))
+  claim result == (first_pair(old @standing, 0, 1, @meetings) is not none)
+  claim identical(winner(@standing, @meetings), winner(old @standing, @meetings))
 
   for i in 0..@standing.size {
     invariant identical(
-      first_pair(@standing, 0, 1, meetings),
-      first_pair(@standing, i, i + 1, meetings),
+      first_pair(@standing, 0, 1, @meetings),
+      first_pair(@standing, i, i + 1, @meetings),
     )
 
     for j in i + 1..@standing.size {
       invariant identical(
-        first_pair(@standing, 0, 1, meetings),
-        first_pair(@standing, i, j, meetings),
+        first_pair(@standing, 0, 1, @meetings),
+        first_pair(@standing, i, j, @meetings),
       )
 
-      into = meetings.combination(@standing[i].separator, @standing[j].separator) else continue
-      proof stays_tidy(@standing, j, meetings)
-      proof stays_tidy(@standing.without(j), i, meetings)
+      into = @meetings.combination(@standing[i].separator, @standing[j].separator) else continue
+      proof stays_tidy(@standing, j, @meetings)
+      proof stays_tidy(@standing.without(j), i, @meetings)
       second = @standing.remove(j)
       first = @standing.remove(i)
       @steps.push(:combines(first.separator, second.separator, into))
-      @admit(Contender { separator: into, rank: min(first.rank, second.rank) }, i, meetings)
+      @admit(Contender { separator: into, rank: min(first.rank, second.rank) }, i)
       return true
     }
   }
@@ -188,14 +179,10 @@ fn Contest.combine_first_pair<Separator: Owned + Key + Copy>(
 }
 
 // Chooses by rank among those that the table has nothing more to say about.
-fn Contest.finish<Separator: Owned + Key + Copy>(take self) -> Verdict<Separator>? {
+fn Contest.finish(take self) -> Verdict<Separator>? {
   claim (result is none) == (old @standing).is_empty()
-  claim if result is some(verdict) {
-    every meetings: Table<Separator> {
-      if (old self).is_sound(meetings) and (old self).is_at_rest(meetings) {
-        every step in verdict.steps { step.is_allowed(meetings) }
-      }
-    }
+  claim if result is some(verdict) and (old self).is_at_rest() {
+    every step in verdict.steps { step.is_allowed(old @meetings) }
   }
 
   claim if result is some(verdict) {
@@ -215,7 +202,7 @@ fn Contest.finish<Separator: Owned + Key + Copy>(take self) -> Verdict<Separator
     best_ranked(old @standing) is some(best) and best.separator == verdict.separator
   }
 
-  Contest { standing, steps } = take self
+  Contest { standing, steps, .. } = take self
   best = try standing.find_min_by(contender => contender.rank)
   var verdict = Verdict { separator: standing[best].separator, steps }
   for at, loser in standing {
@@ -419,22 +406,15 @@ spec fn Step.uses_up<Separator: Owned + Key>(self, s: Separator) -> Int {
 }
 
 // How many of one separator are standing or used up.
-spec fn Contest.tally<Separator: Owned + Key>(self, s: Separator) -> Int {
+spec fn Contest.tally(self, s: Separator) -> Int {
   @standing.count(each => each.separator == s) + @steps.sum(step => step.uses_up(s))
 }
 
-spec fn Contest.is_sound<Separator: Owned + Key + Copy>(self, meetings: Table<Separator>) -> Bool {
-  (every step in @steps { step.is_allowed(meetings) }) and is_tidy(@standing, meetings)
-}
-
 // No two that are standing combine.
-spec fn Contest.is_at_rest<Separator: Owned + Key + Copy>(
-  self,
-  meetings: Table<Separator>,
-) -> Bool {
+spec fn Contest.is_at_rest(self) -> Bool {
   every i in 0..@standing.size {
     every j in i + 1..@standing.size {
-      meetings.combination(@standing[i].separator, @standing[j].separator) is none
+      @meetings.combination(@standing[i].separator, @standing[j].separator) is none
     }
   }
 }

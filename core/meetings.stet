@@ -34,6 +34,7 @@ pub type Table<Separator: Owned + Key> {
   // By the first separator, and then the second.
   combinations: Map<Separator, Map<Separator, Separator>>,
 }
+  claim @is_ordered()
 
 pub fn Table.new<Separator: Owned + Key + Copy>(entries: [Entry<Separator>]) -> Table<Separator>
     fails Contradiction {
@@ -42,7 +43,7 @@ pub fn Table.new<Separator: Owned + Key + Copy>(entries: [Entry<Separator>]) -> 
     entry < entries.size and entries[entry].clashes(entries)
   }
 
-  claim if succeeds { result.follows(entries) and result.is_ordered() }
+  claim if succeeds { result.follows(entries) }
 
   var built = Table<Separator> { weaker: Map(), combinations: Map() }
   for index, entry in entries {

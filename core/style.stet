@@ -26,7 +26,6 @@ pub type Style<Kind: Owned, Separator: Owned + Key> {
   pub readonly rules: List<Rule<Kind, Separator>>,
   meetings: Table<Separator>,
 }
-  claim @meetings.is_ordered()
 
 pub fn Style.new<Kind: Owned, Separator: Owned + Key + Copy>(
   take rules: List<Rule<Kind, Separator>>,

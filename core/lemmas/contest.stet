@@ -100,7 +100,7 @@ proof fn tidied_when_absorbed<Separator: Owned + Key + Copy>(
   newcomer: Contender<Separator>,
   meetings: Table<Separator>,
 ) {
-  require is_tidy(line, meetings), meetings.is_ordered()
+  require is_tidy(line, meetings)
   require 0 <= at <= line.size, is_absorbed(newcomer.separator, line, meetings)
 
   claim identical(tidied(inserted(line, at, newcomer), meetings), line)
@@ -198,7 +198,7 @@ proof fn tidying_can_wait<Separator: Owned + Key + Copy>(
   newcomer: Contender<Separator>,
   meetings: Table<Separator>,
 ) {
-  require meetings.is_ordered(), is_tidy(standing, meetings), stands_for(standing, line, meetings)
+  require is_tidy(standing, meetings), stands_for(standing, line, meetings)
 
   claim stands_for(
     tidied(inserted(standing, standing.size, newcomer), meetings),
@@ -256,7 +256,7 @@ proof fn absorbs_as_much<Separator: Owned + Key + Copy>(
   newcomer: Contender<Separator>,
   meetings: Table<Separator>,
 ) {
-  require meetings.is_ordered(), is_tidy(line, meetings)
+  require is_tidy(line, meetings)
 
   spec all = inserted(line, line.size, newcomer)
 

@@ -167,7 +167,6 @@ proof fn Table.is_complete<Separator: Owned + Key + Copy>(self, entries: [Entry<
     @combines_as_listed(entries)
   }
 
-  claim @is_ordered() by { leads_is_transitive(entries) }
   claim every entry in entries { not entry.clashes(entries) } by {
     entries_lead(entries)
     if entry is :combines(a, b, into) { prove entries.has(:combines(a, b, into)) }
