@@ -123,3 +123,15 @@ test "every entry of a long table counts, in whatever order they're listed" (see
   pieces = Style.new(rules, entries).arrange([citation(["Ada"], "Tides", "", "", "")])
   expect join(pieces) == "Ada{1000 + n}Tides"
 }
+
+fn nested(title: Str, levels: Size) -> List<Node<Field, Text>> {
+  var nodes: List<Node<Field, Text>> = [:item(:title, title)]
+  for _ in 0..levels { nodes = [:group(:volume, take nodes)] }
+  nodes
+}
+
+test "a very deep group is arranged, and changes nothing if it's empty" {
+  levels = 3_000_000
+  expect written(nested("Tides", levels)) == "Tides"
+  expect written(nested("", levels) + nested("Tides", 0)) == "Tides"
+}
