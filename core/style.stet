@@ -41,6 +41,7 @@ pub fn Style.new<Kind: Owned, Separator: Owned + Key + Copy>(
   }
 
   claim terminates
+  claim never panics
 
   Style { rules, meetings: Table.new(entries) }
 }
@@ -56,6 +57,7 @@ pub fn Style.arrange<Kind: Owned + Copy + Equal, Separator: Owned + Key + Copy, 
   claim identical(outline(result), wanted(spots_of(nodes, [], 0), @rules))
   claim if has_fallback(@rules) { keeps_items_apart(result) }
   claim terminates
+  claim never panics
 
   @separate(flatten(nodes))
 }
