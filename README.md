@@ -104,8 +104,7 @@ To forbid a separator somewhere, ask there for one that prints nothing, and have
 them as one text. A `Reason` has the `requests` that met there, each with its rule's index, and the
 `steps` that settled them. It prints as in the example.
 
-A million items take about a second. Nesting has no set limit, but `arrange` recurses, so a
-tree that's a million levels deep overflows the stack, which is a panic. Time can also grow with the
+A million items take about a second. Only memory limits the nesting, but time can grow with the
 square of the depth, which shows at about ten thousand levels.
 
 ## What's proved
@@ -133,8 +132,8 @@ For every tree, set of rules and table, of any size:
   as your entries say.
 - `Style.new` fails exactly when your entries contradict each other, and names one that takes part.
 
-`join` writes every piece as it prints, in order, and nothing else. No index or sum goes out of
-range, and `Style.new` and `arrange` can't loop forever.
+`join` writes every piece as it prints, in order, and nothing else. `Style.new` and `arrange` can't
+loop forever or panic, and no depth of nesting overflows the stack.
 
 ### Where the proofs stop
 - The package is generic. It's proved with Int kinds and Text values and separators, and all but the
@@ -145,7 +144,8 @@ range, and `Style.new` and `arrange` can't loop forever.
 - "Rules" and "The table" are restated for the prover, in the definitions at the end of each file in
   core/. That those say what this page does is for a reader to judge. The lemmas in core/lemmas/ only
   help the prover.
-- Nothing is proved about time, memory or the stack. Stack overflow is caught at run time, as a panic.
+- Nothing is proved about time or memory, and running out of memory is still a panic. So is a panic
+  in your own `has_content`.
 
 ## What's only tested
 - What counts as blank.

@@ -36,27 +36,30 @@ pub fn flatten<Kind: Owned + Copy, Value: Owned + Copy + Content>(
 
   claim identical(walk(result).spots, spots_of(nodes, [], 0)) by { walk_finds_spots(nodes, []) }
 
-  var marks = List<Mark<Kind, Value>>()
-  add_marks(nodes, edit marks)
-  marks
-}
+  // `rest` is what's left of the innermost open group, and `outer` has what follows each open
+  // group. Recursion would be shorter, but a deep tree would overflow the stack.
+  var marks = List<Mark<Kind, Value>>(), rest = nodes, outer = List<[Node<Kind, Value>]>()
+  loop {
+    invariant identical(finished(marks, rest, outer), nodes.flat_map(node => marks_of(node)))
+    decreases passes(rest) + outer.sum(level => 1 + passes(level))
 
-fn add_marks<Kind: Owned + Copy, Value: Owned + Copy + Content>(
-  nodes: [Node<Kind, Value>],
-  edit marks: List<Mark<Kind, Value>>,
-) {
-  claim identical(marks, old marks + nodes.flat_map(node => marks_of(node)))
+    if rest.is_empty() {
+      rest = outer.pop() else return marks
+      if marks.last() is some(:open(_)) { _ = marks.pop() } else { marks.push(:close) }
+      continue
+    }
 
-  for node in nodes {
+    node = rest[0]
+    rest = rest[1..]
     match node {
       :item(kind, value) => if value is some(content) and content.has_content() {
         marks.push(:item(kind, content))
       }
       :group(kind, children) => {
-        start = marks.size
+        proof closing_a_group(marks, node)
         marks.push(:open(kind))
-        add_marks(children, edit marks)
-        if marks.size == start + 1 { marks.truncate(start) } else { marks.push(:close) }
+        outer.push(rest)
+        rest = children
       }
     }
   }

@@ -2,6 +2,60 @@
 
 part of tree
 
+// What `flatten` returns if it goes on from here.
+spec fn finished<Kind: Owned + Copy, Value: Owned + Copy + Content>(
+  marks: [Mark<Kind, Value>],
+  rest: [Node<Kind, Value>],
+  outer: [[Node<Kind, Value>]],
+) -> [Mark<Kind, Value>] {
+  decreases outer.size
+
+  filled = marks + rest.flat_map(node => marks_of(node))
+  next = outer.last() else return filled
+  finished(closed(filled), next, outer[..outer.size - 1])
+}
+
+// Ends the innermost open group, or drops it if it holds nothing.
+spec fn closed<Kind: Owned + Copy, Value: Owned + Copy>(
+  marks: [Mark<Kind, Value>],
+) -> [Mark<Kind, Value>] {
+  if marks.last() is some(:open(_)) {
+    marks[..marks.size - 1]
+  } else {
+    marks + [Mark<Kind, Value>.close]
+  }
+}
+
+// The passes that `flatten` spends on these nodes: one for an item, and two for a group.
+spec fn passes<Kind: Owned, Value: Owned>(nodes: [Node<Kind, Value>]) -> Int {
+  claim result >= 0
+
+  first = nodes.first() else return 0
+  passes(nodes[1..]) + if first is :group(_, children) { 2 + passes(children) } else { 1 }
+}
+
+proof fn closing_a_group<Kind: Owned + Copy, Value: Owned + Copy + Content>(
+  marks: [Mark<Kind, Value>],
+  group: Node<Kind, Value>,
+) {
+  claim if group is :group(kind, children) {
+    identical(
+      closed(marks + [Mark<Kind, Value>.open(kind)] + children.flat_map(node => marks_of(node))),
+      marks + marks_of(group),
+    )
+  }
+
+  if group is :group(_, children) { never_ends_open(children) }
+}
+
+proof fn never_ends_open<Kind: Owned + Copy, Value: Owned + Copy + Content>(
+  nodes: [Node<Kind, Value>],
+) {
+  claim nodes.flat_map(node => marks_of(node)).last() is not some(:open(_))
+
+  if nodes.size > 0 { never_ends_open(nodes[..nodes.size - 1]) }
+}
+
 proof fn marks_keep_items<Kind: Owned + Copy, Value: Owned + Copy + Content>(
   nodes: [Node<Kind, Value>],
 ) {
