@@ -135,3 +135,17 @@ test "a very deep group is arranged, and changes nothing if it's empty" {
   expect written(nested("Tides", levels)) == "Tides"
   expect written(nested("", levels) + nested("Tides", 0)) == "Tides"
 }
+
+// A test that takes too many steps fails, which is what limits the time here.
+test "a table in which each width absorbs every smaller one is quick to build, even shuffled" {
+  var entries = List<Entry<Int>>()
+  for wide in 0..500 {
+    for narrow in 0..wide { entries.push(:absorbs(wide, narrow)) }
+  }
+
+  var rng = random.new(1)
+  rng.shuffle(edit entries)
+  rules = [8, 499, 16].map(wants => Rule<Field, Int> { place: :between_any, wants })
+  pieces = Style.new(rules, entries).arrange([citation(["Ada"], "Tides", "", "", "")])
+  expect join(pieces) == "Ada499Tides"
+}
