@@ -136,15 +136,24 @@ test "a very deep group is arranged, and changes nothing if it's empty" {
   expect written(nested("", levels) + nested("Tides", 0)) == "Tides"
 }
 
+type Order = ascending | descending | shuffled
+
 // A test that takes too many steps fails, which is what limits the time here.
-test "a table in which each width absorbs every smaller one is quick to build, even shuffled" {
+test "a table is quick to build, in any order, and however much of it follows from the rest" {
+  // Each width absorbs this many of the next smaller ones, and so all that are smaller.
+  listed = each(1, 50, 500)
   var entries = List<Entry<Int>>()
   for wide in 0..500 {
-    for narrow in 0..wide { entries.push(:absorbs(wide, narrow)) }
+    for narrow in max(wide - listed, 0)..wide { entries.push(:absorbs(wide, narrow)) }
   }
 
   var rng = random.new(1)
-  rng.shuffle(edit entries)
+  match each(Order.all) {
+    :ascending => {}
+    :descending => entries.reverse()
+    :shuffled => rng.shuffle(edit entries)
+  }
+
   rules = [8, 499, 16].map(wants => Rule<Field, Int> { place: :between_any, wants })
   pieces = Style.new(rules, entries).arrange([citation(["Ada"], "Tides", "", "", "")])
   expect join(pieces) == "Ada499Tides"
