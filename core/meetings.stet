@@ -112,7 +112,10 @@ fn Table.add_absorption<Separator: Owned + Key + Copy>(
             and gained.has(b)))
     }
 
-    if separator == strong or absorbed.has(strong) { absorbed.add_all(gained) }
+    // One that absorbs `weak` has the rest already. Adding it again makes a dense table very slow.
+    if (separator == strong or absorbed.has(strong)) and not absorbed.has(weak) {
+      absorbed.add_all(gained)
+    }
   }
 }
 
