@@ -90,6 +90,9 @@ fn Table.add_absorption<Separator: Owned + Key + Copy>(
 
   if @absorbs(weak, strong) { fail :absorb_each_other }
 
+  // This is why the loop can skip a separator that absorbs `weak`.
+  proof @lists_through_others()
+
   var gained = Set.of([weak])
   if @weaker.get(weak) is some(weakest) { gained.add_all(weakest) }
   _ = @weaker.get_or_insert(strong, Set())
@@ -112,10 +115,16 @@ fn Table.add_absorption<Separator: Owned + Key + Copy>(
             and gained.has(b)))
     }
 
-    // One that absorbs `weak` has the rest already. Adding it again makes a dense table very slow.
+    // Adding to one that has it all already would make a dense table very slow to build.
     if (separator == strong or absorbed.has(strong)) and not absorbed.has(weak) {
       absorbed.add_all(gained)
     }
+  }
+
+  // Without these two, the order is proved for some of a user's types and not for others.
+  prove every a: Separator, b: Separator { not (@absorbs(a, b) and @absorbs(b, a)) }
+  prove every a: Separator, b: Separator, c: Separator {
+    if @lists_as_weaker(a, b) and @lists_as_weaker(b, c) { @lists_as_weaker(a, c) }
   }
 }
 

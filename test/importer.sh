@@ -37,3 +37,18 @@ fi
 
 stet release main.stet
 test "$(out/main)" = "alineb a8b"
+
+# A user who does want a claim for their own types states it themselves, as README.md says.
+cat > claimed.stet <<'END'
+import local/neighbors { Node, Piece, Style }
+
+pub type Gap = hair | thin | space | wide | line
+
+pub fn lay_out(style: Style<Int, Gap>, nodes: [Node<Int, Text>]) -> List<Piece<Int, Text, Gap>> {
+  claim every i in 1..result.size { result[i - 1] is :item(_, _) or result[i] is :item(_, _) }
+
+  style.arrange(nodes)
+}
+END
+
+stet prove --thorough claimed.stet

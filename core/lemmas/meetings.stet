@@ -95,6 +95,13 @@ proof fn chain_leads<Separator: Owned + Key + Copy>(
   }
 }
 
+proof fn Table.lists_through_others<Separator: Owned + Key + Copy>(self) {
+  claim every a: Separator, b: Separator { not (@absorbs(a, b) and @absorbs(b, a)) }
+  claim every a: Separator, b: Separator, c: Separator {
+    if @lists_as_weaker(a, b) and @lists_as_weaker(b, c) { @lists_as_weaker(a, c) }
+  }
+}
+
 spec fn Table.lists_absorptions<Separator: Owned + Key + Copy>(
   self,
   entries: [Entry<Separator>],
