@@ -1,6 +1,6 @@
 // A slow model of the package, which calls none of its code.
 
-import neighbors { Entry, Request, Rule }
+import neighbors { Clash, Entry, Request, Rule }
 import ./samples { Kind, Sign, Tree }
 
 // An item or a group that isn't empty. It covers the items from `first` up to `end`.
@@ -113,6 +113,16 @@ pub fn is_contradictory(entries: [Entry<Sign>]) -> Bool {
       or entries.has(:absorbs(a, b))
       or Sign.all.any(other => other != into and entries.has(:combines(a, b, other)))
   })
+}
+
+pub fn has_clash(entries: [Entry<Sign>], entry: Entry<Sign>, clash: Clash) -> Bool {
+  match clash {
+    :absorb_each_other => entry is :absorbs(a, b) and a != b and absorbs(entries, b, a)
+    :absorb_and_combine => entry is :combines(a, b, _)
+      and (absorbs(entries, a, b) or absorbs(entries, b, a) or entries.has(:absorbs(a, b)))
+    :combine_two_ways => entry is :combines(a, b, into)
+      and Sign.all.any(other => other != into and entries.has(:combines(a, b, other)))
+  }
 }
 
 type Entrant { sign: Sign, rank: (Size, Size) }

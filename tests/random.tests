@@ -26,6 +26,14 @@ test "a table is refused exactly when it contradicts itself" (seed: u64) {
   expect is_refused == model.is_contradictory(entries)
 }
 
+test "a refusal's clash is true of the entry that it names" (seed: u64) {
+  var rng = random.new(seed)
+  entries = draw_entries(edit rng)
+  _ = Style<Kind, Sign>.new([], entries) catch refusal {
+    expect model.has_clash(entries, entries[refusal.entry], refusal.clash)
+  }
+}
+
 test "the items, requests and separators are the model's, and each reason is true" (seed: u64) {
   var rng = random.new(seed)
   for _ in 0..10 {
