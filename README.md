@@ -112,6 +112,7 @@ For every tree, set of rules and table, of any size:
 
 **Items**
 - The items that have content all come out, once each and in order, and no others do.
+- A Text has content exactly when it has a character that isn't whitespace, and an Int always does.
 - Adding an empty item or group, at any depth, changes nothing in the output, including the reasons.
 
 **Where separators go**
@@ -140,7 +141,7 @@ loop forever or panic, and no depth of nesting overflows the stack.
   claim about adding an empty piece also with the demo's types. `join` is proved for the Text values
   and separators of the demo. To have a claim proved for your own types, state it on a function of
   yours that calls the package.
-- The proofs take `has_content` as the meaning of empty.
+- For a type of yours, the proofs take your `has_content` as the meaning of empty.
 - "Rules" and "The table" are restated for the prover, in the definitions at the end of each file in
   core/. That those say what this page does is for a reader to judge. The lemmas in core/lemmas/ only
   help the prover.
@@ -148,7 +149,6 @@ loop forever or panic, and no depth of nesting overflows the stack.
   in your own `has_content`.
 
 ## What's only tested
-- What counts as blank.
 - Which steps a reason lists, where several lists would be true.
 - Which `clash` a `Contradiction` reports, and the wording of contradictions and reasons.
 - The example on this page, which test/readme.sh runs from an empty project.

@@ -3,7 +3,7 @@
 import ./core/meetings { Entry }
 import ./core/rules { Rule }
 import ./core/style { Piece, Style }
-import ./core/tree { Node, is_empty, marks_of }
+import ./core/tree { Content, Node, is_empty, marks_of }
 
 type Tree = Node<Int, Text>
 
@@ -80,6 +80,10 @@ proof fn empty_has_no_marks(node: Tree) {
     }
   }
 }
+
+// The other claims take `has_content` as the meaning of empty, so they'd hold even if it dropped
+// real items. This also covers a user's type that leaves `has_content` out, as Int does.
+pub proof fn no_number_is_empty(number: Int) { claim number.has_content() }
 
 // Generic code is proved for the types that it's called with.
 pub fn arrange(style: Style<Int, Text>, nodes: [Tree]) -> List<Piece<Int, Text, Text>> {

@@ -8,7 +8,12 @@ pub trait Content {
 }
 
 Text is Content {
-  fn has_content(self) -> Bool { not @is_blank() }
+  fn has_content(self) -> Bool {
+    // Text is never dropped if it has a character that isn't whitespace.
+    claim result == any code in utf8_chars(self) { not is_blank_char(code) }
+
+    not @is_blank()
+  }
 }
 
 // A number is often an index into the user's own data, so 0 counts as content.

@@ -27,6 +27,11 @@ test "0 is content" {
   expect flatten(nodes) == [:item(:word, 0)]
 }
 
+test "a zero-width space is blank, but a direction mark or a soft hyphen is content" {
+  nodes = ["\u{200b}", "\u{200e}", "\u{feff}", "\u{ad}"].map(text => Tree.item(:word, text))
+  expect flatten(nodes) == [:item(:word, "\u{200e}"), :item(:word, "\u{ad}")]
+}
+
 data Menu { entries: Size }
 
 Menu is Content {
