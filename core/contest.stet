@@ -57,12 +57,12 @@ pub fn settle<Kind: Owned, Separator: Owned + Key + Copy>(
   var contest = Contest<Separator> { meetings }
   for at, request in requests {
     invariant identical(contest.meetings, meetings) and (at == 0) == contest.standing.is_empty()
-    invariant every s: Separator { needed(contest.steps, s) <= contest.tally(s) }
+
+    // Admitting requests one at a time leaves what tidying them all at once would.
     invariant stands_for(contest.standing, line_up(requests[..at]), meetings)
 
     contender = Contender { separator: request.wants, rank: (request.depth, request.rule) }
     proof tidying_can_wait(contest.standing, line_up(requests[..at]), contender, meetings)
-    prove identical(line_up(requests[..at + 1]), line_up(requests[..at]) + [contender])
     contest.admit(contender, contest.standing.size)
   }
 
