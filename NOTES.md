@@ -7,6 +7,20 @@
 - **Does an empty item still make requests?** The spec speaks of "requests left when items are
   empty", but also says that an empty item never changes the output. So it makes none, and the
   requests that compete are those of the items that it leaves side by side.
+- **Should there be a way to keep every separator of some sort?** Nested brackets come out
+  unbalanced, as in `((x)`, once they go deeper than the table's entries, and only the reason shows
+  it. An entry that joins any number of them would cure that. So would a call that fails where it
+  would overrule.
+- **Should a rule between two inner kinds outrank one between their groups?** Both rank at the depth
+  of the groups around both sides, so the earlier rule wins, and `:between(:author, :author)` can run
+  two citations together as "Ada, Bo". It could rank at the depth of the authors instead.
+- **Should `reach: :siblings` narrow `:between_any`?** It doesn't, since every boundary lies between
+  two children of some group, or at the top. It could ask only where both of those are items.
+- **Is text that's all invisible empty?** Whitespace and zero-width spaces are. A lone direction mark
+  or soft hyphen is content, so it prints as "A, , B". Those could count as blank too.
+- **Do very deep trees or very large tables have to be fast?** The spec gives no sizes. If every level
+  asks for a separator that combines with itself, 10,000 levels take half a second and 40,000 take
+  eight. A chain of 4,000 absorptions takes 350 MB. Curing either takes a new algorithm and proof.
 
 ## Rules that must always hold
 1. Every item that has content comes out once, in the order in which I gave it.

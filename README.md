@@ -44,7 +44,8 @@ rule 0 wants ', ' after author; rule 1 wants '. ' before title; '. ' absorbs ', 
 rule 3 wants '.' after citation
 ```
 
-Kinds, values and separators can all be your own types. demo/main.stet also draws a toolbar.
+Kinds, values and separators can all be your own types. A separator has to be able to key a Map, so
+give a width as an Int or a Decimal, and not as a float. demo/main.stet also draws a toolbar.
 
 ## The tree
 A `Node` is `:item(kind, value)` or `:group(kind, children)`. An item is empty if its value is `none`
@@ -79,6 +80,10 @@ the rule names, or for a rule between two, the groups around both.
 | `:neighbors`, the default | through the edges of groups too, but not at the ends of the output |
 | `:ends` | at the start or the end of the output too. A rule between two never asks there |
 
+So `:between(:author, :author)` also asks between the last author of one citation and the first of
+the next, unless it says `:siblings`. `reach` makes no difference to `:between_any`. To keep that to
+the children of one kind of group, give it a `parent`.
+
 ## The table
 - `:absorbs(a, b)` drops b when it meets a, in either order. What b absorbs, a absorbs too.
 - `:combines(a, b, c)` turns a and then b into c. It covers b and then a as well, unless that order
@@ -95,7 +100,8 @@ applies is done:
 3. **Combine.** The first that combines with a later one does so, with the nearest.
 4. **Overrule.** The table has no more to say, so the request at the least depth wins, and of those,
    the one from the earliest rule. The rest are dropped. If you can't lose a separator, such as a
-   closing bracket, give it an entry with each one that it can meet.
+   closing bracket, give it an entry with each one that it can meet. That includes itself, and what
+   it combines into: three brackets need an entry for `")"` and `")"`, and one for `"))"` and `")"`.
 
 To forbid a separator somewhere, ask there for one that prints nothing, and have it absorb the others.
 
@@ -105,7 +111,8 @@ them as one text. A `Reason` has the `requests` that met there, each with its ru
 `steps` that settled them. It prints as in the example.
 
 A million items take about a second. Only memory limits the nesting, but time can grow with the
-square of the depth, which shows at about ten thousand levels.
+square of the depth, which shows at about ten thousand levels. A table's time and memory can grow
+with the square of its separators: a chain of 4,000, each absorbing the next, takes about 350 MB.
 
 ## What's proved
 For every tree, set of rules and table, of any size:
@@ -140,7 +147,8 @@ loop forever or panic, and no depth of nesting overflows the stack.
 - The package is generic. It's proved with Int kinds and Text values and separators, and all but the
   claim about adding an empty piece also with the demo's types. `join` is proved for the Text values
   and separators of the demo. To have a claim proved for your own types, state it on a function of
-  yours that calls the package.
+  yours that calls the package. The prover may not find the proof for every type. If you state no
+  claim, you have nothing to prove.
 - For a type of yours, the proofs take your `has_content` as the meaning of empty.
 - "Rules" and "The table" are restated for the prover, in the definitions at the end of each file in
   core/. That those say what this page does is for a reader to judge. The lemmas in core/lemmas/ only
@@ -149,10 +157,12 @@ loop forever or panic, and no depth of nesting overflows the stack.
   in your own `has_content`.
 
 ## What's only tested
+- The defaults of a rule's optional fields.
 - Which steps a reason lists, where several lists would be true.
 - Which `clash` a `Contradiction` reports, and the wording of contradictions and reasons.
 - The example on this page, which test/readme.sh runs from an empty project.
-- A million items, and ten thousand levels, in a built program.
+- That a program with its own types can be released, and can prove a claim of its own.
+- A million items, three million levels, and a table of over 100,000 entries.
 
 The output is also compared with a separate, slow model on random trees, rules and tables, with up to
 hundreds of rules, hundreds of items and dozens of levels.

@@ -158,3 +158,28 @@ test "a table is quick to build, in any order, and however much of it follows fr
   pieces = Style.new(rules, entries).arrange([citation(["Ada"], "Tides", "", "", "")])
   expect join(pieces) == "Ada499Tides"
 }
+
+test "a rule between two asks across groups, and ranks there, unless it keeps to siblings" {
+  reach = each(Reach.all)
+  style = Style<Field, Text>.new([
+    Rule { place: :between(:author, :author), wants: ", ", reach },
+    Rule { place: :between(:citation, :citation), wants: "; " },
+  ])
+
+  nodes = [citation(["Ada"], "", "", "", ""), citation(["Bo"], "", "", "", "")]
+  expect join(style.arrange(nodes)) == if reach == :siblings { "Ada; Bo" } else { "Ada, Bo" }
+}
+
+test "reach makes no difference to a rule between any two" {
+  style = Style<Field, Text>.new([Rule { place: :between_any, wants: "|", reach: each(Reach.all) }])
+  nodes = [citation(["Ada"], "", "", "", ""), citation(["Bo"], "", "", "", "")]
+  expect join(style.arrange(nodes)) == "Ada|Bo"
+}
+
+test "brackets are all kept only as far as the table's entries go" {
+  rules: List<Rule<Field, Text>> = [Rule { place: :after(:volume), wants: ")", reach: :ends }]
+  two = Entry<Text>.combines(")", ")", "))")
+  three = Entry<Text>.combines("))", ")", ")))")
+  expect join(Style.new(rules, [two, three]).arrange(nested("x", 3))) == "x)))"
+  expect join(Style.new(rules, [two]).arrange(nested("x", 3))) == "x)"
+}
