@@ -159,7 +159,7 @@ test "a table is quick to build, in any order, and however much of it follows fr
   expect join(pieces) == "Ada499Tides"
 }
 
-test "a rule between two asks across groups, and ranks there, unless it keeps to siblings" {
+test "a rule between citations wins over an earlier one between authors, whatever its reach" {
   reach = each(Reach.all)
   style = Style<Field, Text>.new([
     Rule { place: :between(:author, :author), wants: ", ", reach },
@@ -167,7 +167,7 @@ test "a rule between two asks across groups, and ranks there, unless it keeps to
   ])
 
   nodes = [citation(["Ada"], "", "", "", ""), citation(["Bo"], "", "", "", "")]
-  expect join(style.arrange(nodes)) == if reach == :siblings { "Ada; Bo" } else { "Ada, Bo" }
+  expect join(style.arrange(nodes)) == "Ada; Bo"
 }
 
 test "reach makes no difference to a rule between any two" {

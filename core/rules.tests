@@ -38,7 +38,7 @@ test "a kind that doesn't touch the boundary, or is on its other side, asks for 
 }
 
 test "a rule between two kinds sees through the edges of groups, unless it's for siblings" {
-  expect depths(inner_gap(), Rule { place: :between(:row, :cell), wants: "," }) == [1]
+  expect depths(inner_gap(), Rule { place: :between(:row, :cell), wants: "," }) == [2]
   expect depths(inner_gap(), Rule { place: :between(:row, :note), wants: ",", reach: :siblings })
     == []
   expect depths(inner_gap(), Rule { place: :between(:list, :cell), wants: ",", reach: :siblings })
