@@ -1,7 +1,7 @@
 // This file is only here for its proofs, and the package's users can't import it.
 
 import ./core/meetings { Entry }
-import ./core/rules { Rule }
+import ./core/rules { Boundary, Rule, requests_at }
 import ./core/style { Piece, Style }
 import ./core/tree { Content, Node, is_empty, marks_of }
 
@@ -77,6 +77,31 @@ proof fn empty_has_no_marks(node: Tree) {
       if is_empty(child) { marks_of(child).size == 0 }
     } by {
       empty_has_no_marks(child)
+    }
+  }
+}
+
+// A request between two groups outranks one between kinds that are found only inside both of them,
+// in whichever order the rules come. The groups are at `left_depth` and `right_depth`.
+pub proof fn groups_outrank_their_contents(
+  boundary: Boundary<Int>,
+  rules: [Rule<Int, Text>],
+  left_depth: Int,
+  right_depth: Int,
+) {
+  require boundary.shared <= left_depth < boundary.left.size
+  require boundary.shared <= right_depth < boundary.right.size
+
+  spec requests = requests_at(boundary, rules)
+
+  claim every outer in requests {
+    every inner in requests {
+      if outer.place == :between(boundary.left[left_depth], boundary.right[right_depth])
+          and inner.place is :between(first, second)
+          and not boundary.left[boundary.shared..=left_depth].has(first)
+          and not boundary.right[boundary.shared..=right_depth].has(second) {
+        outer.depth < inner.depth
+      }
     }
   }
 }

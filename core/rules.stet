@@ -221,7 +221,7 @@ spec fn asks_of<Kind: Owned + Copy + Equal, Separator: Owned + Copy>(
   last = rules.last() else return []
   earlier = asks_of(gap, rules[..rules.size - 1], side, depth)
   if last.side() == side and last.asks(gap, depth) {
-    earlier + [Ask { rule: rules.size - 1, depth }]
+    earlier + [Ask { rule: rules.size - 1, depth: last.ranks_at(gap, depth) }]
   } else {
     earlier
   }
@@ -251,6 +251,20 @@ spec fn Rule.asks<Kind: Owned + Copy + Equal, Separator: Owned>(
       and @allows(gap.left, depth)
     :between_any => is_between_two and @allows(gap.left, depth)
   }
+}
+
+// The depth of the request that the rule makes, if it asks at `depth`. Between two kinds, that's
+// the first on the way in at which it finds either of them.
+spec fn Rule.ranks_at<Kind: Owned + Copy + Equal, Separator: Owned>(
+  self,
+  gap: Gap<Kind>,
+  depth: Int,
+) -> Int {
+  decreases gap.left.size - depth
+
+  :between(first, second) = @place else return depth
+  is_found = @finds(first, gap, gap.left, depth) or @finds(second, gap, gap.right, depth)
+  if is_found or depth >= gap.left.size { depth } else { @ranks_at(gap, depth + 1) }
 }
 
 // Whether what's at this depth of `path` is of that kind, touches the gap, and is within reach.

@@ -41,13 +41,21 @@ pub fn Survey.requests(self, rules: [Rule<Kind, Sign>], gap: Int) -> List<Reques
     })
   }
 
-  requests += asked(rules, around, rule => match rule.place {
+  var between = asked(rules, around, rule => match rule.place {
     :between(left, right) => ending.any(
       span => span.kind == left and is_in_reach(rule, span, around, is_inner)
     ) and starting.any(span => span.kind == right and is_in_reach(rule, span, around, is_inner))
     :between_any => is_inner
     :before(_) | :after(_) => false
   })
+
+  for edit request in between {
+    if request.place is :between(left, right) {
+      request.depth = min(outermost_depth(ending, left), outermost_depth(starting, right))
+    }
+  }
+
+  requests += between
 
   for span in starting {
     requests += asked(rules, span.groups, rule => {
@@ -56,6 +64,11 @@ pub fn Survey.requests(self, rules: [Rule<Kind, Sign>], gap: Int) -> List<Reques
   }
 
   requests
+}
+
+fn outermost_depth(spans: [Span], kind: Kind) -> Size {
+  depths = spans.filter(span => span.kind == kind).map(span => span.groups.size)
+  depths.min() else panic("the rule found one")
 }
 
 fn is_in_reach(rule: Rule<Kind, Sign>, span: Span, around: [Kind], is_inner: Bool) -> Bool {

@@ -1,6 +1,7 @@
 // How deep a request from a rule between two kinds is, and so what it wins against.
 
 import neighbors { Entry, Node, Reason, Rule, Style }
+import random { Rng }
 
 type Kind =
   | citation
@@ -113,4 +114,29 @@ test "a request is as deep as the outermost of the kinds that it names" {
 
   // A list that holds both sides neither ends nor starts at the boundary, so it doesn't count.
   expect first_asks(rules, [Tree.group(:list, nodes)]) == [(1, 3), (1, 2), (0, 2)]
+}
+
+test "a rule between two groups wins over any between their contents, in any order" (seed: u64) {
+  var rng = random.new(seed)
+  contents: List<Kind> = [:authors, :author, :list]
+  var rules: List<Wish> = [Wish { place: :between(:citation, :work), wants: " | " }]
+  for first in contents {
+    for second in contents {
+      rules.push(Wish { place: :between(first, second), wants: "{first}" })
+    }
+  }
+
+  rng.shuffle(edit rules)
+
+  // Each group holds some of those kinds, and stands at a depth of its own.
+  ada = Tree.group(:citation, wrapped([:item(:author, "Ada")], contents, edit rng))
+  bo = Tree.group(:work, wrapped([:item(:author, "Bo")], contents, edit rng))
+  sides = wrapped([ada], [:box, :work], edit rng) + wrapped([bo], [:box, :citation], edit rng)
+  expect written(rules, wrapped(sides, Kind.all, edit rng)) == "Ada | Bo"
+}
+
+// Puts the nodes inside up to four groups, of kinds drawn from `kinds`.
+fn wrapped(take nodes: List<Tree>, kinds: [Kind], edit rng: Rng) -> List<Tree> {
+  for _ in 0..rng.below(5) { nodes = [:group(kinds[rng.below(kinds.size)], take nodes)] }
+  nodes
 }

@@ -2,18 +2,34 @@
 
 part of rules
 
-// A gap has one request for each rule and depth at which that rule asks, and no others.
+// A gap has one request for each rule and depth at which that rule asks, and no others. Each has
+// the depth that `Rule.ranks_at` gives.
 pub proof fn asks_are_exact<Kind: Owned + Copy + Equal, Separator: Owned + Copy>(
   gap: Gap<Kind>,
   rules: [Rule<Kind, Separator>],
   ask: Ask,
 ) {
   claim asks_at(gap, rules).count_of(ask)
-    == if rules.get(ask.rule) is some(rule) and rule.asks(gap, ask.depth) { 1 } else { 0 }
+    == if rules.get(ask.rule) is some(rule) and rule.requests(gap, ask.depth) { 1 } else { 0 }
 
   count_after(gap, rules, ask, gap.shared)
   count_at_level(gap, rules, ask, :both, gap.shared)
   count_before(gap, rules, ask, gap.right.size)
+}
+
+// Whether the rule makes a request of this depth.
+spec fn Rule.requests<Kind: Owned + Copy + Equal, Separator: Owned>(
+  self,
+  gap: Gap<Kind>,
+  depth: Int,
+) -> Bool {
+  level = asking_level(gap, @side(), depth)
+  @asks(gap, level) and @ranks_at(gap, level) == depth
+}
+
+// Where a request of this depth was made.
+spec fn asking_level<Kind: Owned>(gap: Gap<Kind>, side: Side, depth: Int) -> Int {
+  if side == :both { gap.shared } else { depth }
 }
 
 spec fn is_asked<Kind: Owned + Copy + Equal, Separator: Owned + Copy>(
@@ -22,7 +38,7 @@ spec fn is_asked<Kind: Owned + Copy + Equal, Separator: Owned + Copy>(
   ask: Ask,
   side: Side,
 ) -> Bool {
-  rules.get(ask.rule) is some(rule) and rule.side() == side and rule.asks(gap, ask.depth)
+  rules.get(ask.rule) is some(rule) and rule.side() == side and rule.requests(gap, ask.depth)
 }
 
 proof fn count_at_level<Kind: Owned + Copy + Equal, Separator: Owned + Copy>(
@@ -33,7 +49,11 @@ proof fn count_at_level<Kind: Owned + Copy + Equal, Separator: Owned + Copy>(
   depth: Int,
 ) {
   claim asks_of(gap, rules, side, depth).count_of(ask)
-    == if ask.depth == depth and is_asked(gap, rules, ask, side) { 1 } else { 0 }
+    == if asking_level(gap, side, ask.depth) == depth and is_asked(gap, rules, ask, side) {
+      1
+    } else {
+      0
+    }
 
   if rules.size > 0 {
     count_at_level(gap, rules[..rules.size - 1], ask, side, depth)
