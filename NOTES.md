@@ -11,9 +11,6 @@
   unbalanced, as in `((x)`, once they go deeper than the table's entries, and only the reason shows
   it. An entry that joins any number of them would cure that. So would a call that fails where it
   would overrule.
-- **Should a rule between two inner kinds outrank one between their groups?** Both rank at the depth
-  of the groups around both sides, so the earlier rule wins, and `:between(:author, :author)` can run
-  two citations together as "Ada, Bo". It could rank at the depth of the authors instead.
 - **Should `reach: :siblings` narrow `:between_any`?** It doesn't, since every boundary lies between
   two children of some group, or at the top. It could ask only where both of those are items.
 - **Is text that's all invisible empty?** Whitespace and zero-width spaces are. A lone direction mark
@@ -32,6 +29,8 @@
 7. A reason is true: it names my rules, and each of its steps is one that my table allows.
 8. Using the package leaves me nothing to prove, whatever my types are. So its code has no
    `proved require`, which my release would have to prove again.
+9. A request between two groups outranks one between kinds that are found only inside both of those
+   groups, in whichever order I list the rules.
 
 ## Other rules
 - Text that isn't blank comes out as it went in, with any spaces around it.

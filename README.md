@@ -103,12 +103,25 @@ applies is done:
    closing bracket, give it an entry with each one that it can meet. That includes itself, and what
    it combines into: three brackets need an entry for `")"` and `")"`, and one for `"))"` and `")"`.
 
+A request is as deep as what its rule names:
+
+| `place` | The request's depth is |
+|-|-|
+| `:before(kind)`, `:after(kind)` | the number of groups around that item or group |
+| `:between(a, b)` | the lesser depth of the outermost `a` that ends there and the outermost `b` that starts there |
+| `:between_any` | the number of groups around both sides |
+
+So where the table is silent, a rule between citations wins over one between their authors, in
+whichever order you list them. And a rule that reaches into groups on both sides loses to a
+`:between_any` that asks there. A rule's own `depth` field counts the groups around both sides,
+so it can be less than its request's.
+
 To forbid a separator somewhere, ask there for one that prints nothing, and have it absorb the others.
 
 ## The output
 `arrange` returns pieces, each `:item(kind, value)` or `:separator(separator, reason)`. `join` writes
-them as one text. A `Reason` has the `requests` that met there, each with its rule's index, and the
-`steps` that settled them. It prints as in the example.
+them as one text. A `Reason` has the `requests` that met there, each with its rule's index and its
+depth, and the `steps` that settled them. It prints as in the example.
 
 A million items take about a second. Only memory limits the nesting, but time can grow with the
 square of the depth, which shows at about ten thousand levels. A table's time and memory can grow
@@ -130,7 +143,9 @@ For every tree, set of rules and table, of any size:
 - If you have a `:between_any` rule with no `parent`, `inside` or `depth`, no two items run together.
 
 **Which separator you get**
-- It's the one that the four steps under "The table" leave, including who wins the last of them.
+- Each request has the depth that "The table" gives it. One between two groups has a lesser depth than
+  one between kinds that are found only inside both of those groups, in any order of the rules.
+- You get the one that the four steps under "The table" leave, including who wins the last of them.
 - A reason's steps can be taken in the order given. Each finds both of its separators there, and your
   table allows it. They use up exactly what was requested, and leave the separator that you get. One
   separator overrules another only if they differ, and your table neither absorbs nor combines them.
@@ -144,11 +159,11 @@ For every tree, set of rules and table, of any size:
 loop forever or panic, and no depth of nesting overflows the stack.
 
 ### Where the proofs stop
-- The package is generic. It's proved with Int kinds and Text values and separators, and all but the
-  claim about adding an empty piece also with the demo's types. `join` is proved for the Text values
-  and separators of the demo. To have a claim proved for your own types, state it on a function of
-  yours that calls the package. The prover may not find the proof for every type. If you state no
-  claim, you have nothing to prove.
+- The package is generic. It's proved with Int kinds and Text values and separators, and with the
+  demo's types too, except that an empty piece changes nothing and that groups outrank their contents.
+  `join` is proved for the Text values and separators of the demo. To have a claim proved for your own
+  types, state it on a function of yours that calls the package. The prover may not find the proof for
+  every type. If you state no claim, you have nothing to prove.
 - For a type of yours, the proofs take your `has_content` as the meaning of empty.
 - "Rules" and "The table" are restated for the prover, in the definitions at the end of each file in
   core/. That those say what this page does is for a reader to judge. The lemmas in core/lemmas/ only

@@ -1,7 +1,7 @@
 // This file is only here for its proofs, and the package's users can't import it.
 
 import ./core/meetings { Entry }
-import ./core/rules { Boundary, Rule, requests_at }
+import ./core/rules { Ask, Boundary, Request, Rule, asks_are_exact, asks_in, requests_at }
 import ./core/style { Piece, Style }
 import ./core/tree { Content, Node, is_empty, marks_of }
 
@@ -104,6 +104,21 @@ pub proof fn groups_outrank_their_contents(
       }
     }
   }
+
+  prove every request in requests { is_as_deep_as_named(request, boundary) } by {
+    ask = Ask { rule: request.rule, depth: request.depth }
+    prove asks_in(requests).has(ask)
+    asks_are_exact(boundary.gap(), rules, ask)
+  }
+}
+
+// A request between two kinds is at the first depth where either of them touches the boundary.
+spec fn is_as_deep_as_named(request: Request<Int, Text>, boundary: Boundary<Int>) -> Bool {
+  :between(first, second) = request.place else return true
+  Boundary { left, right, shared } = boundary
+  shared <= request.depth < min(left.size, right.size)
+    and (left[request.depth] == first or right[request.depth] == second)
+    and every level in shared..request.depth { left[level] != first and right[level] != second }
 }
 
 // The other claims take `has_content` as the meaning of empty, so they'd hold even if it dropped

@@ -21,8 +21,10 @@ pub data Rule<Kind: Owned, Separator: Owned> {
   reach: Reach = :neighbors,
 }
 
-// One rule's wish at one boundary. `rule` is the rule's index, and `depth` counts groups as a
-// rule's does. It holds no position in the tree, since an empty piece would shift that.
+// One rule's wish at one boundary. `rule` is the rule's index, and `depth` counts the groups around
+// what it names. Between two kinds, that's the lesser for the outermost of each, and between any
+// two, it's the groups around both. A request holds no position in the tree, since an empty piece
+// would shift that.
 pub data Request<Kind: Owned, Separator: Owned> {
   rule: Size,
   place: Place<Kind>,
@@ -112,34 +114,47 @@ fn add_requests<Kind: Owned + Copy + Equal, Separator: Owned + Copy>(
     invariant asks_in(requests)
       == asks_in(old requests) + asks_of(boundary.gap(), rules[..index], side, depth)
 
-    if rule.names(boundary, side, depth) and rule.reaches(boundary, depth) and rule.fits(groups) {
-      requests.push(Request { rule: index, place: rule.place, wants: rule.wants, depth })
+    named = rule.named_depth(boundary, side, depth) else continue
+    if rule.reaches(boundary, depth) and rule.fits(groups) {
+      requests.push(Request { rule: index, place: rule.place, wants: rule.wants, depth: named })
     }
   }
 }
 
-// Whether the rule's place is this side of the boundary, at this depth.
-fn Rule.names<Kind: Owned + Equal, Separator: Owned>(
+// If the rule's place is this side of the boundary, at this depth, returns how deep what it names
+// is. Between two kinds that can be further in, so that a rule between their groups outranks it.
+fn Rule.named_depth<Kind: Owned + Equal, Separator: Owned>(
   self,
   boundary: Boundary<Kind>,
   side: Side,
   depth: Size,
-) -> Bool {
+) -> Size? {
   require boundary.has_level(side, depth)
 
   match @place {
-    :after(kind) => side == :left and boundary.left[depth] == kind
-    :before(kind) => side == :right and boundary.right[depth] == kind
-    :between(first, second) => side == :both
-      and @sees(first, boundary.left[depth..])
-      and @sees(second, boundary.right[depth..])
-    :between_any => side == :both and not boundary.is_end()
+    :after(kind) if side == :left and boundary.left[depth] == kind => depth
+    :before(kind) if side == :right and boundary.right[depth] == kind => depth
+    :between(first, second) if side == :both => min(
+      try @outermost_depth(first, boundary.left, depth),
+      try @outermost_depth(second, boundary.right, depth),
+    )
+    :between_any if side == :both and not boundary.is_end() => depth
+    else => none
   }
 }
 
-// `edge` has the kinds that touch one side of a boundary, outermost first.
-fn Rule.sees<Kind: Owned + Equal, Separator: Owned>(self, kind: Kind, edge: [Kind]) -> Bool {
-  if @reach == :siblings { edge.first_items(1).has(kind) } else { edge.has(kind) }
+// Looks down one side of a boundary. The first `shared` of `path` hold both sides, so they don't
+// touch it.
+fn Rule.outermost_depth<Kind: Owned + Equal, Separator: Owned>(
+  self,
+  kind: Kind,
+  path: [Kind],
+  shared: Size,
+) -> Size? {
+  require shared <= path.size
+
+  edge = if @reach == :siblings { path[shared..].first_items(1) } else { path[shared..] }
+  shared + try edge.find(kind)
 }
 
 fn Rule.reaches(self, boundary: Boundary<Kind>, depth: Size) -> Bool {
@@ -261,6 +276,16 @@ spec fn Rule.ranks_at<Kind: Owned + Copy + Equal, Separator: Owned>(
   depth: Int,
 ) -> Int {
   decreases gap.left.size - depth
+
+  claim result >= depth
+  claim if @place is :between(first, second) {
+    (result >= gap.left.size
+        or @finds(first, gap, gap.left, result)
+        or @finds(second, gap, gap.right, result))
+      and every level in depth..result {
+        not (@finds(first, gap, gap.left, level) or @finds(second, gap, gap.right, level))
+      }
+  }
 
   :between(first, second) = @place else return depth
   is_found = @finds(first, gap, gap.left, depth) or @finds(second, gap, gap.right, depth)
