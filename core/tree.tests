@@ -27,9 +27,9 @@ test "0 is content" {
   expect flatten(nodes) == [:item(:word, 0)]
 }
 
-test "a zero-width space is blank, but a direction mark or a soft hyphen is content" {
+test "a zero-width space, a direction mark and a soft hyphen are all blank" {
   nodes = ["\u{200b}", "\u{200e}", "\u{feff}", "\u{ad}"].map(text => Tree.item(:word, text))
-  expect flatten(nodes) == [:item(:word, "\u{200e}"), :item(:word, "\u{ad}")]
+  expect flatten(nodes).is_empty()
 }
 
 data Menu { entries: Size }
