@@ -9,8 +9,8 @@ pub trait Content {
 
 Text is Content {
   fn has_content(self) -> Bool {
-    // Text is never dropped if it has a character that isn't whitespace.
-    claim result == any code in utf8_chars(self) { not is_blank_char(code) }
+    // Text is dropped exactly when all of its characters are blank.
+    claim result == any code in utf8_chars(self) { not is_listed_as_blank(code) }
 
     not @is_blank()
   }
@@ -71,6 +71,17 @@ pub fn flatten<Kind: Owned + Copy, Value: Owned + Copy + Content>(
 }
 
 // The claims are written in terms of these definitions, which are never compiled.
+
+// std's whitespace and zero-width characters, the soft hyphen, and the direction controls.
+spec fn is_listed_as_blank(code: Int) -> Bool {
+  is_blank_char(code)
+    or code == 0xad
+    or code == 0x61c
+    or code == 0x200e
+    or code == 0x200f
+    or 0x202a <= code <= 0x202e
+    or 0x2066 <= code <= 0x2069
+}
 
 pub spec fn marks_of<Kind: Owned + Copy, Value: Owned + Copy + Content>(
   node: Node<Kind, Value>,

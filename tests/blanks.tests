@@ -1,8 +1,15 @@
 // Which text is blank, and so is dropped.
 
 import neighbors { Node, Piece, Rule, Style }
+import random
 
 type Kind = word
+
+// The soft hyphen and the direction controls.
+const marks = "\u{ad}\u{61c}\u{200e}\u{200f}\u{202a}\u{202b}\u{202c}\u{202d}\u{202e}"
+  + "\u{2066}\u{2067}\u{2068}\u{2069}"
+
+fn is_blank(char: Char) -> Bool { "{char}".is_blank() or marks.char_list().has(char) }
 
 fn arranged(words: [Str]) -> List<Piece<Kind, Text, Text>> {
   style = Style<Kind, Text>.new([Rule { place: :between_any, wants: ", " }])
@@ -19,4 +26,26 @@ test "a word that's only invisible marks changes nothing, not even a reason" {
 test "a word with any other character comes out with its marks" {
   middle = each("\u{2068}Bo\u{2069}", "co\u{ad}op", "\u{2061}")
   expect neighbors.join(arranged(["A", middle, "B"])) == "A, {middle}, B"
+}
+
+test "of all characters, just the blank ones are dropped" {
+  for code in 0..=0x10ffff {
+    char = Char.of(u32(code)) else continue
+    expect arranged(["{char}"]).is_empty() == is_blank(char)
+  }
+}
+
+test "any run of blanks changes nothing, and one more character keeps it all" (
+  seed: u64,
+  other: Char,
+) {
+  var rng = random.new(seed)
+  blanks = (marks + " \t\n\u{a0}\u{200b}\u{3000}\u{feff}").char_list()
+  var chars = List.filled_by(rng.below(40), _ => "{blanks[rng.below(blanks.size)]}")
+  expect arranged(["A", chars.join(""), "B"]) == arranged(["A", "B"])
+
+  chars.insert(rng.below(chars.size + 1), "{other}")
+  word = chars.join("")
+  expect neighbors.join(arranged(["A", word, "B"]))
+    == if is_blank(other) { "A, B" } else { "A, {word}, B" }
 }
