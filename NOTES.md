@@ -13,8 +13,6 @@
   would overrule.
 - **Should `reach: :siblings` narrow `:between_any`?** It doesn't, since every boundary lies between
   two children of some group, or at the top. It could ask only where both of those are items.
-- **Is text that's all invisible empty?** Whitespace and zero-width spaces are. A lone direction mark
-  or soft hyphen is content, so it prints as "A, , B". Those could count as blank too.
 - **Do very deep trees or very large tables have to be fast?** The spec gives no sizes. If every level
   asks for a separator that combines with itself, 10,000 levels take half a second and 40,000 take
   eight. A chain of 4,000 absorptions takes 350 MB. Curing either takes a new algorithm and proof.
@@ -31,9 +29,10 @@
    `proved require`, which my release would have to prove again.
 9. A request between two groups outranks one between kinds that are found only inside both of those
    groups, in whichever order I list the rules.
+10. An item that's only blank characters changes nothing, not even a reason, and no other text is ever
+    dropped or altered.
 
 ## Other rules
-- Text that isn't blank comes out as it went in, with any spaces around it.
 - An item's own text is never looked at for punctuation. A title that ends in "?" needs a kind of its
   own if no period should follow it.
 - A rule between two kinds makes one request at a boundary, however many nested pairs match there.

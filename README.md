@@ -51,6 +51,15 @@ give a width as an Int or a Decimal, and not as a float. demo/main.stet also dra
 A `Node` is `:item(kind, value)` or `:group(kind, children)`. An item is empty if its value is `none`
 or blank text, and a group is empty if all its children are. An empty piece asks for nothing.
 
+Text is blank if it has no characters but these. Any other text comes out as it went in, with its marks.
+
+| Blank characters | Code points |
+|-|-|
+| Whitespace | U+0009 to U+000D, U+0020, U+0085, U+00A0, U+1680, U+2000 to U+200A, U+2028, U+2029, U+202F, U+205F, U+3000 |
+| Zero-width characters | U+200B to U+200D, U+2060, U+FEFF |
+| The soft hyphen | U+00AD |
+| Direction controls | U+061C, U+200E, U+200F, U+202A to U+202E, U+2066 to U+2069 |
+
 A value is a Text, an Int, or a type of yours with the line `Button is Content {}`. If that type can
 be empty, put `fn has_content(self) -> Bool { … }` in the braces.
 
@@ -131,8 +140,9 @@ with the square of its separators: a chain of 4,000, each absorbing the next, ta
 For every tree, set of rules and table, of any size:
 
 **Items**
-- The items that have content all come out, once each and in order, and no others do.
-- A Text has content exactly when it has a character that isn't whitespace, and an Int always does.
+- The items that have content all come out unchanged, once each and in order, and no others do.
+- A Text has content exactly when it has a character that isn't listed as blank under "The tree", and
+  an Int always does.
 - Adding an empty item or group, at any depth, changes nothing in the output, including the reasons.
 
 **Where separators go**
@@ -165,9 +175,9 @@ loop forever or panic, and no depth of nesting overflows the stack.
   types, state it on a function of yours that calls the package. The prover may not find the proof for
   every type. If you state no claim, you have nothing to prove.
 - For a type of yours, the proofs take your `has_content` as the meaning of empty.
-- "Rules" and "The table" are restated for the prover, in the definitions at the end of each file in
-  core/. That those say what this page does is for a reader to judge. The lemmas in core/lemmas/ only
-  help the prover.
+- The blank characters, "Rules" and "The table" are restated for the prover, in the definitions at the
+  end of each file in core/. That those say what this page does is for a reader to judge. The lemmas
+  in core/lemmas/ only help the prover.
 - Nothing is proved about time or memory, and running out of memory is still a panic. So is a panic
   in your own `has_content`.
 

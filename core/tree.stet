@@ -12,7 +12,22 @@ Text is Content {
     // Text is dropped exactly when all of its characters are blank.
     claim result == any code in utf8_chars(self) { not is_listed_as_blank(code) }
 
-    not @is_blank()
+    prove every char: Char { is_blank(char) == is_listed_as_blank(Int(u32(char))) }
+    prove @chars.remaining().map(char => Int(u32(char))) == utf8_chars(self) by {
+      prove @char_list() == @chars.remaining()
+    }
+
+    @chars.any(char => not is_blank(char))
+  }
+}
+
+// std's `is_blank` would count a soft hyphen or a direction control as content.
+fn is_blank(char: Char) -> Bool {
+  match char {
+    '\u{200b}'..='\u{200d}' | '\u{2060}' | '\u{feff}' => true  // These have no width.
+    '\u{ad}' => true  // This is the soft hyphen, and the next are the direction controls.
+    '\u{61c}' | '\u{200e}' | '\u{200f}' | '\u{202a}'..='\u{202e}' | '\u{2066}'..='\u{2069}' => true
+    else => char.is_space()
   }
 }
 
