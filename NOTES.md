@@ -1,21 +1,7 @@
 # Notes
 
 ## Open questions
-- **What if the table says nothing about two separators that meet?** The spec is silent. Failing
-  would break a page just because an optional piece vanished, so the one that was asked for
-  further out in the tree wins, and then the one from the earlier rule. The reason records it.
-- **Does an empty item still make requests?** The spec speaks of "requests left when items are
-  empty", but also says that an empty item never changes the output. So it makes none, and the
-  requests that compete are those of the items that it leaves side by side.
-- **Should there be a way to keep every separator of some sort?** Nested brackets come out
-  unbalanced, as in `((x)`, once they go deeper than the table's entries, and only the reason shows
-  it. An entry that joins any number of them would cure that. So would a call that fails where it
-  would overrule.
-- **Should `reach: :siblings` narrow `:between_any`?** It doesn't, since every boundary lies between
-  two children of some group, or at the top. It could ask only where both of those are items.
-- **Do very deep trees or very large tables have to be fast?** The spec gives no sizes. If every level
-  asks for a separator that combines with itself, 10,000 levels take half a second and 40,000 take
-  eight. A chain of 4,000 absorptions takes 350 MB. Curing either takes a new algorithm and proof.
+None.
 
 ## Rules that must always hold
 1. Every item that has content comes out once, in the order in which I gave it.
@@ -42,3 +28,5 @@
   though a separator can't both absorb and combine with itself.
 - A reason lists absorptions and repeats as the requests arrive, so a separator may be "repeated" and
   then absorbed. The separator that's left is the same as by the README's order.
+- Tens of thousands of levels, or thousands of separators, needn't be faster or smaller than README.md
+  says.
