@@ -107,7 +107,6 @@ pub proof fn groups_outrank_their_contents(
 
   prove every request in requests { is_as_deep_as_named(request, boundary) } by {
     ask = Ask { rule: request.rule, depth: request.depth }
-    prove asks_in(requests).has(ask)
     asks_are_exact(boundary.gap(), rules, ask)
   }
 }

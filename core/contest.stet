@@ -56,6 +56,7 @@ pub fn settle<Kind: Owned, Separator: Owned + Key + Copy>(
 
   var contest = Contest<Separator> { meetings }
   for at, request in requests {
+    // From the first request on, some separator is always standing.
     invariant identical(contest.meetings, meetings) and (at == 0) == contest.standing.is_empty()
 
     // Admitting requests one at a time leaves what tidying them all at once would.

@@ -12,7 +12,7 @@ Text is Content {
     // Text is dropped exactly when all of its characters are blank.
     claim result == any code in utf8_chars(self) { not is_listed_as_blank(code) }
 
-    prove every char: Char { is_blank(char) == is_listed_as_blank(Int(u32(char))) }
+    // The claim is about code points, and the code reads the same ones as Chars.
     prove @chars.remaining().map(char => Int(u32(char))) == utf8_chars(self) by {
       prove @char_list() == @chars.remaining()
     }
