@@ -51,7 +51,7 @@ give a width as an Int or a Decimal, and not as a float. demo/main.stet also dra
 A `Node` is `:item(kind, value)` or `:group(kind, children)`. An item is empty if its value is `none`
 or blank text, and a group is empty if all its children are. An empty piece asks for nothing.
 
-Text is blank if it has no characters but these. Any other text comes out as it went in, with its marks.
+Text is blank if it has no characters but these. Other text comes out unchanged, with its marks.
 
 | Blank characters | Code points |
 |-|-|
@@ -122,8 +122,8 @@ A request is as deep as what its rule names:
 
 So where the table is silent, a rule between citations wins over one between their authors, in
 whichever order you list them. And a rule that reaches into groups on both sides loses to a
-`:between_any` that asks there. A rule's own `depth` field counts the groups around both sides,
-so it can be less than its request's.
+`:between_any` that asks there. The `depth` field of a rule between two counts the groups around
+both sides, so it can be less than the depth of its request.
 
 To forbid a separator somewhere, ask there for one that prints nothing, and have it absorb the others.
 
@@ -169,11 +169,11 @@ For every tree, set of rules and table, of any size:
 loop forever or panic, and no depth of nesting overflows the stack.
 
 ### Where the proofs stop
-- The package is generic. It's proved with Int kinds and Text values and separators, and with the
-  demo's types too, except that an empty piece changes nothing and that groups outrank their contents.
-  `join` is proved for the Text values and separators of the demo. To have a claim proved for your own
-  types, state it on a function of yours that calls the package. The prover may not find the proof for
-  every type. If you state no claim, you have nothing to prove.
+- The package is generic. It's proved with Int kinds and Text values and separators. It's also proved
+  with the demo's types, apart from the claims about adding an empty piece and about a request
+  between two groups. `join` is proved for the Text values and separators of the demo. To have a
+  claim proved for your own types, state it on a function of yours that calls the package. The
+  prover may not find the proof for every type. If you state no claim, you have nothing to prove.
 - For a type of yours, the proofs take your `has_content` as the meaning of empty.
 - The blank characters, "Rules" and "The table" are restated for the prover, in the definitions at the
   end of each file in core/. That those say what this page does is for a reader to judge. The lemmas
