@@ -9,7 +9,8 @@ None.
 3. Nothing comes before the first item or after the last, unless a rule asks to reach the ends.
 4. Adding an empty item or group, anywhere, changes nothing: not even a reason.
 5. A boundary has a separator exactly when one of my rules asks for one there.
-6. A separator is one that a rule asked for there, or one that my table made from those.
+6. A separator is one that a rule asked for there, or one that my table made from those, or one that
+   my adjustments made from the settled one.
 7. A reason is true: it names my rules, and each of its steps is one that my table allows.
 8. Using the package leaves me nothing to prove, whatever my types are. So its code has no
    `proved require`, which my release would have to prove again.
@@ -17,10 +18,16 @@ None.
    groups, in whichever order I list the rules.
 10. An item that's only blank characters changes nothing, not even a reason, and no other text is ever
     dropped or altered.
+11. A separator is replaced exactly when one of my adjustments applies to the item beside it, and its
+    reason says which, truly.
+12. Adjustments never change an item, or which boundaries have a separator, or what was requested
+    there.
 
 ## Other rules
-- An item's own text is never looked at for punctuation. A title that ends in "?" needs a kind of its
-  own if no period should follow it.
+- A character is a Unicode code point, in a mark's length too. Nothing is normalized, so "…" isn't
+  "...", and an "e" with a combining accent starts with the mark "e".
+- If several adjustments are at fault, the failure names the earliest. Of two that disagree, the later
+  one is at fault.
 - A rule between two kinds makes one request at a boundary, however many nested pairs match there.
 - A repeated or combined separator keeps the earliest position and the best rank of its parts. One
   that absorbs another gains nothing from it.
