@@ -22,7 +22,7 @@ Text is Content {
 }
 
 // std's `is_blank` would count a soft hyphen or a direction control as content.
-fn is_blank(char: Char) -> Bool {
+pub fn is_blank(char: Char) -> Bool {
   match char {
     '\u{200b}'..='\u{200d}' | '\u{2060}' | '\u{feff}' => true  // These have no width.
     '\u{ad}' => true  // This is the soft hyphen, and the next are the direction controls.
