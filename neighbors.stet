@@ -7,8 +7,10 @@ pub module
 
 must only panic explicitly
 
+import ./core/adjustments
 import ./core/contest
 import ./core/meetings
+import ./core/punctuation
 import ./core/rules
 import ./core/style
 import ./core/tree
@@ -26,11 +28,16 @@ pub type Entry<Separator: Owned> = meetings.Entry<Separator>
 pub type Contradiction = meetings.Contradiction
 pub type Clash = meetings.Clash
 
+// The adjustments.
+pub type Adjustment<Kind: Owned, Separator: Owned> = adjustments.Adjustment<Kind, Separator>
+pub type Side = punctuation.Side
+
 // The output.
 pub type Piece<Kind: Owned, Value: Owned, Separator: Owned> = style.Piece<Kind, Value, Separator>
 pub type Reason<Kind: Owned, Separator: Owned> = style.Reason<Kind, Separator>
 pub type Request<Kind: Owned, Separator: Owned> = rules.Request<Kind, Separator>
 pub type Step<Separator: Owned> = contest.Step<Separator>
+pub type Replacement<Separator: Owned> = adjustments.Replacement<Separator>
 
 // Writes the pieces as one text, with each value and separator as it prints.
 pub fn join<Kind: Owned, Value: Owned + Shown, Separator: Owned + Shown>(

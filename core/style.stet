@@ -1,19 +1,24 @@
 // Walks through a tree, and puts a separator at each boundary where a rule asks for one.
 
+import ./adjustments { Adjuster, Adjustment, Replacement }
 import ./contest { Step, explains, is_winner, settle }
 import ./meetings { Contradiction, Entry, Table }
+import ./punctuation { Side }
 import ./rules { Ask, Boundary, Gap, Request, Rule, asks_at, asks_in, has_fallback, requests_at }
 import ./tree { Content, Mark, Node, Spot, flatten, item_in, items_of, spots_of, walk }
 
-// Why a separator is there: all that was requested, in reading order, and how that became one.
+// Why a separator is there: all that was requested, in reading order, how that became one, and
+// what the items on either side then made of it.
 pub data Reason<Kind: Owned, Separator: Owned> {
   requests: List<Request<Kind, Separator>>,
   steps: List<Step<Separator>>,
+  replacements: List<Replacement<Separator>> = [],
 }
 
 pub Reason<Kind: Owned + Shown, Separator: Owned + Shown> is Shown {
   fn text(self) -> Text {
-    (@requests.map(request => "{request}") + @steps.map(step => "{step}")).join("; ")
+    settled = @requests.map(request => "{request}") + @steps.map(step => "{step}")
+    (settled + @replacements.map(replacement => "{replacement}")).join("; ")
   }
 }
 
@@ -21,10 +26,11 @@ pub type Piece<Kind: Owned, Value: Owned, Separator: Owned> =
   | item(Kind, Value)
   | separator(Separator, Reason<Kind, Separator>)
 
-// Rules and a table. Make one once, and use it for any number of trees.
+// Rules, a table and any adjustments. Make one once, and use it for any number of trees.
 pub type Style<Kind: Owned, Separator: Owned + Key> {
   pub readonly rules: List<Rule<Kind, Separator>>,
   meetings: Table<Separator>,
+  adjuster: Adjuster<Kind, Separator>,
 }
 
 pub fn Style.new<Kind: Owned, Separator: Owned + Key + Copy>(
@@ -43,7 +49,17 @@ pub fn Style.new<Kind: Owned, Separator: Owned + Key + Copy>(
   claim terminates
   claim never panics
 
-  Style { rules, meetings: Table.new(entries) }
+  Style { rules, meetings: Table.new(entries), adjuster: Adjuster.new([], []) }
+}
+
+// Returns the style with these adjustments, in place of any that it had. Between a mark and its end
+// of an item, they look past blanks and the characters in `looks_past`.
+pub fn Style.with_adjustments<Kind: Owned, Separator: Owned + Key>(
+  take self,
+  take adjustments: List<Adjustment<Kind, Separator>>,
+  take looks_past: List<Char> = [],
+) -> Style<Kind, Separator> {
+  Style { ..self, adjuster: Adjuster.new(adjustments, looks_past) }
 }
 
 // Returns the items that aren't empty, in order, with at most one separator at each boundary.
@@ -59,7 +75,9 @@ pub fn Style.arrange<Kind: Owned + Copy + Equal, Separator: Owned + Key + Copy, 
   claim terminates
   claim never panics
 
-  @separate(flatten(nodes))
+  var pieces = @separate(flatten(nodes))
+  if not @adjuster.adjustments.is_empty() { @adjust(edit pieces) }
+  pieces
 }
 
 fn Style.separate<Kind: Owned + Copy + Equal, Separator: Owned + Key + Copy, Value: Owned + Copy>(
@@ -126,6 +144,32 @@ fn Style.add_separator<Kind: Owned + Copy + Equal, Separator: Owned + Key + Copy
   requests = requests_at(boundary, @rules)
   verdict = settle(requests, @meetings) else return
   pieces.push(:separator(verdict.separator, Reason { requests, steps: verdict.steps }))
+}
+
+// Empty pieces and the edges of groups are gone by now, so the pieces beside a separator are the
+// nearest items that have content.
+fn Style.adjust<Kind: Owned + Equal, Separator: Owned + Key + Copy, Value: Owned + Content>(
+  self,
+  edit pieces: List<Piece<Kind, Value, Separator>>,
+) {
+  for at in 0..pieces.size {
+    if at > 0 { @give_way(edit pieces[at], :ends_with, pieces[at - 1]) }
+    if at + 1 < pieces.size { @give_way(edit pieces[at], :starts_with, pieces[at + 1]) }
+  }
+}
+
+// If the piece is a separator, makes the replacement that its neighbor on that side calls for.
+fn Style.give_way<Kind: Owned + Equal, Separator: Owned + Key + Copy, Value: Owned + Content>(
+  self,
+  edit piece: Piece<Kind, Value, Separator>,
+  side: Side,
+  neighbor: Piece<Kind, Value, Separator>,
+) {
+  if edit piece is :separator(separator, reason) and neighbor is :item(kind, value) {
+    replacement = @adjuster.replacement(separator, side, kind, value) else return
+    separator = replacement.becomes
+    reason.replacements.push(replacement)
+  }
 }
 
 // The claims are written in terms of these definitions, which are never compiled.

@@ -5,6 +5,9 @@ part lemmas/tree
 // What an item may hold. A type that always has content needs only `Button is Content {}`.
 pub trait Content {
   has_content(self) -> Bool { true }
+
+  // The text that the value shows, in which adjustments look for marks. An empty one has none.
+  text_for_marks(self) -> Text { "" }
 }
 
 Text is Content {
@@ -19,6 +22,8 @@ Text is Content {
 
     @chars.any(char => not is_blank(char))
   }
+
+  fn text_for_marks(self) -> Text { self }
 }
 
 // std's `is_blank` would count a soft hyphen or a direction control as content.

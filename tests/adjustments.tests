@@ -1,0 +1,204 @@
+// A separator gives way to the punctuation of the items beside it.
+
+import neighbors { Adjustment, Content, Node, Piece, Replacement, Rule, Style, join }
+
+type Kind = entry | word | note | code | title
+type Tree = Node<Kind, Text>
+type Pieces = List<Piece<Kind, Text, Text>>
+
+fn after(marks: [Str], separator: Str, becomes: Str, kind: Kind? = none) -> Adjustment<Kind, Text> {
+  Adjustment { side: :ends_with, marks: marks.map(mark => "{mark}"), separator, becomes, kind }
+}
+
+fn before(marks: [Str], separator: Str, becomes: Str) -> Adjustment<Kind, Text> {
+  Adjustment { ..after(marks, separator, becomes), side: :starts_with }
+}
+
+fn between_any(wants: Str) -> Style<Kind, Text> { Style.new([Rule { place: :between_any, wants }]) }
+
+fn plain_sentences() -> Style<Kind, Text> {
+  Style.new([
+    Rule { place: :between_any, wants: ". " },
+    Rule { place: :after(:entry), wants: ".", reach: :ends },
+  ])
+}
+
+fn stops() -> List<Adjustment<Kind, Text>> {
+  [after([".", "?", "!"], ". ", " "), after([".", "?", "!"], ".", "")]
+}
+
+// Any `more` are numbered from 2.
+fn sentences(more: [Adjustment<Kind, Text>] = [], looks_past: [Char] = []) -> Style<Kind, Text> {
+  plain_sentences().with_adjustments(stops() + more, looks_past)
+}
+
+fn words(texts: [Str]) -> List<Tree> { texts.map(text => Tree.item(:word, text)) }
+
+fn entry(children: [Tree]) -> List<Tree> { [:group(:entry, children)] }
+
+fn separators(pieces: Pieces) -> List<Text> {
+  pieces.filter_map(piece => if piece is :separator(separator, _) { separator } else { none })
+}
+
+// For each separator, the adjustments that its reason names.
+fn named(pieces: Pieces) -> List<List<Int>> {
+  pieces.filter_map(piece => {
+    :separator(_, reason) = piece else return none
+    reason.replacements.map(replacement => Int(replacement.adjustment))
+  })
+}
+
+fn reasons(pieces: Pieces) -> List<Text> {
+  pieces.filter_map(piece => if piece is :separator(_, reason) { "{reason}" } else { none })
+}
+
+test "a period gives way to an item's own, and the reason says so" {
+  nodes = entry(words(["Lind, B.", "Why tides?", "Coasts"]))
+  pieces = sentences().arrange(nodes)
+  expect join(pieces) == "Lind, B. Why tides? Coasts."
+  expect reasons(pieces)[1]
+    == "rule 0 wants '. ' between any two; the item before ends with '?', so '. ' becomes ' '"
+  expect join(plain_sentences().arrange(nodes)) == "Lind, B.. Why tides?. Coasts."
+}
+
+test "the nearest item with content counts, and a separator that prints nothing stays" {
+  nodes = entry(words(["Lind", "Why tides?"]) + [:item(:word, none), :item(:word, " ")])
+  pieces = sentences().arrange(nodes)
+  expect join(pieces) == "Lind. Why tides?"
+  some(:separator(separator, reason)) = pieces.last() else panic("a separator comes last")
+  expect separator == ""
+  expect reason.replacements
+    == [Replacement { adjustment: 1, side: :ends_with, mark: "?", separator: ".", becomes: "" }]
+}
+
+test "blanks and the style's own characters are looked past, but only within one item" {
+  nodes = entry(words(["\u{2068}Lind, B.\u{2069}", "“Why tides?”", "Coasts (2nd ed.)"]))
+  style = sentences(looks_past: ['”'])
+  expect separators(style.arrange(nodes)) == [" ", " ", "."]
+  expect separators(sentences().arrange(nodes)) == [" ", ". ", "."]
+  expect separators(style.arrange(entry(words(["Why?", "”", "Coasts"])))) == [" ", ". ", "."]
+}
+
+test "only the settled separator is adjusted, and none is added" {
+  rules: List<Rule<Kind, Text>> = [
+    Rule { place: :before(:note), wants: " (" },
+    Rule { place: :after(:note), wants: ")", reach: :ends },
+    Rule { place: :after(:entry), wants: ".", reach: :ends },
+  ]
+
+  style = Style.new(rules, [:combines(")", ".", ").")]).with_adjustments(stops())
+  noted = style.arrange(entry([:item(:word, "Coasts Inc."), :item(:note, "2nd ed.")]))
+  expect join(noted) == "Coasts Inc. (2nd ed.)." and named(noted) == [[], []]
+  expect join(style.arrange(entry([:item(:word, "Coasts Inc."), :item(:note, none)])))
+    == "Coasts Inc."
+  expect style.arrange(entry(words(["Tides.", "Coasts"])))[..2]
+    == [:item(:word, "Tides."), :item(:word, "Coasts")]
+}
+
+test "the longest mark wins, and then an adjustment with a kind" {
+  style = sentences([after(["."], ". ", ". ", kind: :code), after(["..."], ". ", " / ")])
+  pieces = style.arrange(entry([
+    :item(:word, "Wait..."),
+    :item(:code, "cd .."),
+    :item(:code, "x..."),
+    :item(:word, "End"),
+  ]))
+
+  expect separators(pieces) == [" / ", ". ", " / ", "."]
+  expect named(pieces) == [[3], [2], [3], []]
+}
+
+test "a mark's length is in characters, and a tie goes to the earliest adjustment and mark" {
+  style = between_any(", ")
+    .with_adjustments(
+      [after(["”"], ", ", "a"), after(["!", "?", "”"], ", ", "a"), after(["?!"], ", ", "b")],
+      looks_past: ['”', '!'],
+    )
+
+  expect named(style.arrange(words(["x?!”", "x?”", "x"]))) == [[2], [0]]
+  expect reasons(style.arrange(words(["x?\u{ad}!", "x"])))[0].contains("ends with '!'")
+}
+
+test "an adjustment's kind is the item's own, and not a group's" {
+  style = between_any(". ").with_adjustments([after(["?"], ". ", " ", kind: :title)])
+  nodes: List<Tree> = [:group(:title, words(["a?"])), :group(:entry, [:item(:title, "b?")])]
+  expect join(style.arrange(nodes + words(["c"]))) == "a?. b? c"
+}
+
+test "a mark may have blanks" {
+  style = between_any(". ").with_adjustments([after(["."], ". ", " "), after([". "], ". ", "")])
+  pieces = style.arrange(words(["Tides. ", "Coasts.", "Bays"]))
+  expect join(pieces) == "Tides. Coasts. Bays" and named(pieces) == [[1], [0]]
+
+  spaces = between_any(" ").with_adjustments([after([" "], " ", "")])
+  spaced = spaces.arrange(words(["A", " ", "B ", "C"]))
+  expect join(spaced) == "A B C" and named(spaced) == [[], [0]]
+}
+
+test "the item before goes first, and each side makes one replacement at most" {
+  style = between_any(". ")
+    .with_adjustments([before([","], " ", ""), after(["."], ". ", " "), after(["."], " ", "_")])
+
+  pieces = style.arrange(words(["King, M.", ", Jr.", "Why"]))
+  expect join(pieces) == "King, M., Jr. Why" and named(pieces) == [[1, 0], [1]]
+  expect reasons(pieces)[0]
+    == [
+      "rule 0 wants '. ' between any two",
+      "the item before ends with '.', so '. ' becomes ' '",
+      "the item after starts with ',', so ' ' becomes ''",
+    ].join("; ")
+
+  untouched = style.arrange(words(["King", ", Jr."]))
+  expect join(untouched) == "King. , Jr." and named(untouched) == [[]]
+}
+
+test "the start of the output has one side, and a replacement doesn't go back through the table" {
+  rules: List<Rule<Kind, Text>> = [
+    Rule { place: :before(:entry), wants: "(", reach: :ends },
+    Rule { place: :before(:word), wants: " ", reach: :ends },
+  ]
+
+  style = Style.new(rules, [:absorbs("(", " "), :absorbs(" ", "")])
+    .with_adjustments([after(["("], "(", "["), before(["("], "(", "")])
+  pieces = style.arrange(entry(words(["(a("])))
+  expect join(pieces) == "(a("
+  expect reasons(pieces)[0]
+    .ends_with("'(' absorbs ' '; the item after starts with '(', so '(' becomes ''")
+}
+
+test "a style's new adjustments take the place of its old ones" {
+  style = sentences(looks_past: ['”']).with_adjustments([after(["?"], ". ", "_")])
+  expect join(style.arrange(words(["a.", "b?”", "c?", "d"]))) == "a.. b?”. c?_d"
+}
+
+type Gap = wide | narrow
+
+data Button { label: Text }
+
+Button is Content {
+  fn text_for_marks(self) -> Text { @label }
+}
+
+// Printing a label isn't saying that it's shown.
+data Icon { label: Text }
+
+Icon is Content {}
+
+Icon is Shown {
+  fn text(self) -> Text { @label }
+}
+
+fn gap_between<Value: Owned + Copy + Content>(first: Value, second: Value) -> Gap? {
+  style = Style<Kind, Gap>.new([Rule { place: :between_any, wants: :wide }]).with_adjustments([
+    Adjustment { side: :ends_with, marks: ["…", "7"], separator: :wide, becomes: :narrow },
+  ])
+
+  nodes: List<Node<Kind, Value>> = [:item(:word, first), :item(:word, second)]
+  if style.arrange(nodes)[1] is :separator(gap, _) { gap } else { none }
+}
+
+test "a user's type has marks only if it says what it shows, and a number has none" {
+  expect gap_between(Button { label: "Save as…" }, Button { label: "Print" }) == :narrow
+  expect gap_between(Icon { label: "Save as…" }, Icon { label: "Print" }) == :wide
+  expect gap_between(7, 8) == :wide
+}
