@@ -31,6 +31,8 @@ pub type Clash = meetings.Clash
 // The adjustments.
 pub type Adjustment<Kind: Owned, Separator: Owned> = adjustments.Adjustment<Kind, Separator>
 pub type Side = punctuation.Side
+pub type BadAdjustment = adjustments.BadAdjustment
+pub type Flaw = adjustments.Flaw
 
 // The output.
 pub type Piece<Kind: Owned, Value: Owned, Separator: Owned> = style.Piece<Kind, Value, Separator>

@@ -33,16 +33,61 @@ pub Replacement<Separator: Owned + Shown> is Shown {
   }
 }
 
-pub type Adjuster<Kind: Owned, Separator: Owned> {
-  pub readonly adjustments: List<Adjustment<Kind, Separator>> = [],
-  pub readonly looks_past: List<Char> = [],
+// A style can't have the adjustment at this index.
+pub data BadAdjustment { adjustment: Size, flaw: Flaw }
+
+// `disagrees_with` has the index of an earlier adjustment.
+pub type Flaw = no_marks | empty_mark | disagrees_with(Size)
+
+pub BadAdjustment is Shown {
+  fn text(self) -> Text {
+    what = match @flaw {
+      :no_marks => "has no marks"
+      :empty_mark => "has an empty mark"
+      :disagrees_with(other) =>
+        "has a different replacement from adjustment {other}, for the same mark and separator"
+    }
+
+    "adjustment {@adjustment} {what}"
+  }
 }
 
-pub fn Adjuster.new<Kind: Owned, Separator: Owned>(
+pub type Adjuster<Kind: Owned, Separator: Owned> {
+  pub readonly adjustments: List<Adjustment<Kind, Separator>>,
+  pub readonly looks_past: List<Char>,
+}
+
+// Unlike `new`, this can't fail, and asks nothing of the kinds.
+pub fn Adjuster.empty<Kind: Owned, Separator: Owned>() -> Adjuster<Kind, Separator> {
+  Adjuster { adjustments: [], looks_past: [] }
+}
+
+pub fn Adjuster.new<Kind: Owned + Equal, Separator: Owned + Key>(
   take adjustments: List<Adjustment<Kind, Separator>>,
   take looks_past: List<Char>,
-) -> Adjuster<Kind, Separator> {
+) -> Adjuster<Kind, Separator> fails BadAdjustment {
+  for index, adjustment in adjustments {
+    if adjustment.flaw(adjustments[..index]) is some(flaw) {
+      fail BadAdjustment { adjustment: index, flaw }
+    }
+  }
+
   Adjuster { adjustments, looks_past }
+}
+
+fn Adjustment.flaw<Kind: Owned + Equal, Separator: Owned + Key>(
+  self,
+  earlier: [Adjustment<Kind, Separator>],
+) -> Flaw? {
+  if @marks.is_empty() { return :no_marks }
+  if @marks.any(mark => mark.is_empty()) { return :empty_mark }
+  :disagrees_with(try earlier.find_where(other => {
+    other.side == @side
+      and other.kind == @kind
+      and other.separator == @separator
+      and other.becomes != @becomes
+      and other.marks.any(mark => @marks.has(mark))
+  }))
 }
 
 // Returns the replacement that the item on one side of a separator calls for, if any.

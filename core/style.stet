@@ -1,6 +1,6 @@
 // Walks through a tree, and puts a separator at each boundary where a rule asks for one.
 
-import ./adjustments { Adjuster, Adjustment, Replacement }
+import ./adjustments { Adjuster, Adjustment, BadAdjustment, Replacement }
 import ./contest { Step, explains, is_winner, settle }
 import ./meetings { Contradiction, Entry, Table }
 import ./punctuation { Side }
@@ -49,16 +49,16 @@ pub fn Style.new<Kind: Owned, Separator: Owned + Key + Copy>(
   claim terminates
   claim never panics
 
-  Style { rules, meetings: Table.new(entries), adjuster: Adjuster.new([], []) }
+  Style { rules, meetings: Table.new(entries), adjuster: Adjuster.empty() }
 }
 
 // Returns the style with these adjustments, in place of any that it had. Between a mark and its end
 // of an item, they look past blanks and the characters in `looks_past`.
-pub fn Style.with_adjustments<Kind: Owned, Separator: Owned + Key>(
+pub fn Style.with_adjustments<Kind: Owned + Equal, Separator: Owned + Key>(
   take self,
   take adjustments: List<Adjustment<Kind, Separator>>,
   take looks_past: List<Char> = [],
-) -> Style<Kind, Separator> {
+) -> Style<Kind, Separator> fails BadAdjustment {
   Style { ..self, adjuster: Adjuster.new(adjustments, looks_past) }
 }
 

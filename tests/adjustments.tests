@@ -1,6 +1,8 @@
 // A separator gives way to the punctuation of the items beside it.
 
-import neighbors { Adjustment, Content, Node, Piece, Replacement, Rule, Style, join }
+import neighbors {
+  Adjustment, BadAdjustment, Content, Flaw, Node, Piece, Replacement, Rule, Style, join,
+}
 
 type Kind = entry | word | note | code | title
 type Tree = Node<Kind, Text>
@@ -169,6 +171,50 @@ test "the start of the output has one side, and a replacement doesn't go back th
 test "a style's new adjustments take the place of its old ones" {
   style = sentences(looks_past: ['”']).with_adjustments([after(["?"], ". ", "_")])
   expect join(style.arrange(words(["a.", "b?”", "c?", "d"]))) == "a.. b?”. c?_d"
+}
+
+test "an adjustment with no marks, or an empty one, is refused" {
+  expect sentences([after([], ". ", " ")]) fails BadAdjustment { adjustment: 2, flaw: :no_marks }
+  expect sentences([after([""], ". ", " ")]) fails BadAdjustment {
+    adjustment: 2,
+    flaw: :empty_mark,
+  }
+
+  expect sentences([before([",", ""], " ", "")]) fails BadAdjustment {
+    adjustment: 2,
+    flaw: :empty_mark,
+  }
+}
+
+test "two adjustments that replace one separator differently at one mark are refused" {
+  expect sentences([after(["?"], ".", "!")]) fails BadAdjustment {
+    adjustment: 2,
+    flaw: :disagrees_with(1),
+  }
+
+  expect sentences([
+    after(["?"], ".", "!", kind: :title),
+    after([";", "?"], ".", "", kind: :title),
+  ]) fails BadAdjustment { adjustment: 3, flaw: :disagrees_with(2) }
+}
+
+test "they may differ in kind, side or mark, or be a mere repeat" {
+  titled = sentences([after(["?"], ".", "!", kind: :title)])
+  expect join(titled.arrange(entry([:item(:title, "a?")]))) == "a?!"
+
+  repeated = sentences([after(["?"], ".", "")]).arrange(entry(words(["a?"])))
+  expect join(repeated) == "a?" and named(repeated) == [[1]]
+
+  expect sentences([before(["?"], ".", "!"), after(["??", ";", ";"], ".", "!")]) succeeds
+}
+
+test "a refusal can be printed for a person to read" {
+  flaws = [Flaw.no_marks, :empty_mark, :disagrees_with(1)]
+  expect flaws.map(flaw => "{BadAdjustment { adjustment: 2, flaw }}") == [
+    "adjustment 2 has no marks",
+    "adjustment 2 has an empty mark",
+    "adjustment 2 has a different replacement from adjustment 1, for the same mark and separator",
+  ]
 }
 
 type Gap = wide | narrow
