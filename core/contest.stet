@@ -54,6 +54,9 @@ pub fn settle<Kind: Owned, Separator: Owned + Key + Copy>(
 
   claim if result is some(verdict) { is_winner(verdict.separator, requests, meetings) }
 
+  // A lone request is common, and this saves it an allocation.
+  if requests is [only] { return Verdict { separator: only.wants, steps: [] } }
+
   var contest = Contest<Separator> { meetings }
   for at, request in requests {
     // From the first request on, some separator is always standing.
