@@ -1,10 +1,12 @@
-// Tries the package, as a user sees it, on drawn trees, rules and tables.
+// Tries the package, as a user sees it, on drawn trees, rules, tables and adjustments.
 
-import neighbors { Entry, Reason, Rule, Style }
+import neighbors { Adjustment, Entry, Reason, Rule, Side, Style }
 import random { Rng }
 import ./model { Survey }
+import ./model_adjustments
 import ./samples {
-  Kind, Sign, Tree, draw_deep_trees, draw_entries, draw_rules, draw_tree, draw_trees,
+  Kind, Sign, Tree, draw_adjustments, draw_chars, draw_deep_trees, draw_entries, draw_rules,
+  draw_texts, draw_tree, draw_trees,
 }
 
 fn draw_sound_entries(edit rng: Rng) -> List<Entry<Sign>> {
@@ -69,7 +71,7 @@ fn expect_as_modeled(rules: [Rule<Kind, Sign>], entries: [Entry<Sign>], nodes: [
     if model.winner(requests, entries) is some(expected) {
       some(:separator(separator, reason)) = pieces.pop() else panic("a separator is missing")
       expect separator == expected and reason.requests == requests
-      expect replay(reason, entries) == [separator]
+      expect replay(reason, entries) == [separator] and reason.replacements.is_empty()
     }
 
     if survey.items.get(gap) is some((kind, value)) { expect pieces.pop() == :item(kind, value) }
@@ -121,4 +123,71 @@ fn pad(edit nodes: List<Tree>, edit rng: Rng) {
   }
 
   nodes.insert(rng.below(nodes.size + 1), draw_tree(edit rng, 2, is_empty: true))
+}
+
+fn draw_sound_adjustments(edit rng: Rng) -> List<Adjustment<Kind, Sign>> {
+  var sound = List<Adjustment<Kind, Sign>>()
+  for adjustment in draw_adjustments(edit rng) {
+    sound.push(adjustment)
+    if not model_adjustments.flaws(sound, sound.size - 1).is_empty() { _ = sound.pop() }
+  }
+
+  sound
+}
+
+test "adjustments are refused exactly when one has a flaw, and the first is named" (seed: u64) {
+  var rng = random.new(seed)
+  adjustments = draw_adjustments(edit rng)
+  flaws = List.filled_by(adjustments.size, index => model_adjustments.flaws(adjustments, index))
+  first = flaws.find_where(found => not found.is_empty())
+  plain = Style<Kind, Sign>.new([])
+  _ = plain.with_adjustments(adjustments) catch refusal {
+    expect first == refusal.adjustment and flaws[refusal.adjustment].has(refusal.flaw)
+    return
+  }
+
+  expect first is none
+}
+
+test "adjustments make the model's replacements, and change nothing else" (seed: u64) {
+  var rng = random.new(seed)
+  for _ in 0..10 {
+    plain = Style.new(draw_rules(edit rng), draw_sound_entries(edit rng))
+    (adjustments, looks_past) =
+      (draw_sound_adjustments(edit rng), draw_chars(edit rng, rng.below(3)))
+    nodes = draw_texts(edit rng, draw_trees(edit rng))
+
+    var expected = plain.arrange(nodes), seen = 0
+    items =
+      expected.filter_map(piece => if piece is :item(kind, text) { (kind, text) } else { none })
+    for edit piece in expected {
+      if edit piece is :separator(separator, reason) {
+        for (side, at) in [(Side.ends_with, seen - 1), (Side.starts_with, seen)] {
+          item = items.get(at) else continue
+          made = model_adjustments.replacement(adjustments, looks_past, separator, side, item)
+            else continue
+          separator = made.becomes
+          reason.replacements.push(made)
+        }
+      } else {
+        seen += 1
+      }
+    }
+
+    expect plain.with_adjustments(adjustments, looks_past).arrange(nodes) == expected
+  }
+}
+
+test "empty pieces change nothing where there are adjustments" (seed: u64) {
+  var rng = random.new(seed)
+  style = Style.new(draw_rules(edit rng), draw_sound_entries(edit rng))
+    .with_adjustments(draw_sound_adjustments(edit rng), draw_chars(edit rng, 1))
+  nodes = draw_trees(edit rng)
+  var padded = copy nodes
+  pad(edit padded, edit rng)
+
+  // An empty item draws no text, so both trees get the same ones.
+  var first = random.new(seed), second = random.new(seed)
+  expect style.arrange(draw_texts(edit first, padded))
+    == style.arrange(draw_texts(edit second, nodes))
 }

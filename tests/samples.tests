@@ -1,7 +1,7 @@
-// Draws trees, rules and tables. There are few kinds and signs, so that rules often match and
-// requests often meet.
+// Draws trees, rules, tables and adjustments. There are few kinds and signs, so that rules often
+// match and requests often meet.
 
-import neighbors { Entry, Node, Place, Reach, Rule, Style }
+import neighbors { Adjustment, Entry, Node, Place, Reach, Rule, Side, Style }
 import random { Rng }
 
 pub type Kind = a | b | c
@@ -68,4 +68,39 @@ pub fn draw_entries(edit rng: Rng) -> List<Entry<Sign>> {
       :combines(first, second, pick(edit rng, Sign.all))
     }
   })
+}
+
+// These have one, two, three and four bytes, and the last two are blank.
+const alphabet: List<Char> = ['.', '»', '”', '𝄂', ' ', '\u{2069}']
+
+pub fn draw_chars(edit rng: Rng, count: Size) -> List<Char> {
+  List.filled_by(count, _ => pick(edit rng, alphabet))
+}
+
+fn draw_text(edit rng: Rng, count: Size) -> Text {
+  draw_chars(edit rng, count).map(char => "{char}").join("")
+}
+
+// Gives each item that has a number a short text in its place, which may be blank.
+pub fn draw_texts(edit rng: Rng, nodes: [Tree]) -> List<Node<Kind, Text>> {
+  nodes.map(node => match node {
+    :item(kind, none) => Node<Kind, Text>.item(kind, none)
+    :item(kind, _) => :item(kind, draw_text(edit rng, rng.below(6)))
+    :group(kind, children) => :group(kind, draw_texts(edit rng, children))
+  })
+}
+
+// These may disagree, and a few have no marks or an empty one.
+pub fn draw_adjustments(edit rng: Rng) -> List<Adjustment<Kind, Sign>> {
+  List.filled_by(rng.below(40), _ => Adjustment {
+    side: pick(edit rng, Side.all),
+    marks: List.filled_by(draw_count(edit rng), _ => draw_text(edit rng, draw_count(edit rng))),
+    separator: pick(edit rng, Sign.all),
+    becomes: pick(edit rng, Sign.all),
+    kind: if rng.below(3) == 0 { pick(edit rng, Kind.all) } else { none },
+  })
+}
+
+fn draw_count(edit rng: Rng) -> Size {
+  if rng.below(100) == 0 { 0 } else { pick<Size>(edit rng, [1, 1, 2, 3]) }
 }
