@@ -93,7 +93,7 @@ pub fn flatten<Kind: Owned + Copy, Value: Owned + Copy + Content>(
 // The claims are written in terms of these definitions, which are never compiled.
 
 // std's whitespace and zero-width characters, the soft hyphen, and the direction controls.
-spec fn is_listed_as_blank(code: Int) -> Bool {
+pub spec fn is_listed_as_blank(code: Int) -> Bool {
   is_blank_char(code)
     or code == 0xad
     or code == 0x61c
