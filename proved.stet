@@ -1,5 +1,6 @@
 // This file is only here for its proofs, and the package's users can't import it.
 
+import ./core/adjustments { Adjustment }
 import ./core/meetings { Entry }
 import ./core/rules { Ask, Boundary, Request, Rule, asks_are_exact, asks_in, requests_at }
 import ./core/style { Piece, Style }
@@ -131,4 +132,12 @@ pub fn arrange(style: Style<Int, Text>, nodes: [Tree]) -> List<Piece<Int, Text, 
 
 pub fn new_style(take rules: List<Rule<Int, Text>>, entries: [Entry<Text>]) -> Style<Int, Text> {
   Style.new(rules, entries)
+}
+
+pub fn with_adjustments(
+  take style: Style<Int, Text>,
+  take adjustments: List<Adjustment<Int, Text>>,
+  take looks_past: List<Char>,
+) -> Style<Int, Text> {
+  style.with_adjustments(adjustments, looks_past)
 }

@@ -1,6 +1,6 @@
 // Lets a separator give way to the punctuation of an item beside it.
 
-import ./punctuation { Side, has_mark }
+import ./punctuation { Side, bears, has_mark }
 import ./tree { Content }
 
 // Where the item on that side has one of the marks, `separator` is replaced.
@@ -66,7 +66,15 @@ pub fn Adjuster.new<Kind: Owned + Equal, Separator: Owned + Key>(
   take adjustments: List<Adjustment<Kind, Separator>>,
   take looks_past: List<Char>,
 ) -> Adjuster<Kind, Separator> fails BadAdjustment {
+  claim fails == any index in 0..(old adjustments).size { is_at_fault(old adjustments, index) }
+  claim if fails BadAdjustment { adjustment, flaw } { has_flaw(old adjustments, adjustment, flaw) }
+  claim if succeeds {
+    identical(result.adjustments, old adjustments) and result.looks_past == old looks_past
+  }
+
   for index, adjustment in adjustments {
+    invariant every earlier in 0..index { not is_at_fault(adjustments, earlier) }
+
     if adjustment.flaw(adjustments[..index]) is some(flaw) {
       fail BadAdjustment { adjustment: index, flaw }
     }
@@ -98,14 +106,45 @@ pub fn Adjuster.replacement<Kind: Owned + Equal, Separator: Owned + Key + Copy, 
   kind: Kind,
   value: Value,
 ) -> Replacement<Separator>? {
+  spec site = Site { separator, side, kind, text: value.text_for_marks().bytes }
+
+  claim @calls_for(result, site)
+
   // A value may have to build its text, so it's only asked if that could matter.
   if not @adjustments.any(adjustment => adjustment.is_for(separator, side, kind)) { return none }
   text = value.text_for_marks()
 
   var best: Replacement<Separator>? = none, best_strength = (-1, false)
+  spec var won = Choice { adjustment: 0, mark: 0 }
   for index, adjustment in @adjustments {
+    invariant if best is some(made) {
+      @is_made_by(made, won, site) and won.adjustment < index and best_strength == @strength(won)
+    } else {
+      best_strength == (-1, false)
+    }
+
+    invariant every other: Choice {
+      if other.adjustment < index and @applies(other, site) {
+        best is not none and not @beats(other, won)
+      }
+    }
+
     if not adjustment.is_for(separator, side, kind) { continue }
-    for mark in adjustment.marks {
+    for position, mark in adjustment.marks {
+      invariant if best is some(made) {
+        @is_made_by(made, won, site)
+          and (won.adjustment, won.mark) < (index, position)
+          and best_strength == @strength(won)
+      } else {
+        best_strength == (-1, false)
+      }
+
+      invariant every other: Choice {
+        if (other.adjustment, other.mark) < (index, position) and @applies(other, site) {
+          best is not none and not @beats(other, won)
+        }
+      }
+
       if not has_mark(text, side, mark, @looks_past) { continue }
 
       // A tie leaves the one that's listed earlier.
@@ -113,6 +152,7 @@ pub fn Adjuster.replacement<Kind: Owned + Equal, Separator: Owned + Key + Copy, 
       if strength > best_strength {
         best = Replacement { adjustment: index, side, mark, separator, becomes: adjustment.becomes }
         best_strength = strength
+        spec won = Choice { adjustment: index, mark: position }
       }
     }
   }
@@ -128,4 +168,108 @@ fn Adjustment.is_for<Kind: Owned + Equal, Separator: Owned + Key>(
 ) -> Bool {
   if @kind is some(own) and own != kind { return false }
   @side == side and @separator == separator
+}
+
+// The claims are written in terms of these definitions, which are never compiled. They follow
+// README.md, and call none of the code above.
+
+pub spec fn is_at_fault<Kind: Owned + Equal, Separator: Owned + Key>(
+  adjustments: [Adjustment<Kind, Separator>],
+  index: Int,
+) -> Bool {
+  0 <= index < adjustments.size
+    and (adjustments[index].marks.size == 0
+      or adjustments[index].marks.has("")
+      or any earlier in 0..index { disagree(adjustments[earlier], adjustments[index]) })
+}
+
+pub spec fn has_flaw<Kind: Owned + Equal, Separator: Owned + Key>(
+  adjustments: [Adjustment<Kind, Separator>],
+  index: Int,
+  flaw: Flaw,
+) -> Bool {
+  adjustment = adjustments.get(index) else return false
+  match flaw {
+    :no_marks => adjustment.marks.size == 0
+    :empty_mark => adjustment.marks.has("")
+    :disagrees_with(earlier) => earlier < index and disagree(adjustments[earlier], adjustment)
+  }
+}
+
+spec fn disagree<Kind: Owned + Equal, Separator: Owned + Key>(
+  a: Adjustment<Kind, Separator>,
+  b: Adjustment<Kind, Separator>,
+) -> Bool {
+  a.side == b.side
+    and a.separator == b.separator
+    and a.kind == b.kind
+    and a.becomes != b.becomes
+    and any mark in a.marks { b.marks.has(mark) }
+}
+
+// A separator, and the kind and text of the item on one side of it.
+pub spec data Site<Kind: Owned, Separator: Owned> {
+  separator: Separator,
+  side: Side,
+  kind: Kind,
+  text: List<u8>,
+}
+
+// One mark of one adjustment, by their indexes.
+spec data Choice { adjustment: Int, mark: Int }
+
+// There's a replacement exactly if some adjustment applies, and it's by the one that wins.
+pub spec fn Adjuster.calls_for<Kind: Owned + Equal, Separator: Owned + Key>(
+  self,
+  replacement: Replacement<Separator>?,
+  site: Site<Kind, Separator>,
+) -> Bool {
+  opaque
+
+  made = replacement else return every choice: Choice { not @applies(choice, site) }
+  any winner: Choice {
+    @is_made_by(made, winner, site) and every other: Choice {
+      if @applies(other, site) { not @beats(other, winner) }
+    }
+  }
+}
+
+spec fn Adjuster.applies<Kind: Owned + Equal, Separator: Owned + Key>(
+  self,
+  choice: Choice,
+  site: Site<Kind, Separator>,
+) -> Bool {
+  adjustment = @adjustments.get(choice.adjustment) else return false
+  mark = adjustment.marks.get(choice.mark) else return false
+  adjustment.side == site.side
+    and adjustment.separator == site.separator
+    and (if adjustment.kind is some(kind) { kind == site.kind } else { true })
+    and bears(site.text, site.side, mark, @looks_past)
+}
+
+// The choice applies, and all that the replacement says of it is so.
+spec fn Adjuster.is_made_by<Kind: Owned + Equal, Separator: Owned + Key>(
+  self,
+  made: Replacement<Separator>,
+  choice: Choice,
+  site: Site<Kind, Separator>,
+) -> Bool {
+  @applies(choice, site)
+    and made.adjustment == choice.adjustment
+    and made.side == site.side
+    and made.mark == @adjustments[choice.adjustment].marks[choice.mark]
+    and identical(made.separator, site.separator)
+    and identical(made.becomes, @adjustments[choice.adjustment].becomes)
+}
+
+// The longest mark wins, then an adjustment with a kind, and then the earliest listed.
+spec fn Adjuster.beats(self, a: Choice, b: Choice) -> Bool {
+  if @strength(a) != @strength(b) { return @strength(a) > @strength(b) }
+  (a.adjustment, a.mark) < (b.adjustment, b.mark)
+}
+
+spec fn Adjuster.strength(self, choice: Choice) -> (Int, Bool) {
+  adjustment = @adjustments.get(choice.adjustment) else return (0, false)
+  mark = adjustment.marks.get(choice.mark) else return (0, false)
+  (mark.bytes.char_count(), adjustment.kind is not none)
 }

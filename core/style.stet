@@ -1,6 +1,8 @@
 // Walks through a tree, and puts a separator at each boundary where a rule asks for one.
 
-import ./adjustments { Adjuster, Adjustment, BadAdjustment, Replacement }
+import ./adjustments {
+  Adjuster, Adjustment, BadAdjustment, Replacement, Site, has_flaw, is_at_fault,
+}
 import ./contest { Step, explains, is_winner, settle }
 import ./meetings { Contradiction, Entry, Table }
 import ./punctuation { Side }
@@ -43,7 +45,9 @@ pub fn Style.new<Kind: Owned, Separator: Owned + Key + Copy>(
   }
 
   claim if succeeds {
-    identical(result.rules, old rules) and result.meetings.follows(entries)
+    identical(result.rules, old rules)
+      and result.meetings.follows(entries)
+      and result.adjuster.adjustments.size == 0
   }
 
   claim terminates
@@ -59,6 +63,18 @@ pub fn Style.with_adjustments<Kind: Owned + Equal, Separator: Owned + Key>(
   take adjustments: List<Adjustment<Kind, Separator>>,
   take looks_past: List<Char> = [],
 ) -> Style<Kind, Separator> fails BadAdjustment {
+  claim fails == any index in 0..(old adjustments).size { is_at_fault(old adjustments, index) }
+  claim if fails BadAdjustment { adjustment, flaw } { has_flaw(old adjustments, adjustment, flaw) }
+  claim if succeeds {
+    identical(result.rules, old @rules)
+      and identical(result.meetings, old @meetings)
+      and identical(result.adjuster.adjustments, old adjustments)
+      and result.adjuster.looks_past == old looks_past
+  }
+
+  claim terminates
+  claim never panics
+
   Style { ..self, adjuster: Adjuster.new(adjustments, looks_past) }
 }
 
