@@ -85,7 +85,11 @@ pub fn Style.arrange<Kind: Owned + Copy + Equal, Separator: Owned + Key + Copy, 
 ) -> List<Piece<Kind, Value, Separator>> {
   claim identical(result.flat_map(piece => item_of(piece)), nodes.flat_map(node => items_of(node)))
   claim has_no_double(result)
-  claim every at, piece in result { @justifies(piece, at_end: at == 0 or at == result.size - 1) }
+  claim every at, piece in result {
+    @justifies(unadjusted(piece), at_end: at == 0 or at == result.size - 1)
+  }
+
+  claim every at, piece in result { @is_adjusted(piece, result.get(at - 1), result.get(at + 1)) }
   claim identical(outline(result), wanted(spots_of(nodes, [], 0), @rules))
   claim if has_fallback(@rules) { keeps_items_apart(result) }
   claim terminates
@@ -164,11 +168,37 @@ fn Style.add_separator<Kind: Owned + Copy + Equal, Separator: Owned + Key + Copy
 
 // Empty pieces and the edges of groups are gone by now, so the pieces beside a separator are the
 // nearest items that have content.
-fn Style.adjust<Kind: Owned + Equal, Separator: Owned + Key + Copy, Value: Owned + Content>(
+fn Style.adjust<Kind: Owned + Copy + Equal, Separator: Owned + Key + Copy, Value: Owned + Copy + Content>(
   self,
   edit pieces: List<Piece<Kind, Value, Separator>>,
 ) {
+  spec settled = old pieces
+  spec is_fresh = every piece in settled { is_unadjusted(piece) }
+
+  claim pieces.size == settled.size
+  claim if is_fresh {
+    every at, piece in pieces { identical(unadjusted(piece), settled[at]) }
+  }
+
+  claim if is_fresh {
+    every at, piece in pieces {
+      @is_adjusted(piece, settled.get(at - 1), settled.get(at + 1))
+    }
+  }
+
   for at in 0..pieces.size {
+    invariant pieces.size == settled.size
+      and every later in at..pieces.size { identical(pieces[later], settled[later]) }
+    invariant if is_fresh {
+      every done in 0..at { identical(unadjusted(pieces[done]), settled[done]) }
+    }
+
+    invariant if is_fresh {
+      every done in 0..at {
+        @is_adjusted(pieces[done], settled.get(done - 1), settled.get(done + 1))
+      }
+    }
+
     if at > 0 { @give_way(edit pieces[at], :ends_with, pieces[at - 1]) }
     if at + 1 < pieces.size { @give_way(edit pieces[at], :starts_with, pieces[at + 1]) }
   }
@@ -267,7 +297,61 @@ spec fn Style.justifies<Kind: Owned, Separator: Owned + Key + Copy, Value: Owned
 ) -> Bool {
   :separator(separator, reason) = piece else return true
   reason.requests.size > 0
+    and reason.replacements.size == 0
     and (every request in reason.requests { request.is_from(@rules, at_end) })
     and explains(reason.steps, reason.requests, separator, @meetings)
     and is_winner(separator, reason.requests, @meetings)
+}
+
+// The piece as it was before any replacement, by its reason's account.
+pub spec fn unadjusted<Kind: Owned + Copy, Value: Owned + Copy, Separator: Owned + Copy>(
+  piece: Piece<Kind, Value, Separator>,
+) -> Piece<Kind, Value, Separator> {
+  :separator(_, reason) = piece else return piece
+  first = reason.replacements.first() else return piece
+  :separator(first.separator, Reason { ..reason, replacements: [] })
+}
+
+spec fn is_unadjusted<Kind: Owned, Value: Owned, Separator: Owned>(
+  piece: Piece<Kind, Value, Separator>,
+) -> Bool {
+  :separator(_, reason) = piece else return true
+  reason.replacements.size == 0
+}
+
+// If the piece is a separator, its reason lists what the item before calls for, then what the item
+// after does against the separator as it then stands, and no more. The last of those left it.
+spec fn Style.is_adjusted<Kind: Owned + Copy + Equal, Separator: Owned + Key + Copy, Value: Owned + Copy + Content>(
+  self,
+  piece: Piece<Kind, Value, Separator>,
+  before: Piece<Kind, Value, Separator>?,
+  after: Piece<Kind, Value, Separator>?,
+) -> Bool {
+  :separator(separator, reason) = piece else return true
+  made = reason.replacements
+  settled = if made.size > 0 { made[0].separator } else { separator }
+  has_first = made.size > 0 and made[0].side == :ends_with
+  first: Replacement<Separator>? = if has_first { made[0] } else { none }
+  (standing, rest) = if has_first { (made[0].becomes, made[1..]) } else { (settled, made[..]) }
+  rest.size <= 1
+    and @calls_for(first, settled, :ends_with, before)
+    and @calls_for(rest.first(), standing, :starts_with, after)
+    and identical(separator, if rest.size > 0 { rest[0].becomes } else { standing })
+}
+
+// At an end of the output there's no item on one side, and so no replacement.
+spec fn Style.calls_for<Kind: Owned + Copy + Equal, Separator: Owned + Key + Copy, Value: Owned + Content>(
+  self,
+  replacement: Replacement<Separator>?,
+  separator: Separator,
+  side: Side,
+  neighbor: Piece<Kind, Value, Separator>?,
+) -> Bool {
+  some(:item(kind, value)) = neighbor else return replacement is none
+  @adjuster.calls_for(replacement, Site {
+    separator,
+    side,
+    kind,
+    text: value.text_for_marks().bytes,
+  })
 }
