@@ -1,9 +1,9 @@
 // This file is only here for its proofs, and the package's users can't import it.
 
-import ./core/adjustments { Adjustment }
+import ./core/adjustments { Adjustment, Site, replaces_at_a_final_mark, replaces_at_a_real_mark }
 import ./core/meetings { Entry }
 import ./core/rules { Ask, Boundary, Request, Rule, asks_are_exact, asks_in, requests_at }
-import ./core/style { Piece, Style }
+import ./core/style { Piece, Style, adjuster_of }
 import ./core/tree { Content, Node, is_empty, marks_of }
 
 type Tree = Node<Int, Text>
@@ -124,6 +124,81 @@ spec fn is_as_deep_as_named(request: Request<Int, Text>, boundary: Boundary<Int>
 // The other claims take `has_content` as the meaning of empty, so they'd hold even if it dropped
 // real items. This also covers a user's type that leaves `has_content` out, as Int does.
 pub proof fn no_number_is_empty(number: Int) { claim number.has_content() }
+
+// They also take `text_for_marks` as what an item shows. Int leaves that out too.
+pub proof fn no_number_has_marks(number: Int) { claim number.text_for_marks() == "" }
+
+// Two styles with the same rules give the same items, and the same requests at the same boundaries,
+// whatever their adjustments are.
+pub proof fn adjustments_change_only_separators(
+  one: Style<Int, Text>,
+  other: Style<Int, Text>,
+  nodes: [Tree],
+  at: Size,
+) {
+  require identical(one.rules, other.rules)
+
+  spec (ours, theirs) = (one.arrange(nodes), other.arrange(nodes))
+
+  claim ours.size == theirs.size
+  claim if at < ours.size {
+    match ours[at] {
+      :item(_, _) => identical(ours[at], theirs[at])
+      :separator(_, reason) =>
+        theirs[at] is :separator(_, same) and identical(reason.requests, same.requests)
+    }
+  }
+}
+
+// Punctuation is never lost to a mark that isn't there: the item on that side has it in its text.
+pub proof fn a_separator_yields_only_to_a_real_mark(
+  style: Style<Int, Text>,
+  nodes: [Tree],
+  at: Size,
+) {
+  spec pieces = style.arrange(nodes)
+
+  claim if pieces.get(at) is some(:separator(_, reason)) {
+    every made in reason.replacements {
+      pieces.get(if made.side == :ends_with { at - 1 } else { at + 1 }) is some(:item(_, text))
+        and text.contains(made.mark)
+    }
+  }
+
+  some(:separator(_, reason)) = pieces.get(at) else return
+  if reason.replacements.first() is some(made) and pieces.get(at - 1) is some(:item(kind, text)) {
+    site = Site { separator: made.separator, side: :ends_with, kind, text }
+    replaces_at_a_real_mark(adjuster_of(style), made, site)
+  }
+
+  if reason.replacements.last() is some(made) and pieces.get(at + 1) is some(:item(kind, text)) {
+    site = Site { separator: made.separator, side: :starts_with, kind, text }
+    replaces_at_a_real_mark(adjuster_of(style), made, site)
+  }
+}
+
+// Nor is it doubled by an oversight: after an item whose last characters are an adjustment's mark,
+// that adjustment's separator never stands without a replacement to account for it.
+pub proof fn no_mark_is_overlooked(style: Style<Int, Text>, nodes: [Tree], at: Size) {
+  spec pieces = style.arrange(nodes)
+
+  claim if pieces.get(at) is some(:item(_, text))
+      and pieces.get(at + 1) is some(:separator(separator, reason)) {
+    every adjustment in adjuster_of(style).adjustments {
+      if adjustment.side == :ends_with
+          and adjustment.kind is none
+          and adjustment.separator == separator
+          and adjustment.marks.any(mark => text.ends_with(mark)) {
+        reason.replacements.size > 0
+      }
+    }
+  }
+
+  if pieces.get(at) is some(:item(kind, text))
+      and pieces.get(at + 1) is some(:separator(separator, _)) {
+    replaces_at_a_final_mark(adjuster_of(style), Site { separator, side: :ends_with, kind, text })
+  }
+}
 
 // Generic code is proved for the types that it's called with.
 pub fn arrange(style: Style<Int, Text>, nodes: [Tree]) -> List<Piece<Int, Text, Text>> {

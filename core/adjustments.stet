@@ -1,5 +1,7 @@
 // Lets a separator give way to the punctuation of an item beside it.
 
+part lemmas/adjustments
+
 import ./punctuation { Side, bears, has_mark }
 import ./tree { Content }
 

@@ -1,5 +1,7 @@
 // Whether a text ends or starts with a mark.
 
+part lemmas/punctuation
+
 import ./tree { is_blank, is_listed_as_blank }
 
 // Which item an adjustment looks at: the one before the separator, which `ends_with` a mark, or the

@@ -303,8 +303,16 @@ spec fn Style.justifies<Kind: Owned, Separator: Owned + Key + Copy, Value: Owned
     and is_winner(separator, reason.requests, @meetings)
 }
 
+// This lets proved.stet speak of the adjustments, which a user's code can't read. As a method, it
+// would be part of the package's interface.
+pub spec fn adjuster_of<Kind: Owned + Copy, Separator: Owned + Key + Copy>(
+  style: Style<Kind, Separator>,
+) -> Adjuster<Kind, Separator> {
+  style.adjuster
+}
+
 // The piece as it was before any replacement, by its reason's account.
-pub spec fn unadjusted<Kind: Owned + Copy, Value: Owned + Copy, Separator: Owned + Copy>(
+spec fn unadjusted<Kind: Owned + Copy, Value: Owned + Copy, Separator: Owned + Copy>(
   piece: Piece<Kind, Value, Separator>,
 ) -> Piece<Kind, Value, Separator> {
   :separator(_, reason) = piece else return piece

@@ -23,7 +23,11 @@ Text is Content {
     @chars.any(char => not is_blank(char))
   }
 
-  fn text_for_marks(self) -> Text { self }
+  fn text_for_marks(self) -> Text {
+    claim result == self
+
+    self
+  }
 }
 
 // std's `is_blank` would count a soft hyphen or a direction control as content.
