@@ -9,9 +9,15 @@ trap 'rm -rf "$project"' EXIT
 cd "$project"
 cp "$package/package.stet" .
 cat > main.stet <<'END'
-import local/neighbors { Node, Rule, Style }
+import local/neighbors { Adjustment, Content, Node, Rule, Style }
 
 type Gap = pixels(Int) | label(Text) | line
+
+data Button { label: Text }
+
+Button is Content {
+  fn text_for_marks(self) -> Text { "{@label}…" }
+}
 
 fn main() {
   nodes: List<Node<Int, Text>> = [:item(0, "a"), :item(1, "b")]
@@ -22,6 +28,13 @@ fn main() {
 
   widths = Style<Int, u8>.new([Rule { place: :between_any, wants: 8 }])
   Console.print("{neighbors.join(gaps.arrange(nodes))} {neighbors.join(widths.arrange(nodes))}")
+
+  buttons = ["Save as", "Open"].map(label => Node<Int, Button>.item(0, Button { label }))
+  adjusted = gaps.with_adjustments(
+    [Adjustment { side: :ends_with, marks: ["…"], separator: :pixels(4), becomes: :line }],
+  )
+
+  if adjusted.arrange(buttons)[1] is :separator(gap, _) { Console.print("{gap}") }
 }
 END
 
@@ -36,7 +49,8 @@ if grep claim proved.txt; then
 fi
 
 stet release main.stet
-test "$(out/main)" = "alineb a8b"
+test "$(out/main)" = "alineb a8b
+line"
 
 # A user who does want a claim for their own types states it themselves, as README.md says.
 cat > claimed.stet <<'END'

@@ -1,6 +1,6 @@
-// Arranges a very wide tree and a very deep one, in a built program.
+// Arranges a very wide tree and a very deep one, and adjusts very long items, in a built program.
 
-import neighbors { Node, Rule, Style }
+import neighbors { Adjustment, Node, Rule, Style }
 
 type Kind = list | word
 type Tree = Node<Kind, Text>
@@ -17,6 +17,23 @@ fn check_deep(style: Style<Kind, Text>, levels: Size) {
   if neighbors.join(style.arrange(nodes)) != "a. " { panic("the deep tree came out wrong") }
 }
 
+fn check_adjusted(style: Style<Kind, Text>, rows: Size, quotes: Size) {
+  stops: List<Text> = [".", "?", "!"]
+  adjusted = style.with_adjustments(
+    [
+      Adjustment { side: :ends_with, marks: stops, separator: ", ", becomes: " " },
+      Adjustment { side: :starts_with, marks: stops, separator: " ", becomes: "" },
+      Adjustment { side: :ends_with, marks: stops, separator: ". ", becomes: " " },
+    ],
+    looks_past: ['”'],
+  )
+
+  padding = " ”".repeat(quotes)
+  row = Tree.group(:list, [:item(:word, "a?{padding}"), :item(:word, "{padding}!")])
+  text = neighbors.join(adjusted.arrange(List.filled(rows, row)))
+  if text != "a?{padding}{padding}! ".repeat(rows) { panic("the adjusted tree came out wrong") }
+}
+
 fn main() {
   // A separator that combines with itself is the slowest case, since each level of the deep tree
   // then leaves a request standing at the last boundary.
@@ -31,4 +48,6 @@ fn main() {
 
   check_wide(style, rows: 500_000)
   check_deep(style, levels: 10_000)
+  check_adjusted(style, rows: 500_000, quotes: 1)
+  check_adjusted(style, rows: 1, quotes: 1_000_000)
 }
