@@ -4,7 +4,8 @@ documents don't sprout doubled commas and stray dividers when optional pieces va
 
 You supply a tree, rules for what's wanted before, after and between kinds, and a table of which
 separators absorb or combine with others. You get back a flat list without the empty pieces, with at
-most one separator at each boundary, and the reason for each.
+most one separator at each boundary, and the reason for each. Adjustments can also let a separator
+give way to an item's own punctuation.
 
 Add it to your project with `stet add PATH/TO/THIS/FOLDER local/neighbors`. Then:
 
@@ -61,7 +62,8 @@ Text is blank if it has no characters but these. Other text comes out unchanged,
 | Direction controls | U+061C, U+200E, U+200F, U+202A to U+202E, U+2066 to U+2069 |
 
 A value is a Text, an Int, or a type of yours with the line `Button is Content {}`. If that type can
-be empty, put `fn has_content(self) -> Bool { … }` in the braces.
+be empty, put `fn has_content(self) -> Bool { … }` in the braces. To let adjustments see the text
+that it shows, put `fn text_for_marks(self) -> Text { … }` there.
 
 ## Rules
 A `Rule` has a `place` and the separator that it `wants`. A kind may be an item's or a group's.
@@ -127,17 +129,87 @@ both sides, so it can be less than the depth of its request.
 
 To forbid a separator somewhere, ask there for one that prints nothing, and have it absorb the others.
 
+## Adjustments
+An adjustment replaces a separator where the item beside it has punctuation of its own. Without
+them, this citation would be "Lind, B.. “Why tides?”. Coasts Inc..".
+
+```stet
+import local/neighbors { Adjustment, Node, Rule, Style }
+
+type Field = citation | author | title | publisher
+
+fn main() {
+  plain = Style<Field, Text>.new([
+    Rule { place: :between_any, wants: ". " },
+    Rule { place: :after(:citation), wants: ".", reach: :ends },
+  ])
+
+  style = plain.with_adjustments(
+    [
+      Adjustment { side: :ends_with, marks: [".", "?", "!"], separator: ". ", becomes: " " },
+      Adjustment { side: :ends_with, marks: [".", "?", "!"], separator: ".", becomes: "" },
+    ],
+    looks_past: ['”'],
+  )
+
+  citation = Node<Field, Text>.group(:citation, [
+    :item(:author, "Lind, B."),
+    :item(:title, "“Why tides?”"),
+    :item(:publisher, "Coasts Inc."),
+  ])
+
+  pieces = style.arrange([citation])
+  Console.print(neighbors.join(pieces))
+  for piece in pieces {
+    if piece is :separator(_, reason) { Console.print("{reason}") }
+  }
+}
+```
+```text
+Lind, B. “Why tides?” Coasts Inc.
+rule 0 wants '. ' between any two; the item before ends with '.', so '. ' becomes ' '
+rule 0 wants '. ' between any two; the item before ends with '?', so '. ' becomes ' '
+rule 1 wants '.' after citation; the item before ends with '.', so '.' becomes ''
+```
+
+**Text is never trimmed,** so a title that ends in a stray comma keeps it. A separator is only ever
+replaced: none is added, and one that becomes `""` keeps its piece and its reason.
+
+| Field | The adjustment applies only if |
+|-|-|
+| `separator` | that's the separator there, once the requests are settled |
+| `side`, `marks` | the item before `:ends_with` one of the marks, or the item after `:starts_with` one |
+| `kind`, which is optional | that item is itself of this kind, whatever its groups are |
+
+An item ends with a mark when its text has the mark, followed by nothing but blank characters and
+those in `looks_past`, which has none by default. Starting with one is the mirror of that. A mark
+matches exactly, and may have such characters itself. Only the nearest item with content counts,
+through the edges of any groups, and an end of the output has one side. A number has no marks, and
+nor does a type of yours without `text_for_marks`.
+
+The item before goes first, and then the item after, against the separator as it then stands. Each
+makes one replacement at most, which doesn't go back through the table. Where several apply on one
+side, the longest mark wins, in characters, then an adjustment with a kind, and then the earliest
+listed, of adjustments and then of marks. To make an exception, have a separator become itself.
+
+`with_adjustments` replaces any that the style had. It fails with a `BadAdjustment`, which has the
+index of one, if that has no marks or an empty mark. It also fails if two have the same `side`,
+`separator` and `kind` (or both no kind), share a mark, and differ in `becomes`. A repeat is fine.
+
 ## The output
 `arrange` returns pieces, each `:item(kind, value)` or `:separator(separator, reason)`. `join` writes
 them as one text. A `Reason` has the `requests` that met there, each with its rule's index and its
-depth, and the `steps` that settled them. It prints as in the example.
+depth, and the `steps` that settled them. Then come its `replacements`, each with its adjustment's
+index, the side, the mark that won, and both separators. It prints as in the examples.
 
 A million items take about a second. Only memory limits the nesting, but time can grow with the
 square of the depth, which shows at about ten thousand levels. A table's time and memory can grow
 with the square of its separators: a chain of 4,000, each absorbing the next, takes about 350 MB.
+Every adjustment is tried at every separator, and checking them takes time that grows with the square
+of their marks: 10,000 take about a quarter of a second.
 
 ## What's proved
-For every tree, set of rules and table, of any size:
+For every tree, set of rules, table and list of adjustments, of any size:
 
 **Items**
 - The items that have content all come out unchanged, once each and in order, and no others do.
@@ -150,14 +222,16 @@ For every tree, set of rules and table, of any size:
   Its reason has the requests of all the rules that match there, in reading order, and no others.
 - No two separators stand side by side, and at either end of the output, only rules with
   `reach: :ends` ask.
-- If you have a `:between_any` rule with no `parent`, `inside` or `depth`, no two items run together.
+- If you have a `:between_any` rule with no `parent`, `inside` or `depth`, there's a separator
+  between every two items, though an adjustment may make it one that prints nothing.
 
 **Which separator you get**
-- Each request has the depth that "The table" gives it. One between two groups has a lesser depth than
-  one between kinds that are found only inside both of those groups, in any order of the rules.
-- You get the one that the four steps under "The table" leave, including who wins the last of them.
+- Each request has the depth that "The table" gives it. One between two groups has a lesser depth
+  than one between kinds that are found only inside both of those groups, in any order of the rules.
+- The settled separator is the one that the four steps under "The table" leave, including who wins
+  the last of them. You get that one, unless the reason has a replacement.
 - A reason's steps can be taken in the order given. Each finds both of its separators there, and your
-  table allows it. They use up exactly what was requested, and leave the separator that you get. One
+  table allows it. They use up exactly what was requested, and leave the settled separator. One
   separator overrules another only if they differ, and your table neither absorbs nor combines them.
 
 **The table**
@@ -165,29 +239,46 @@ For every tree, set of rules and table, of any size:
   as your entries say.
 - `Style.new` fails exactly when your entries contradict each other, and names one that takes part.
 
-`join` writes every piece as it prints, in order, and nothing else. `Style.new` and `arrange` can't
-loop forever or panic, and no depth of nesting overflows the stack.
+**Adjustments**
+- On each side, a separator is replaced exactly when an adjustment applies there, and by the one that
+  wins, as "Adjustments" describes. The reason's replacements lead from the settled separator to the
+  one that you get, and each has the true adjustment, side, mark and separators.
+- A mark that a reason names is in the text of the item on that side. If an item's last characters
+  are a mark of an `:ends_with` adjustment with no kind, its separator never follows without a
+  replacement.
+- Adjustments never change an item, which boundaries have a separator, or what was requested there.
+- Marks are looked for in the whole of a Text, and an Int has none.
+- `with_adjustments` fails exactly when "Adjustments" says so, with an index and a flaw that's true
+  of that adjustment. Otherwise it keeps your rules and table.
+
+`join` writes every piece as it prints, in order, and nothing else. `Style.new`, `with_adjustments`
+and `arrange` can't loop forever or panic, and no depth of nesting overflows the stack.
 
 ### Where the proofs stop
-- The package is generic. It's proved with Int kinds and Text values and separators. It's also proved
-  with the demo's types, apart from the claims about adding an empty piece and about a request
-  between two groups. `join` is proved for the Text values and separators of the demo. To have a
-  claim proved for your own types, state it on a function of yours that calls the package. The
-  prover may not find the proof for every type. If you state no claim, you have nothing to prove.
-- For a type of yours, the proofs take your `has_content` as the meaning of empty.
-- The blank characters, "Rules" and "The table" are restated for the prover, in the definitions at the
-  end of each file in core/. That those say what this page does is for a reader to judge. The lemmas
-  in core/lemmas/ only help the prover.
+- The package is generic. It's proved with Int kinds and Text values and separators. It's also
+  proved with the demo's types, apart from the claims about `with_adjustments` and those in
+  proved.stet, which compare two outputs, two requests, or a mark with an item's text. `join` is
+  proved for the Text values and separators of the demo. To have a claim proved for your own types,
+  state it on a function of yours that calls the package. The prover may not find the proof for
+  every type. If you state no claim, you have nothing to prove.
+- For a type of yours, the proofs take your `has_content` as the meaning of empty, and your
+  `text_for_marks` as what it shows.
+- The blank characters, "Rules", "The table" and "Adjustments" are restated for the prover, in the
+  definitions at the end of each file in core/. That those say what this page does is for a reader
+  to judge. The lemmas in core/lemmas/ only help the prover.
 - Nothing is proved about time or memory, and running out of memory is still a panic. So is a panic
-  in your own `has_content`.
+  in your own `has_content` or `text_for_marks`.
 
 ## What's only tested
-- The defaults of a rule's optional fields.
-- Which steps a reason lists, where several lists would be true.
-- Which `clash` a `Contradiction` reports, and the wording of contradictions and reasons.
-- The example on this page, which test/readme.sh runs from an empty project.
+- The defaults of a rule's optional fields, an adjustment's `kind` and `looks_past`.
+- Which steps a reason lists, where several lists would be true, and that adjustments don't change
+  that choice.
+- Which `clash` a `Contradiction` reports, which adjustment is named if several are at fault, and the
+  wording of failures and reasons.
+- The examples on this page, which test/readme.sh runs from an empty project.
 - That a program with its own types can be released, and can prove a claim of its own.
 - A million items, three million levels, and a table of over 100,000 entries.
 
 The output is also compared with a separate, slow model on random trees, rules and tables, with up to
-hundreds of rules, hundreds of items and dozens of levels.
+hundreds of rules, hundreds of items and dozens of levels. Adjustments have a slow model too, which is
+tried on short random texts.

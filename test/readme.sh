@@ -1,5 +1,5 @@
 #!/bin/sh
-# Follows README.md as a new user would: adds the package to an empty project, runs the example, and
+# Follows README.md as a new user would: adds the package to an empty project, runs each example, and
 # expects the output that's shown under it.
 set -eu
 
@@ -7,17 +7,22 @@ package=$(pwd)
 project=$(mktemp -d)
 trap 'rm -rf "$project"' EXIT
 
-# Prints what's inside the README's code blocks of one language.
-blocks() {
-  awk -v fence="\`\`\`$1" '$0 == "```" { on = 0 } on { print } $0 == fence { on = 1 }' "$package/README.md"
+# Prints what's inside the README's nth code block of one language.
+block() {
+  awk -v fence="\`\`\`$1" -v n="$2" \
+    '$0 == "```" { on = 0 } on { print } $0 == fence { on = ++seen == n }' "$package/README.md"
 }
 
 cd "$project"
 cp "$package/package.stet" .
-blocks stet > main.stet
-blocks text > expected.txt
-test -s expected.txt
-
 stet add "$package" local/neighbors
-stet run main.stet > printed.txt
-diff expected.txt printed.txt
+
+examples=$(grep -c '^```stet$' "$package/README.md")
+for n in $(seq "$examples"); do
+  block stet "$n" > main.stet
+  block text "$n" > expected.txt
+  test -s expected.txt
+
+  stet run main.stet > printed.txt
+  diff expected.txt printed.txt
+done
