@@ -119,20 +119,9 @@ pub fn Adjuster.replacement<Kind: Owned + Equal, Separator: Owned + Key + Copy, 
   var best: Replacement<Separator>? = none, best_strength = (-1, false)
   spec var won = Choice { adjustment: 0, mark: 0 }
   for index, adjustment in @adjustments {
-    invariant if best is some(made) {
-      @is_made_by(made, won, site) and won.adjustment < index and best_strength == @strength(won)
-    } else {
-      best_strength == (-1, false)
-    }
-
-    invariant every other: Choice {
-      if other.adjustment < index and @applies(other, site) {
-        best is not none and not @beats(other, won)
-      }
-    }
-
     if not adjustment.is_for(separator, side, kind) { continue }
     for position, mark in adjustment.marks {
+      // `best` is by a mark that applies, and none that has been tried so far beats it.
       invariant if best is some(made) {
         @is_made_by(made, won, site)
           and (won.adjustment, won.mark) < (index, position)

@@ -43,9 +43,12 @@ fn starts_with_mark(text: Str, mark: Str, looks_past: [Char]) -> Bool {
 
   var rest = text
   while not rest.starts_with(mark) {
+    // `rest` is what's left of the text, as in `ends_with_mark`.
     invariant rest.size <= text.size and rest.bytes == text.bytes[text.size - rest.size..]
     invariant text.is_boundary(text.size - rest.size)
       and is_all_looked_past(text, 0, text.size - rest.size, looks_past)
+
+    // The mark wasn't at any earlier step.
     invariant every start in 0..text.size - rest.size {
       not is_first(text, mark, start, looks_past)
     }

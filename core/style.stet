@@ -187,8 +187,6 @@ fn Style.adjust<Kind: Owned + Copy + Equal, Separator: Owned + Key + Copy, Value
   }
 
   for at in 0..pieces.size {
-    invariant pieces.size == settled.size
-      and every later in at..pieces.size { identical(pieces[later], settled[later]) }
     invariant if is_fresh {
       every done in 0..at { identical(unadjusted(pieces[done]), settled[done]) }
     }

@@ -36,7 +36,5 @@ pub proof fn replaces_at_a_final_mark<Kind: Owned + Equal, Separator: Owned + Ke
         adjuster.applies(Choice { adjustment: index, mark: position }, site)
       }
     }
-  } by {
-    punctuation.a_final_mark_is_borne(site.text, adjuster.looks_past)
   }
 }

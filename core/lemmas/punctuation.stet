@@ -1,4 +1,4 @@
-// How `bears` compares with std's plainer searches.
+// How `bears` compares with std's plainer search.
 
 part of punctuation
 
@@ -8,15 +8,5 @@ pub proof fn a_borne_mark_is_there(text: [u8], side: Side, mark: [u8], looks_pas
   prove every at in 0..=text.size {
     (if is_last(text, mark, at, looks_past) { appears_at(text, mark, at - mark.size) })
       and (if is_first(text, mark, at, looks_past) { appears_at(text, mark, at) })
-  }
-}
-
-pub proof fn a_final_mark_is_borne(text: [u8], looks_past: [Char]) {
-  claim every mark: Text {
-    if text.ends_with(mark) { bears(text, :ends_with, mark, looks_past) }
-  }
-
-  prove every mark: Text {
-    if text.ends_with(mark) { is_last(text, mark, text.size, looks_past) }
   }
 }
