@@ -22,6 +22,10 @@ None.
     reason says which, truly.
 12. Adjustments never change an item, or which boundaries have a separator, or what was requested
     there.
+13. A rule between the last two asks at most once among the children of one group, and only just
+    before the last of them. By rule 4, an empty child doesn't count.
+14. Wherever a rule between the only two asks, one between the last two with the same conditions asks
+    too.
 
 ## Other rules
 - A character is a Unicode code point, in a mark's length too. Nothing is normalized, so "…" isn't
