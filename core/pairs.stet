@@ -1,0 +1,44 @@
+// Finds where the last two children of each group meet, and the last two nodes at the top.
+
+import ./tree { Mark }
+
+// Which two children meet at a boundary, in the innermost group that holds both sides. An end of
+// the output is `other`.
+pub type Pair = other | last_of_several | only
+
+// The children of a group so far, and the number of items in the output before the latest of them.
+type Tally { children: Size = 0, latest_start: Size = 0 }
+
+// Lists, for each item, the pair that meets just before it. Empty children leave no marks, so
+// they aren't counted.
+pub fn find_pairs<Kind: Owned, Value: Owned>(marks: [Mark<Kind, Value>]) -> List<Pair> {
+  // `tally` is for the innermost open group. Looking ahead from each boundary would need no stack,
+  // but would read a deep tree's marks once for each level.
+  var pairs = List<Pair>(), tally = Tally {}, outer = List<Tally>()
+  for mark in marks {
+    match mark {
+      :open(_) => {
+        outer.push(Tally { children: tally.children + 1, latest_start: pairs.size })
+        tally = Tally {}
+      }
+      :item(_, _) => {
+        tally = Tally { children: tally.children + 1, latest_start: pairs.size }
+        pairs.push(:other)
+      }
+      :close => {
+        end_group(edit pairs, tally)
+        tally = outer.pop() else panic("flatten closes only the groups that it opened")
+      }
+    }
+  }
+
+  end_group(edit pairs, tally)
+  pairs
+}
+
+// Only when a group ends is its latest child known to be the last.
+fn end_group(edit pairs: List<Pair>, tally: Tally) {
+  if tally.children < 2 { return }
+  edit pair = pairs.get(tally.latest_start) else panic("flatten leaves no group without an item")
+  pair = if tally.children == 2 { :only } else { :last_of_several }
+}
