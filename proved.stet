@@ -115,7 +115,7 @@ pub proof fn groups_outrank_their_contents(
 // A request between two kinds is at the first depth where either of them touches the boundary.
 spec fn is_as_deep_as_named(request: Request<Int, Text>, boundary: Boundary<Int>) -> Bool {
   :between(first, second) = request.place else return true
-  Boundary { left, right, shared } = boundary
+  Boundary { left, right, shared, pair: _ } = boundary
   shared <= request.depth < min(left.size, right.size)
     and (left[request.depth] == first or right[request.depth] == second)
     and every level in shared..request.depth { left[level] != first and right[level] != second }

@@ -2,8 +2,16 @@
 
 part lemmas/rules
 
+import ./pairs { Pair }
+
 // Where a rule wants its separator. A kind may be an item's or a group's.
-pub type Place<Kind: Owned> = before(Kind) | after(Kind) | between(Kind, Kind) | between_any
+pub type Place<Kind: Owned> =
+  | before(Kind)
+  | after(Kind)
+  | between(Kind, Kind)
+  | between_any
+  | between_last_two  // These are the last two children of a group that aren't empty.
+  | between_only_two  // The same, if the group has just two.
 
 // How far a rule looks for something on the other side of its separator. With `siblings`, both
 // sides have to be children of one group. With `neighbors`, the request also passes through the
@@ -21,10 +29,15 @@ pub data Rule<Kind: Owned, Separator: Owned> {
   reach: Reach = :neighbors,
 }
 
+// Whether any of the rules depends on a boundary's `pair`.
+pub fn needs_pairs<Kind: Owned, Separator: Owned>(rules: [Rule<Kind, Separator>]) -> Bool {
+  rules.any(rule => rule.place is :between_last_two | :between_only_two)
+}
+
 // One rule's wish at one boundary. `rule` is the rule's index, and `depth` counts the groups around
-// what it names. Between two kinds, that's the lesser for the outermost of each, and between any
-// two, it's the groups around both. A request holds no position in the tree, since an empty piece
-// would shift that.
+// what it names. Between two kinds, that's the lesser for the outermost of each, and for other
+// rules between two, it's the groups around both. A request holds no position in the tree, since an
+// empty piece would shift that.
 pub data Request<Kind: Owned, Separator: Owned> {
   rule: Size,
   place: Place<Kind>,
@@ -39,6 +52,8 @@ pub Request<Kind: Owned + Shown, Separator: Owned + Shown> is Shown {
       :after(kind) => "after {kind}"
       :between(first, second) => "between {first} and {second}"
       :between_any => "between any two"
+      :between_last_two => "between the last two"
+      :between_only_two => "between the only two"
     }
 
     "rule {@rule} wants '{@wants}' {place}"
@@ -48,7 +63,7 @@ pub Request<Kind: Owned + Shown, Separator: Owned + Shown> is Shown {
 // The gap between two items. `left` and `right` have the kinds on the way down to each, ending with
 // the item's own, and their first `shared` are the groups that hold both. At an end of the output,
 // one side is empty.
-pub data Boundary<Kind: Owned> { left: [Kind], right: [Kind], shared: Size }
+pub data Boundary<Kind: Owned> { left: [Kind], right: [Kind], shared: Size, pair: Pair = :other }
   where shared <= left.size and shared <= right.size
 
 fn Boundary.is_end(self) -> Bool { @left.is_empty() or @right.is_empty() }
@@ -131,14 +146,20 @@ fn Rule.named_depth<Kind: Owned + Equal, Separator: Owned>(
 ) -> Size? {
   require boundary.has_level(side, depth)
 
-  match @place {
-    :after(kind) if side == :left and boundary.left[depth] == kind => depth
-    :before(kind) if side == :right and boundary.right[depth] == kind => depth
-    :between(first, second) if side == :both => min(
-      try @outermost_depth(first, boundary.left, depth),
-      try @outermost_depth(second, boundary.right, depth),
-    )
-    :between_any if side == :both and not boundary.is_end() => depth
+  // This runs for every rule at every level, and is faster with the side tested first.
+  match side {
+    :left if @place is :after(kind) and boundary.left[depth] == kind => depth
+    :right if @place is :before(kind) and boundary.right[depth] == kind => depth
+    :both => match @place {
+      :between(first, second) => min(
+        try @outermost_depth(first, boundary.left, depth),
+        try @outermost_depth(second, boundary.right, depth),
+      )
+      :between_any if not boundary.is_end() => depth
+      :between_last_two if boundary.pair != :other => depth
+      :between_only_two if boundary.pair == :only => depth
+      else => none
+    }
     else => none
   }
 }
@@ -177,10 +198,15 @@ fn Rule.fits<Kind: Owned + Equal, Separator: Owned>(self, groups: [Kind]) -> Boo
 // tables in README.md, and call none of the code above.
 
 // A Boundary, as a proof sees it.
-pub spec data Gap<Kind: Owned> { left: List<Kind>, right: List<Kind>, shared: Int }
+pub spec data Gap<Kind: Owned> {
+  left: List<Kind>,
+  right: List<Kind>,
+  shared: Int,
+  pair: Pair = :other,
+}
 
 pub spec fn Boundary.gap<Kind: Owned + Copy>(self) -> Gap<Kind> {
-  Gap { left: @left, right: @right, shared: @shared }
+  Gap { left: @left, right: @right, shared: @shared, pair: @pair }
 }
 
 // A request, by the index of its rule and its depth.
@@ -245,7 +271,7 @@ spec fn asks_of<Kind: Owned + Copy + Equal, Separator: Owned + Copy>(
 spec fn Rule.side(self) -> Side {
   match @place {
     :after(_) => :left
-    :between(_, _) | :between_any => :both
+    :between(_, _) | :between_any | :between_last_two | :between_only_two => :both
     :before(_) => :right
   }
 }
@@ -265,6 +291,8 @@ spec fn Rule.asks<Kind: Owned + Copy + Equal, Separator: Owned>(
       and (any level in 0..gap.right.size { @finds(second, gap, gap.right, level) })
       and @allows(gap.left, depth)
     :between_any => is_between_two and @allows(gap.left, depth)
+    :between_last_two => gap.pair != :other and depth == gap.shared and @allows(gap.left, depth)
+    :between_only_two => gap.pair == :only and depth == gap.shared and @allows(gap.left, depth)
   }
 }
 

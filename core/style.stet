@@ -5,8 +5,11 @@ import ./adjustments {
 }
 import ./contest { Step, explains, is_winner, settle }
 import ./meetings { Contradiction, Entry, Table }
+import ./pairs { Pair, find_pairs }
 import ./punctuation { Side }
-import ./rules { Ask, Boundary, Gap, Request, Rule, asks_at, asks_in, has_fallback, requests_at }
+import ./rules {
+  Ask, Boundary, Gap, Request, Rule, asks_at, asks_in, has_fallback, needs_pairs, requests_at,
+}
 import ./tree { Content, Mark, Node, Spot, flatten, item_in, items_of, spots_of, walk }
 
 // Why a separator is there: all that was requested, in reading order, how that became one, and
@@ -95,14 +98,19 @@ pub fn Style.arrange<Kind: Owned + Copy + Equal, Separator: Owned + Key + Copy, 
   claim terminates
   claim never panics
 
-  var pieces = @separate(flatten(nodes))
+  // Finding the pairs can add a tenth to the time, so only a style that needs them pays for it.
+  marks = flatten(nodes)
+  pairs = if needs_pairs(@rules) { find_pairs(marks) } else { [] }
+  var pieces = @separate(marks, pairs)
   if not @adjuster.adjustments.is_empty() { @adjust(edit pieces) }
   pieces
 }
 
+// `pairs` has one for each item, or is empty if no rule needs them.
 fn Style.separate<Kind: Owned + Copy + Equal, Separator: Owned + Key + Copy, Value: Owned + Copy>(
   self,
   marks: [Mark<Kind, Value>],
+  pairs: [Pair],
 ) -> List<Piece<Kind, Value, Separator>> {
   claim identical(result.flat_map(piece => item_of(piece)), marks.flat_map(mark => item_in(mark)))
   claim has_no_double(result)
@@ -110,7 +118,7 @@ fn Style.separate<Kind: Owned + Copy + Equal, Separator: Owned + Key + Copy, Val
   claim identical(outline(result), wanted(walk(marks).spots, @rules))
   claim if has_fallback(@rules) { keeps_items_apart(result) }
 
-  var pieces = List<Piece<Kind, Value, Separator>>()
+  var pieces = List<Piece<Kind, Value, Separator>>(), items_done = 0
 
   // `left` leads down to the last item, and `right` has the groups that are open now.
   var left = List<Kind>(), right = List<Kind>(), shared: Size = 0
@@ -136,8 +144,10 @@ fn Style.separate<Kind: Owned + Copy + Equal, Separator: Owned + Key + Copy, Val
       }
       :item(kind, value) => {
         right.push(kind)
-        @add_separator(edit pieces, Boundary { left, right, shared })
+        pair = pairs.get(items_done) else :other
+        @add_separator(edit pieces, Boundary { left, right, shared, pair })
         pieces.push(:item(kind, value))
+        items_done += 1
 
         left.truncate(shared)
         left.extend(right[shared..])

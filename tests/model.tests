@@ -6,7 +6,12 @@ import ./samples { Kind, Sign, Tree }
 // An item or a group that isn't empty. It covers the items from `first` up to `end`.
 type Span { kind: Kind, first: Int, end: Int, groups: List<Kind> }
 
-pub type Survey { pub items: List<(Kind, Int)> = [], spans: List<Span> = [] }
+pub type Survey {
+  pub items: List<(Kind, Int)> = [],
+  spans: List<Span> = [],
+  // For each group, and for the top, the first item of each child that isn't empty.
+  lists: List<List<Int>> = [],
+}
 
 pub fn Survey.new(nodes: [Tree]) -> Survey {
   var survey = Survey {}
@@ -15,13 +20,19 @@ pub fn Survey.new(nodes: [Tree]) -> Survey {
 }
 
 fn Survey.add(edit self, nodes: [Tree], groups: [Kind]) {
+  var starts = List<Int>()
   for node in nodes {
     first = @items.size
     (:item(kind, _) | :group(kind, _)) = node
     if node is :item(_, some(value)) { @items.push((kind, value)) }
     if node is :group(_, children) { @add(children, groups + [kind]) }
-    if @items.size > first { @spans.push(Span { kind, first, end: @items.size, groups }) }
+    if @items.size > first {
+      @spans.push(Span { kind, first, end: @items.size, groups })
+      starts.push(first)
+    }
   }
+
+  @lists.push(starts)
 }
 
 // What the rules ask for just before the item at `gap`, or after the last one.
@@ -46,6 +57,8 @@ pub fn Survey.requests(self, rules: [Rule<Kind, Sign>], gap: Int) -> List<Reques
       span => span.kind == left and is_in_reach(rule, span, around, is_inner)
     ) and starting.any(span => span.kind == right and is_in_reach(rule, span, around, is_inner))
     :between_any => is_inner
+    :between_last_two => @lists.any(starts => starts.size >= 2 and starts.last() == gap)
+    :between_only_two => @lists.any(starts => starts.size == 2 and starts.last() == gap)
     :before(_) | :after(_) => false
   })
 

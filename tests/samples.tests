@@ -38,7 +38,7 @@ pub fn draw_deep_trees(edit rng: Rng, runs: Size) -> List<Tree> {
 }
 
 // There are fewer than `count` rules, and one that asks for a depth asks for less than `levels`.
-pub fn draw_rules(edit rng: Rng, count: Size = 16, levels: Size = 4) -> List<Rule<Kind, Sign>> {
+pub fn draw_rules(edit rng: Rng, count: Size = 24, levels: Size = 4) -> List<Rule<Kind, Sign>> {
   List.filled_by(rng.below(count), _ => {
     (first, second) = (pick(edit rng, Kind.all), pick(edit rng, Kind.all))
     places: List<Place<Kind>> = [
@@ -46,6 +46,8 @@ pub fn draw_rules(edit rng: Rng, count: Size = 16, levels: Size = 4) -> List<Rul
       :after(first),
       :between(first, second),
       :between_any,
+      :between_last_two,
+      :between_only_two,
     ]
     Rule {
       place: pick(edit rng, places),
