@@ -150,12 +150,12 @@ fn Rule.named_depth<Kind: Owned + Equal, Separator: Owned>(
   match side {
     :left if @place is :after(kind) and boundary.left[depth] == kind => depth
     :right if @place is :before(kind) and boundary.right[depth] == kind => depth
-    :both => match @place {
+    :both if not boundary.is_end() => match @place {
       :between(first, second) => min(
         try @outermost_depth(first, boundary.left, depth),
         try @outermost_depth(second, boundary.right, depth),
       )
-      :between_any if not boundary.is_end() => depth
+      :between_any => depth
       :between_last_two if boundary.pair != :other => depth
       :between_only_two if boundary.pair == :only => depth
       else => none
@@ -291,8 +291,8 @@ spec fn Rule.asks<Kind: Owned + Copy + Equal, Separator: Owned>(
       and (any level in 0..gap.right.size { @finds(second, gap, gap.right, level) })
       and @allows(gap.left, depth)
     :between_any => is_between_two and @allows(gap.left, depth)
-    :between_last_two => gap.pair != :other and depth == gap.shared and @allows(gap.left, depth)
-    :between_only_two => gap.pair == :only and depth == gap.shared and @allows(gap.left, depth)
+    :between_last_two => is_between_two and gap.pair != :other and @allows(gap.left, depth)
+    :between_only_two => is_between_two and gap.pair == :only and @allows(gap.left, depth)
   }
 }
 
