@@ -1,4 +1,4 @@
-// Arranges a very wide tree and a very deep one, and adjusts very long items, in a built program.
+// Arranges very wide trees and very deep ones, and adjusts very long items, in a built program.
 
 import neighbors { Adjustment, Node, Rule, Style }
 
@@ -34,6 +34,24 @@ fn check_adjusted(style: Style<Kind, Text>, rows: Size, quotes: Size) {
   if text != "a?{padding}{padding}! ".repeat(rows) { panic("the adjusted tree came out wrong") }
 }
 
+fn check_last_two(names: Size, levels: Size) {
+  style = Style<Kind, Text>.new([
+    Rule { place: :between_only_two, wants: " and " },
+    Rule { place: :between_last_two, wants: ", and " },
+    Rule { place: :between_any, wants: ", " },
+  ])
+
+  name = Tree.item(:word, "a")
+  text = neighbors.join(style.arrange([Tree.group(:list, List.filled(names, name))]))
+  if text != "a, ".repeat(names - 2) + "a, and a" { panic("the long list came out wrong") }
+
+  // Each group is the last child of the one around it, which only its far end can tell.
+  var nodes: List<Tree> = [name]
+  for _ in 0..levels { nodes = [name, :group(:list, take nodes)] }
+  nested = neighbors.join(style.arrange(nodes))
+  if nested != "a and ".repeat(levels) + "a" { panic("the nested lists came out wrong") }
+}
+
 fn main() {
   // A separator that combines with itself is the slowest case, since each level of the deep tree
   // then leaves a request standing at the last boundary.
@@ -50,4 +68,5 @@ fn main() {
   check_deep(style, levels: 10_000)
   check_adjusted(style, rows: 500_000, quotes: 1)
   check_adjusted(style, rows: 1, quotes: 1_000_000)
+  check_last_two(names: 1_000_000, levels: 1_000_000)
 }
