@@ -4,7 +4,7 @@ import ./core/adjustments { Adjustment, Site, replaces_at_a_final_mark, replaces
 import ./core/meetings { Entry }
 import ./core/rules { Ask, Boundary, Request, Rule, asks_are_exact, asks_in, requests_at }
 import ./core/style { Piece, Style, adjuster_of }
-import ./core/tree { Content, Node, is_empty, marks_of }
+import ./core/tree { Content, Node, is_empty, marks_of, only_empty_has_no_marks }
 
 type Tree = Node<Int, Text>
 
@@ -49,7 +49,7 @@ proof fn marks_stay(before: [Tree], after: [Tree], path: [Int]) {
   at = path[0]
   split_marks(after, at)
   if path.size == 1 {
-    empty_has_no_marks(after[at])
+    only_empty_has_no_marks(after[at])
   } else {
     split_marks(before, at)
     prove identical(before[..at], after[..at]) and identical(before[at + 1..], after[at + 1..])
@@ -68,18 +68,6 @@ proof fn split_marks(nodes: [Tree], at: Int) {
       + marks_of(nodes[at])
       + nodes[at + 1..].flat_map(node => marks_of(node)),
   )
-}
-
-proof fn empty_has_no_marks(node: Tree) {
-  claim if is_empty(node) { marks_of(node).size == 0 }
-
-  if node is :group(_, children) {
-    prove every child in children {
-      if is_empty(child) { marks_of(child).size == 0 }
-    } by {
-      empty_has_no_marks(child)
-    }
-  }
 }
 
 // A request between two groups outranks one between kinds that are found only inside both of them,

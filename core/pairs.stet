@@ -1,6 +1,8 @@
 // Finds where the last two children of each group meet, and the last two nodes at the top.
 
-import ./tree { Mark }
+part lemmas/pairs
+
+import ./tree { Content, Mark, Node, is_empty, marks_of, only_empty_has_no_marks }
 
 // Which two children meet at a boundary, in the innermost group that holds both sides. An end of
 // the output is `other`.
@@ -12,10 +14,16 @@ type Tally { children: Size = 0, latest_start: Size = 0 }
 // Lists, for each item, the pair that meets just before it. Empty children leave no marks, so
 // they aren't counted.
 pub fn find_pairs<Kind: Owned, Value: Owned>(marks: [Mark<Kind, Value>]) -> List<Pair> {
+  claim pairs_in(marks) == result
+
   // `tally` is for the innermost open group. Looking ahead from each boundary would need no stack,
   // but would read a deep tree's marks once for each level.
   var pairs = List<Pair>(), tally = Tally {}, outer = List<Tally>()
-  for mark in marks {
+  for at, mark in marks {
+    invariant finished(marks[at..], pairs, tally.count(), outer.map(level => level.count()))
+      == pairs_in(marks)
+    invariant tally.children <= at and every level in outer { level.children <= at }
+
     match mark {
       :open(_) => {
         outer.push(Tally { children: tally.children + 1, latest_start: pairs.size })
@@ -41,4 +49,33 @@ fn end_group(edit pairs: List<Pair>, tally: Tally) {
   if tally.children < 2 { return }
   edit pair = pairs.get(tally.latest_start) else panic("flatten leaves no group without an item")
   pair = if tally.children == 2 { :only } else { :last_of_several }
+}
+
+// The claims are written in terms of this definition, which is never compiled.
+
+// For each item with content in these nodes, the pair that meets just before it. The nodes are the
+// first children of a group, or all of them if `is_whole`. Nothing here is before their first item.
+pub spec fn pairs_of<Kind: Owned, Value: Owned + Content>(
+  nodes: [Node<Kind, Value>],
+  is_whole: Bool,
+) -> [Pair] {
+  claim (result.size == 0) == nodes.all(node => is_empty(node))
+
+  last = nodes.last() else return []
+  earlier = nodes[..nodes.size - 1]
+  if is_empty(last) { return pairs_of(earlier, is_whole) }
+
+  within: [Pair] = if last is :group(_, children) {
+    pairs_of(children, is_whole: true)
+  } else {
+    [:other]
+  }
+
+  count = nodes.count(node => not is_empty(node))
+  pairs_of(earlier, is_whole: false)
+    + if is_whole and count >= 2 {
+      within.with_item_at(0, if count == 2 { :only } else { :last_of_several })
+    } else {
+      within
+    }
 }

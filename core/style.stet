@@ -1,14 +1,17 @@
 // Walks through a tree, and puts a separator at each boundary where a rule asks for one.
 
+part lemmas/style
+
 import ./adjustments {
   Adjuster, Adjustment, BadAdjustment, Replacement, Site, has_flaw, is_at_fault,
 }
 import ./contest { Step, explains, is_winner, settle }
 import ./meetings { Contradiction, Entry, Table }
-import ./pairs { Pair, find_pairs }
+import ./pairs { Pair, find_pairs, marks_keep_pairs, pairs_of }
 import ./punctuation { Side }
 import ./rules {
-  Ask, Boundary, Gap, Request, Rule, asks_at, asks_in, has_fallback, needs_pairs, requests_at,
+  Ask, Boundary, Gap, Request, Rule, asks_at, asks_in, has_fallback, needs_pairs,
+  other_rules_ignore_the_pair, requests_at,
 }
 import ./tree { Content, Mark, Node, Spot, flatten, item_in, items_of, spots_of, walk }
 
@@ -93,10 +96,16 @@ pub fn Style.arrange<Kind: Owned + Copy + Equal, Separator: Owned + Key + Copy, 
   }
 
   claim every at, piece in result { @is_adjusted(piece, result.get(at - 1), result.get(at + 1)) }
-  claim identical(outline(result), wanted(spots_of(nodes, [], 0), @rules))
+  claim identical(
+    outline(result),
+    wanted(spots_of(nodes, [], 0), pairs_of(nodes, is_whole: true), @rules),
+  )
   claim if has_fallback(@rules) { keeps_items_apart(result) }
   claim terminates
   claim never panics
+
+  proof marks_keep_pairs(nodes)
+  proof pairs_can_be_skipped(spots_of(nodes, [], 0), pairs_of(nodes, is_whole: true), @rules)
 
   // Finding the pairs can add a tenth to the time, so only a style that needs them pays for it.
   marks = flatten(nodes)
@@ -115,7 +124,7 @@ fn Style.separate<Kind: Owned + Copy + Equal, Separator: Owned + Key + Copy, Val
   claim identical(result.flat_map(piece => item_of(piece)), marks.flat_map(mark => item_in(mark)))
   claim has_no_double(result)
   claim every at, piece in result { @justifies(piece, at_end: at == 0 or at == result.size - 1) }
-  claim identical(outline(result), wanted(walk(marks).spots, @rules))
+  claim identical(outline(result), wanted(walk(marks).spots, pairs, @rules))
   claim if has_fallback(@rules) { keeps_items_apart(result) }
 
   var pieces = List<Piece<Kind, Value, Separator>>(), items_done = 0
@@ -131,7 +140,8 @@ fn Style.separate<Kind: Owned + Copy + Equal, Separator: Owned + Key + Copy, Val
       marks[..at].flat_map(mark => item_in(mark)),
     )
     invariant has_no_double(pieces) and (pieces.size == 0 or pieces[pieces.size - 1] is :item(_, _))
-    invariant identical(outline(pieces), wanted_up_to_last(walk(marks[..at]).spots, @rules))
+    invariant identical(outline(pieces), wanted_up_to_last(walk(marks[..at]).spots, pairs, @rules))
+    invariant items_done == walk(marks[..at]).spots.size
     invariant identical(left, last_path(walk(marks[..at]).spots))
     invariant identical(right, walk(marks[..at]).groups) and shared == walk(marks[..at]).shared
     invariant shared <= left.size and identical(left[..shared], right[..shared])
@@ -249,20 +259,23 @@ spec fn outline<Kind: Owned + Copy, Value: Owned + Copy, Separator: Owned>(
 // The outline that the rules call for: each item, and a separator at each gap where any rule asks.
 spec fn wanted<Kind: Owned + Copy + Equal, Separator: Owned + Copy, Value: Owned + Copy>(
   spots: [Spot<Kind, Value>],
+  pairs: [Pair],
   rules: [Rule<Kind, Separator>],
 ) -> [Slot<Kind, Value>] {
-  wanted_up_to_last(spots, rules)
+  wanted_up_to_last(spots, pairs, rules)
     + wanted_at<Kind, Separator, Value>(Gap { left: last_path(spots), right: [], shared: 0 }, rules)
 }
 
 spec fn wanted_up_to_last<Kind: Owned + Copy + Equal, Separator: Owned + Copy, Value: Owned + Copy>(
   spots: [Spot<Kind, Value>],
+  pairs: [Pair],
   rules: [Rule<Kind, Separator>],
 ) -> [Slot<Kind, Value>] {
   last = spots.last() else return []
   earlier = spots[..spots.size - 1]
-  gap = Gap { left: last_path(earlier), right: last_path(spots), shared: last.shared }
-  wanted_up_to_last(earlier, rules)
+  pair = pairs.get(earlier.size) else :other
+  gap = Gap { left: last_path(earlier), right: last_path(spots), shared: last.shared, pair }
+  wanted_up_to_last(earlier, pairs, rules)
     + wanted_at<Kind, Separator, Value>(gap, rules)
     + [Slot<Kind, Value>.item(last.kind, last.value)]
 }

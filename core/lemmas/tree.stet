@@ -104,3 +104,15 @@ proof fn walk_finds_spots<Kind: Owned + Copy, Value: Owned + Copy + Content>(
     }
   }
 }
+
+pub proof fn only_empty_has_no_marks<Kind: Owned + Copy, Value: Owned + Copy + Content>(
+  node: Node<Kind, Value>,
+) {
+  claim is_empty(node) == (marks_of(node).size == 0)
+
+  if node is :group(_, children) {
+    prove every child in children { is_empty(child) == (marks_of(child).size == 0) } by {
+      only_empty_has_no_marks(child)
+    }
+  }
+}

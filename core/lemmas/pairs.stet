@@ -1,0 +1,112 @@
+// Why one pass over the marks finds the pairs of the tree.
+
+part of pairs
+
+// A Tally, as a proof sees it.
+spec data Count { children: Int = 0, latest_start: Int = 0 }
+
+spec fn Tally.count(self) -> Count { Count { children: @children, latest_start: @latest_start } }
+
+// What `find_pairs` returns, or none if it panics.
+pub spec fn pairs_in<Kind: Owned, Value: Owned>(marks: [Mark<Kind, Value>]) -> List<Pair>? {
+  finished(marks, [], Count {}, [])
+}
+
+// The same, if it goes on from here with these marks left to read.
+spec fn finished<Kind: Owned, Value: Owned>(
+  marks: [Mark<Kind, Value>],
+  pairs: [Pair],
+  count: Count,
+  outer: [Count],
+) -> List<Pair>? {
+  first = marks.first() else return ended(pairs, count)
+  one_more = Count { children: count.children + 1, latest_start: pairs.size }
+  match first {
+    :open(_) => finished(marks[1..], pairs, Count {}, outer + [one_more])
+    :item(_, _) => finished(marks[1..], pairs + [Pair.other], one_more, outer)
+    :close => {
+      around = try outer.last()
+      finished(marks[1..], try ended(pairs, count), around, outer[..outer.size - 1])
+    }
+  }
+}
+
+spec fn ended(pairs: [Pair], count: Count) -> List<Pair>? {
+  if count.children < 2 { return pairs }
+  if not (0 <= count.latest_start < pairs.size) { return none }
+  pairs.with_item_at(count.latest_start, if count.children == 2 { :only } else { :last_of_several })
+}
+
+// The count once these children of a group are read, if `start` items come before the group.
+spec fn count_after<Kind: Owned, Value: Owned + Content>(
+  nodes: [Node<Kind, Value>],
+  start: Int,
+) -> Count {
+  claim result.children == nodes.count(node => not is_empty(node))
+
+  last = nodes.last() else return Count {}
+  earlier = nodes[..nodes.size - 1]
+  before = count_after(earlier, start)
+  if is_empty(last) { return before }
+  Count {
+    children: before.children + 1,
+    latest_start: start + pairs_of(earlier, is_whole: false).size,
+  }
+}
+
+pub proof fn marks_keep_pairs<Kind: Owned + Copy, Value: Owned + Copy + Content>(
+  nodes: [Node<Kind, Value>],
+) {
+  claim pairs_in(nodes.flat_map(node => marks_of(node))) is some(found)
+    and found == pairs_of(nodes, is_whole: true)
+
+  reading_children(nodes, [], [], [])
+  ending_a_group(nodes, [])
+}
+
+proof fn ending_a_group<Kind: Owned, Value: Owned + Content>(
+  nodes: [Node<Kind, Value>],
+  before: [Pair],
+) {
+  claim ended(before + pairs_of(nodes, is_whole: false), count_after(nodes, before.size))
+      is some(pairs)
+    and pairs == before + pairs_of(nodes, is_whole: true)
+
+  if nodes.size > 0 { ending_a_group(nodes[..nodes.size - 1], before) }
+}
+
+// The marks of a group's first children add their pairs, and leave the same groups open.
+proof fn reading_children<Kind: Owned + Copy, Value: Owned + Copy + Content>(
+  nodes: [Node<Kind, Value>],
+  rest: [Mark<Kind, Value>],
+  before: [Pair],
+  outer: [Count],
+) {
+  claim finished(nodes.flat_map(node => marks_of(node)) + rest, before, Count {}, outer)
+    == finished(
+      rest,
+      before + pairs_of(nodes, is_whole: false),
+      count_after(nodes, before.size),
+      outer,
+    )
+
+  last = nodes.last() else return
+  earlier = nodes[..nodes.size - 1]
+  reading_children(earlier, marks_of(last) + rest, before, outer)
+  only_empty_has_no_marks(last)
+  prove identical(
+    nodes.flat_map(node => marks_of(node)) + rest,
+    earlier.flat_map(node => marks_of(node)) + (marks_of(last) + rest),
+  )
+
+  if last is :group(_, children) and not is_empty(last) {
+    middle = before + pairs_of(earlier, is_whole: false)
+    closing = [Mark<Kind, Value>.close] + rest
+    reading_children(children, closing, middle, outer + [count_after(nodes, before.size)])
+    ending_a_group(children, middle)
+    prove identical(
+      (marks_of(last) + rest)[1..],
+      children.flat_map(node => marks_of(node)) + closing,
+    )
+  }
+}
