@@ -2,9 +2,14 @@
 
 import ./core/adjustments { Adjustment, Site, replaces_at_a_final_mark, replaces_at_a_real_mark }
 import ./core/meetings { Entry }
-import ./core/rules { Ask, Boundary, Request, Rule, asks_are_exact, asks_in, requests_at }
-import ./core/style { Piece, Style, adjuster_of }
-import ./core/tree { Content, Node, is_empty, marks_of, only_empty_has_no_marks }
+import ./core/pairs { pairs_of }
+import ./core/rules {
+  Ask, Boundary, Gap, Request, Rule, asks_are_exact, asks_at, asks_in, requests_at,
+}
+import ./core/style { Piece, Style, a_separator_has_its_gaps_asks, adjuster_of, gap_after }
+import ./core/tree {
+  Content, Node, is_empty, items_of, marks_of, only_empty_has_no_marks, spots_of,
+}
 
 type Tree = Node<Int, Text>
 
@@ -107,6 +112,182 @@ spec fn is_as_deep_as_named(request: Request<Int, Text>, boundary: Boundary<Int>
   shared <= request.depth < min(left.size, right.size)
     and (left[request.depth] == first or right[request.depth] == second)
     and every level in shared..request.depth { left[level] != first and right[level] != second }
+}
+
+// Among the children of the group at `path`, a rule between the last two asks at most once, and
+// only just before the last that has content. Piece `at` stands between `child` and an earlier one.
+pub proof fn the_last_two_meet_only_once(
+  style: Style<Int, Text>,
+  nodes: [Tree],
+  path: [Int],
+  child: Int,
+  at: Size,
+  rule: Size,
+) {
+  require follows_a_sibling(children_at(nodes, path), child)
+  require rule < style.rules.size and style.rules[rule].place is :between_last_two
+
+  spec pieces = style.arrange(nodes)
+  spec is_last = children_at(nodes, path)[child + 1..].all(later => is_empty(later))
+
+  claim if pieces.get(at) is some(:separator(_, reason))
+      and pieces[..at].count(piece => piece is :item(_, _)) == items_before(nodes, path, child) {
+    reason.requests.count(request => request.rule == rule) <= if is_last { 1 } else { 0 }
+  }
+
+  some(:separator(_, reason)) = pieces.get(at) else return
+  gap = gap_of(nodes, pieces[..at])
+  a_separator_has_its_gaps_asks(
+    pieces,
+    spots_of(nodes, [], 0),
+    pairs_of(nodes, is_whole: true),
+    style.rules,
+    at,
+  )
+  asks_once_at_a_pair(reason.requests, gap, style.rules, rule)
+  only_the_last_has_a_pair(nodes, path, child, is_whole: true)
+}
+
+// Wherever a rule between the only two asks, one between the last two with its conditions does too.
+pub proof fn the_only_two_are_the_last_two(
+  style: Style<Int, Text>,
+  nodes: [Tree],
+  at: Size,
+  only: Size,
+  last: Size,
+) {
+  require are_twins(style.rules, only, last)
+
+  spec pieces = style.arrange(nodes)
+
+  claim if pieces.get(at) is some(:separator(_, reason))
+      and reason.requests.any(request => request.rule == only) {
+    reason.requests.any(request => request.rule == last)
+  }
+
+  some(:separator(_, reason)) = pieces.get(at) else return
+  gap = gap_of(nodes, pieces[..at])
+  a_separator_has_its_gaps_asks(
+    pieces,
+    spots_of(nodes, [], 0),
+    pairs_of(nodes, is_whole: true),
+    style.rules,
+    at,
+  )
+  asks_at_every_only_pair(reason.requests, gap, style.rules, only, last)
+}
+
+// Whether these are a rule between the only two, and one between the last two with its conditions.
+spec fn are_twins(rules: [Rule<Int, Text>], only: Int, last: Int) -> Bool {
+  narrow = rules.get(only) else return false
+  wide = rules.get(last) else return false
+  narrow.place is :between_only_two
+    and wide.place is :between_last_two
+    and (narrow.parent, narrow.inside, narrow.depth) == (wide.parent, wide.inside, wide.depth)
+}
+
+// The children of the group that `path` leads to, by its index at each level, or the nodes at the
+// top if it's empty.
+spec fn children_at(nodes: [Tree], path: [Int]) -> [Tree] {
+  decreases path.size
+
+  at = path.first() else return nodes
+  if nodes.get(at) is some(:group(_, children)) { children_at(children, path[1..]) } else { [] }
+}
+
+// How many items with content come before that group's `child`, in the whole tree.
+spec fn items_before(nodes: [Tree], path: [Int], child: Int) -> Int {
+  decreases path.size
+
+  at = path.first() else child
+  node = nodes.get(at) else return 0
+  item_count(nodes[..at])
+    + if path.size > 0 and node is :group(_, children) {
+      items_before(children, path[1..], child)
+    } else {
+      0
+    }
+}
+
+spec fn item_count(nodes: [Tree]) -> Int { nodes.flat_map(node => items_of(node)).size }
+
+spec fn follows_a_sibling(children: [Tree], child: Int) -> Bool {
+  0 <= child < children.size and not is_empty(children[child]) and item_count(children[..child]) > 0
+}
+
+// The gap that follows these pieces of the output.
+spec fn gap_of(nodes: [Tree], pieces: [Piece<Int, Text, Text>]) -> Gap<Int> {
+  items = pieces.count(piece => piece is :item(_, _))
+  gap_after(spots_of(nodes, [], 0), pairs_of(nodes, is_whole: true), items)
+}
+
+proof fn asks_once_at_a_pair(
+  requests: [Request<Int, Text>],
+  gap: Gap<Int>,
+  rules: [Rule<Int, Text>],
+  rule: Size,
+) {
+  require asks_in(requests) == asks_at(gap, rules)
+  require rule < rules.size and rules[rule].place is :between_last_two
+
+  claim requests.count(request => request.rule == rule) <= if gap.pair == :other { 0 } else { 1 }
+
+  prove every request in requests { request.rule != rule or request.depth == gap.shared } by {
+    asks_are_exact(gap, rules, Ask { rule, depth: request.depth })
+  }
+
+  ask = Ask { rule, depth: gap.shared }
+  asks_are_exact(gap, rules, ask)
+  prove requests.count(request => request.rule == rule) == asks_in(requests).count_of(ask)
+}
+
+proof fn asks_at_every_only_pair(
+  requests: [Request<Int, Text>],
+  gap: Gap<Int>,
+  rules: [Rule<Int, Text>],
+  only: Size,
+  last: Size,
+) {
+  require asks_in(requests) == asks_at(gap, rules), are_twins(rules, only, last)
+
+  claim if requests.any(request => request.rule == only) {
+    requests.any(request => request.rule == last)
+  }
+
+  asked = requests.first_where(request => request.rule == only) else return
+  asks_are_exact(gap, rules, Ask { rule: only, depth: asked.depth })
+  asks_are_exact(gap, rules, Ask { rule: last, depth: asked.depth })
+  prove asks_in(requests).has(Ask { rule: only, depth: asked.depth })
+  prove asks_in(requests).has(Ask { rule: last, depth: asked.depth })
+}
+
+proof fn each_item_has_a_pair(nodes: [Tree], is_whole: Bool) {
+  claim pairs_of(nodes, is_whole).size == item_count(nodes)
+
+  last = nodes.last() else return
+  each_item_has_a_pair(nodes[..nodes.size - 1], is_whole and is_empty(last))
+  if last is :group(_, children) { each_item_has_a_pair(children, is_whole: true) }
+}
+
+proof fn only_the_last_has_a_pair(nodes: [Tree], path: [Int], child: Int, is_whole: Bool) {
+  require follows_a_sibling(children_at(nodes, path), child)
+  decreases (path.size, nodes.size)
+
+  spec pairs = pairs_of(nodes, is_whole)
+  spec items = items_before(nodes, path, child)
+  spec is_last = children_at(nodes, path)[child + 1..].all(later => is_empty(later))
+
+  claim 0 < items < pairs.size
+    and (pairs[items] == :other or (is_last and (is_whole or path.size > 0)))
+
+  last = nodes.last() else return
+  earlier = nodes[..nodes.size - 1]
+  each_item_has_a_pair(earlier, is_whole: false)
+  if (path.first() else child) < earlier.size {
+    only_the_last_has_a_pair(earlier, path, child, is_whole and is_empty(last))
+  } else if path.size > 0 and last is :group(_, children) {
+    only_the_last_has_a_pair(children, path[1..], child, is_whole: true)
+  }
 }
 
 // The other claims take `has_content` as the meaning of empty, so they'd hold even if it dropped

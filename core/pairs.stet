@@ -60,6 +60,7 @@ pub spec fn pairs_of<Kind: Owned, Value: Owned + Content>(
   is_whole: Bool,
 ) -> [Pair] {
   claim (result.size == 0) == nodes.all(node => is_empty(node))
+  claim result.size == 0 or result[0] == :other
 
   last = nodes.last() else return []
   earlier = nodes[..nodes.size - 1]
