@@ -73,6 +73,8 @@ A `Rule` has a `place` and the separator that it `wants`. A kind may be an item'
 | `:before(kind)`, `:after(kind)` | where an item or a group of that kind starts, or ends |
 | `:between(a, b)` | where an `a` ends and a `b` starts |
 | `:between_any` | between any two adjacent items |
+| `:between_last_two` | where a group's next-to-last child ends and its last child starts |
+| `:between_only_two` | there too, but only if the group has exactly two children |
 
 These fields are optional, and all that you give have to hold. They're about the groups around what
 the rule names, or for a rule between two, the groups around both.
@@ -92,8 +94,39 @@ the rule names, or for a rule between two, the groups around both.
 | `:ends` | at the start or the end of the output too. A rule between two never asks there |
 
 So `:between(:author, :author)` also asks between the last author of one citation and the first of
-the next, unless it says `:siblings`. `reach` makes no difference to `:between_any`. To keep that to
-the children of one kind of group, give it a `parent`.
+the next, unless it says `:siblings`. `reach` makes no difference to the three places that name no
+kind. To keep one of those to the children of one kind of group, give it a `parent`.
+
+### A list of names
+```stet
+import local/neighbors { Node, Rule, Style }
+
+type Field = names | name
+
+fn main() {
+  style = Style<Field, Text>.new([
+    Rule { place: :between_only_two, wants: " and ", parent: :names },
+    Rule { place: :between_last_two, wants: ", and ", parent: :names },
+    Rule { place: :between_any, wants: ", ", parent: :names },
+  ])
+
+  for texts in [["Ada", "Bo", "Cy"], ["Ada", "Bo", ""]] {
+    names = Node<Field, Text>.group(:names, texts.map(text => :item(:name, text)))
+    Console.print(neighbors.join(style.arrange([names])))
+  }
+}
+```
+```text
+Ada, Bo, and Cy
+Ada and Bo
+```
+
+**Where the table is silent, list the narrower rule first.** All three of these ask in a list of two,
+at the same depth, so the earliest wins. With `:between_any` first, you'd get "Ada, Bo, Cy".
+
+A child may be an item or a group, of any kind. A group counts as one child however large it is, and
+an empty child doesn't count. Each group is counted by itself. The nodes that you pass to `arrange`
+count as the children of one list too, at depth 0 and with no parent.
 
 ## The table
 - `:absorbs(a, b)` drops b when it meets a, in either order. What b absorbs, a absorbs too.
@@ -120,7 +153,7 @@ A request is as deep as what its rule names:
 |-|-|
 | `:before(kind)`, `:after(kind)` | the number of groups around that item or group |
 | `:between(a, b)` | the lesser depth of the outermost `a` that ends there and the outermost `b` that starts there |
-| `:between_any` | the number of groups around both sides |
+| `:between_any`, `:between_last_two`, `:between_only_two` | the number of groups around both sides |
 
 So where the table is silent, a rule between citations wins over one between their authors, in
 whichever order you list them. And a rule that reaches into groups on both sides loses to a
@@ -224,6 +257,10 @@ For every tree, set of rules, table and list of adjustments, of any size:
   `reach: :ends` ask.
 - If you have a `:between_any` rule with no `parent`, `inside` or `depth`, there's a separator
   between every two items, though an adjustment may make it one that prints nothing.
+- A `:between_last_two` rule asks at most once among the children of one group, and only just before
+  the last of them that isn't empty.
+- Wherever a `:between_only_two` rule asks, so does a `:between_last_two` rule with the same `parent`,
+  `inside` and `depth`.
 
 **Which separator you get**
 - Each request has the depth that "The table" gives it. One between two groups has a lesser depth
@@ -257,10 +294,10 @@ and `arrange` can't loop forever or panic, and no depth of nesting overflows the
 ### Where the proofs stop
 - The package is generic. It's proved with Int kinds and Text values and separators. It's also
   proved with the demo's types, apart from the claims about `with_adjustments` and those in
-  proved.stet, which compare two outputs, two requests, or a mark with an item's text. `join` is
-  proved for the Text values and separators of the demo. To have a claim proved for your own types,
-  state it on a function of yours that calls the package. The prover may not find the proof for
-  every type. If you state no claim, you have nothing to prove.
+  proved.stet, which compare two outputs, two requests, a request with a group's children, or a mark
+  with an item's text. `join` is proved for the Text values and separators of the demo. To have a
+  claim proved for your own types, state it on a function of yours that calls the package. The prover
+  may not find the proof for every type. If you state no claim, you have nothing to prove.
 - For a type of yours, the proofs take your `has_content` as the meaning of empty, and your
   `text_for_marks` as what it shows.
 - The blank characters, "Rules", "The table" and "Adjustments" are restated for the prover, in the
