@@ -236,9 +236,7 @@ proof fn asks_once_at_a_pair(
     asks_are_exact(gap, rules, Ask { rule, depth: request.depth })
   }
 
-  ask = Ask { rule, depth: gap.shared }
-  asks_are_exact(gap, rules, ask)
-  prove requests.count(request => request.rule == rule) == asks_in(requests).count_of(ask)
+  asks_are_exact(gap, rules, Ask { rule, depth: gap.shared })
 }
 
 proof fn asks_at_every_only_pair(

@@ -104,30 +104,4 @@ pub proof fn other_rules_ignore_the_pair<Kind: Owned + Copy + Equal, Separator: 
   claim if not rules.any(rule => rule.place is :between_last_two | :between_only_two) {
     asks_at(gap, rules) == asks_at(paired, rules)
   }
-
-  if rules.any(rule => rule.place is :between_last_two | :between_only_two) { return }
-  prove every side: Side, depth: Int {
-    asks_of(gap, rules, side, depth) == asks_of(paired, rules, side, depth)
-  } by {
-    a_level_ignores_the_pair(gap, pair, rules, side, depth)
-  }
-
-  prove asks_after(gap, rules, gap.shared) == asks_after(paired, rules, gap.shared)
-  prove asks_before(gap, rules, gap.right.size) == asks_before(paired, rules, gap.right.size)
-}
-
-proof fn a_level_ignores_the_pair<Kind: Owned + Copy + Equal, Separator: Owned + Copy>(
-  gap: Gap<Kind>,
-  pair: Pair,
-  rules: [Rule<Kind, Separator>],
-  side: Side,
-  depth: Int,
-) {
-  claim if not rules.any(rule => rule.place is :between_last_two | :between_only_two) {
-    asks_of(gap, rules, side, depth) == asks_of(Gap { ..gap, pair }, rules, side, depth)
-  }
-
-  if rules.size > 0 {
-    a_level_ignores_the_pair(gap, pair, rules[..rules.size - 1], side, depth)
-  }
 }
