@@ -14,14 +14,17 @@ type Tally { children: Size = 0, latest_start: Size = 0 }
 // Lists, for each item, the pair that meets just before it. Empty children leave no marks, so
 // they aren't counted.
 pub fn find_pairs<Kind: Owned, Value: Owned>(marks: [Mark<Kind, Value>]) -> List<Pair> {
-  claim pairs_in(marks) == result
+  // `flatten` is proved to leave no stray `close` and no group without an item. This doesn't panic
+  // at those, or a program that must not panic would have to prove that again for its own types.
+  claim if pairs_in(marks) is some(found) { result == found }
 
   // `tally` is for the innermost open group. Looking ahead from each boundary would need no stack,
   // but would read a deep tree's marks once for each level.
   var pairs = List<Pair>(), tally = Tally {}, outer = List<Tally>()
   for at, mark in marks {
-    invariant finished(marks[at..], pairs, tally.count(), outer.map(level => level.count()))
-      == pairs_in(marks)
+    invariant pairs_in(marks) is none
+      or finished(marks[at..], pairs, tally.count(), outer.map(level => level.count()))
+        == pairs_in(marks)
     invariant tally.children <= at and every level in outer { level.children <= at }
 
     match mark {
@@ -35,7 +38,7 @@ pub fn find_pairs<Kind: Owned, Value: Owned>(marks: [Mark<Kind, Value>]) -> List
       }
       :close => {
         end_group(edit pairs, tally)
-        tally = outer.pop() else panic("flatten closes only the groups that it opened")
+        tally = outer.pop() else return pairs
       }
     }
   }
@@ -47,7 +50,7 @@ pub fn find_pairs<Kind: Owned, Value: Owned>(marks: [Mark<Kind, Value>]) -> List
 // Only when a group ends is its latest child known to be the last.
 fn end_group(edit pairs: List<Pair>, tally: Tally) {
   if tally.children < 2 { return }
-  edit pair = pairs.get(tally.latest_start) else panic("flatten leaves no group without an item")
+  edit pair = pairs.get(tally.latest_start) else return
   pair = if tally.children == 2 { :only } else { :last_of_several }
 }
 

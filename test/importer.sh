@@ -42,7 +42,7 @@ stet add "$package" local/neighbors
 
 # A proof that's found for one type may not be found for another. So a program that claims nothing
 # must be left nothing to prove, and then its types can't matter.
-stet prove -v main.stet > proved.txt || true
+stet prove -v main.stet > proved.txt 2>&1 || true
 if grep claim proved.txt; then
   echo "the package makes its user prove a claim"
   exit 1
@@ -51,6 +51,25 @@ fi
 stet release main.stet
 test "$(out/main)" = "alineb a8b
 line"
+
+# That holds of a program that must not panic, too.
+cat > careful.stet <<'END'
+must not panic
+
+import local/neighbors { Node, Rule, Style }
+
+fn main() {
+  style = Style<Int, u8>.new([Rule { place: :between_last_two, wants: 8 }])
+  nodes: List<Node<Int, Text>> = [:item(0, "a"), :item(0, "b")]
+  Console.print("{style.arrange(nodes).size}")
+}
+END
+
+stet prove -v careful.stet > proved.txt 2>&1
+if grep claim proved.txt; then
+  echo "the package makes its user prove a claim, to rule out a panic"
+  exit 1
+fi
 
 # A user who does want a claim for their own types states it themselves, as README.md says.
 cat > claimed.stet <<'END'

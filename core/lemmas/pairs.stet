@@ -7,7 +7,7 @@ spec data Count { children: Int = 0, latest_start: Int = 0 }
 
 spec fn Tally.count(self) -> Count { Count { children: @children, latest_start: @latest_start } }
 
-// What `find_pairs` returns, or none if it panics.
+// What `find_pairs` returns, or none if it meets a stray `close` or a last child with no item.
 pub spec fn pairs_in<Kind: Owned, Value: Owned>(marks: [Mark<Kind, Value>]) -> List<Pair>? {
   finished(marks, [], Count {}, [])
 }
