@@ -109,7 +109,8 @@ fn Boundary.has_level(self, side: Side, depth: Size) -> Bool {
   }
 }
 
-fn add_requests<Kind: Owned + Copy + Equal, Separator: Owned + Copy>(
+// Inlining gives each side a loop of its own, so the places between two cost the others nothing.
+inline fn add_requests<Kind: Owned + Copy + Equal, Separator: Owned + Copy>(
   edit requests: List<Request<Kind, Separator>>,
   boundary: Boundary<Kind>,
   rules: [Rule<Kind, Separator>],
