@@ -242,7 +242,8 @@ Every adjustment is tried at every separator, and checking them takes time that 
 of their marks: 10,000 take about a quarter of a second.
 
 ## What's proved
-For every tree, set of rules, table and list of adjustments, of any size:
+These hold for every tree, set of rules, table and list of adjustments, of any size. They're proved
+only for a few types of kinds, values and separators: see "Where the proofs stop".
 
 **Items**
 - The items that have content all come out unchanged, once each and in order, and no others do.
@@ -263,13 +264,15 @@ For every tree, set of rules, table and list of adjustments, of any size:
   `inside` and `depth`.
 
 **Which separator you get**
-- Each request has the depth that "The table" gives it. One between two groups has a lesser depth
-  than one between kinds that are found only inside both of those groups, in any order of the rules.
-- The settled separator is the one that the four steps under "The table" leave, including who wins
-  the last of them. You get that one, unless the reason has a replacement.
-- A reason's steps can be taken in the order given. Each finds both of its separators there, and your
-  table allows it. They use up exactly what was requested, and leave the settled separator. One
-  separator overrules another only if they differ, and your table neither absorbs nor combines them.
+- Each request has the depth that "The table" gives it. A request between two groups is less deep
+  than one between kinds that are found only inside both of them, in any order of the rules. Depth
+  only decides what the table leaves unsettled.
+- Requests are settled by the four steps under "The table", including who wins the last of them. You
+  get the separator that's left, unless the reason shows that an adjustment replaced it.
+- A reason's steps are true. Start with all that was requested, take the steps in order, and just the
+  settled separator is left. Each step uses two separators that are there by then, in a way that your
+  table allows. One overrules another only if they differ, and your table neither absorbs nor combines
+  them.
 
 **The table**
 - One separator absorbs another exactly when a chain of your entries says so, and two combine exactly
@@ -280,31 +283,30 @@ For every tree, set of rules, table and list of adjustments, of any size:
 - On each side, a separator is replaced exactly when an adjustment applies there, and by the one that
   wins, as "Adjustments" describes. The reason's replacements lead from the settled separator to the
   one that you get, and each has the true adjustment, side, mark and separators.
-- A mark that a reason names is in the text of the item on that side. If an item's last characters
-  are a mark of an `:ends_with` adjustment with no kind, its separator never follows without a
-  replacement.
+- A mark that a reason names is in the text of the item on that side.
+- An `:ends_with` adjustment with no kind is never overlooked. If an item's last characters are one
+  of its marks, you get its `separator` after that item only as the result of a replacement.
 - Adjustments never change an item, which boundaries have a separator, or what was requested there.
-- Marks are looked for in the whole of a Text, and an Int has none.
-- `with_adjustments` fails exactly when "Adjustments" says so, with an index and a flaw that's true
-  of that adjustment. Otherwise it keeps your rules and table.
+- Adjustments see a Text just as you gave it, and find no marks in an Int.
+- `with_adjustments` fails exactly when "Adjustments" says so, and names an adjustment and a flaw
+  that it really has. Otherwise it keeps your rules and table.
 
 `join` writes every piece as it prints, in order, and nothing else. `Style.new`, `with_adjustments`
 and `arrange` can't loop forever or panic, and no depth of nesting overflows the stack.
 
 ### Where the proofs stop
-- The package is generic. It's proved with Int kinds and Text values and separators. It's also
-  proved with the demo's types, apart from the claims about `with_adjustments` and those in
-  proved.stet, which compare two outputs, two requests, a request with a group's children, or a mark
-  with an item's text. `join` is proved for the Text values and separators of the demo. To have a
-  claim proved for your own types, state it on a function of yours that calls the package. The prover
-  may not find the proof for every type. If you state no claim, you have nothing to prove.
-- For a type of yours, the proofs take your `has_content` as the meaning of empty, and your
-  `text_for_marks` as what it shows.
+- The proofs are for Int kinds, with Text values and separators, and most also cover the demo's types.
+  `join` is proved for the demo's citations. Other types run the same generic code, but it isn't
+  proved for them.
+- To have a rule proved for your own types, state it as a claim on a function of yours that calls the
+  package. The prover may not find the proof for every type. If you state no claim, you have nothing
+  to prove.
+- The proofs trust your own `has_content` and `text_for_marks`: that they say what's empty and what a
+  value shows, and that they neither panic nor loop forever.
 - The blank characters, "Rules", "The table" and "Adjustments" are restated for the prover, in the
   definitions at the end of each file in core/. That those say what this page does is for a reader
   to judge. The lemmas in core/lemmas/ only help the prover.
-- Nothing is proved about time or memory, and running out of memory is still a panic. So is a panic
-  in your own `has_content` or `text_for_marks`.
+- Nothing is proved about time or memory, and running out of memory is still a panic.
 
 ## What's only tested
 - The defaults of a rule's optional fields, an adjustment's `kind` and `looks_past`.
