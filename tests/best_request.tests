@@ -1,0 +1,64 @@
+// The separator that wins a boundary stands for the best request there.
+
+import neighbors { Entry, Node, Rule, Style }
+
+type Kind = citation | author
+type Wish = Rule<Kind, Text>
+
+const semicolon = Wish { place: :between(:citation, :citation), wants: "; " }
+const comma = Wish { place: :between(:author, :author), wants: ", " }
+const period = Wish { place: :after(:author), wants: ". " }
+const slash = Wish { place: :before(:author), wants: " / " }
+const dash = Wish { place: :after(:author), wants: " - " }
+
+fn citations() -> List<Node<Kind, Text>> {
+  ["A", "B"].map(name => Node<Kind, Text>.group(:citation, [:item(:author, name)]))
+}
+
+fn written(rules: [Wish], entries: [Entry<Text>]) -> Text {
+  neighbors.join(Style.new(rules, entries).arrange(citations()))
+}
+
+test "what absorbs the best request wins, in any order of the rules" {
+  var rules = [semicolon, comma, period]
+  rules.swap(0, each(0..3))
+  rules.swap(1, each(1..3))
+  expect written(rules, []) == "A; B"
+  expect written(rules, [:absorbs(". ", "; ")]) == "A. B"
+  expect written(rules, [:absorbs(". ", ": "), :absorbs(": ", "; ")]) == "A. B"
+}
+
+test "the requests in its reason keep their depths" {
+  pieces = Style.new([semicolon, comma, period], [:absorbs(". ", "; ")]).arrange(citations())
+  :separator(_, reason) = pieces[1] else panic("it follows the first item")
+  expect reason.requests.map(request => (Int(request.rule), Int(request.depth)))
+    == [(2, 1), (0, 0), (1, 1)]
+  expect "{reason}".ends_with(
+    "'. ' absorbs '; '; '. ' overrules ', ', as the table has no entry for them"
+  )
+}
+
+test "if several absorb the best request, their own ranks choose among them" {
+  expect written([semicolon, comma, period, slash], [:absorbs(" / ", "; ")]) == "A / B"
+
+  both: List<Entry<Text>> = [:absorbs(" / ", "; "), :absorbs(". ", "; ")]
+  expect written([semicolon, comma, period, slash], both) == "A. B"
+  expect written([semicolon, comma, slash, period], both) == "A / B"
+}
+
+test "absorbing any other request gains nothing" {
+  expect written([semicolon, comma, period, slash], [:absorbs(" / ", ", ")]) == "A; B"
+}
+
+test "a combination stands for the best request if a part does, or if it absorbs one that does" {
+  rules = [semicolon, comma, period, slash]
+  joined = Entry<Text>.combines(". ", " / ", ". / ")
+  expect written(rules, [joined, :absorbs(". ", "; ")]) == "A. / B"
+  expect written(rules, [joined, :absorbs(". / ", "; ")]) == "A. / B"
+  expect written(rules, [joined]) == "A; B"
+}
+
+test "what absorbs a combination of the best request wins" {
+  rules = [semicolon, comma, period, slash, dash]
+  expect written(rules, [:combines("; ", " / ", "; / "), :absorbs(" - ", "; / ")]) == "A - B"
+}
