@@ -53,6 +53,9 @@ pub fn settle<Kind: Owned, Separator: Owned + Key + Copy>(
   }
 
   claim if result is some(verdict) { is_winner(verdict.separator, requests, meetings) }
+  claim if result is some(verdict) {
+    keeps_the_best(verdict.steps, requests, verdict.separator, meetings)
+  }
 
   // A lone request is common, and this saves it an allocation.
   if requests is [only] { return Verdict { separator: only.wants, steps: [] } }
@@ -356,6 +359,35 @@ spec fn best_ranked<Separator: Owned + Key + Copy>(
   line: [Contender<Separator>],
 ) -> Contender<Separator>? {
   line.first_where(each => line.all(other => each.rank <= other.rank))
+}
+
+// The best request isn't lost to one that it outranks: the winner comes from its separator.
+pub spec fn keeps_the_best<Kind: Owned, Separator: Owned + Key + Copy>(
+  steps: [Step<Separator>],
+  requests: [Request<Kind, Separator>],
+  winner: Separator,
+  meetings: Table<Separator>,
+) -> Bool {
+  any best in requests {
+    (every other in requests { (best.depth, best.rule) <= (other.depth, other.rule) })
+      and comes_from(winner, best.wants, steps, meetings)
+  }
+}
+
+// Whether s is `origin`, or comes from it by absorbing and by the combinations among these steps.
+spec fn comes_from<Separator: Owned + Key + Copy>(
+  s: Separator,
+  origin: Separator,
+  steps: [Step<Separator>],
+  meetings: Table<Separator>,
+) -> Bool {
+  last = steps.last() else return s == origin or meetings.absorbs(s, origin)
+  earlier = steps[..steps.size - 1]
+  comes_from(s, origin, earlier, meetings)
+    or (last is :combines(first, second, into)
+      and (s == into or meetings.absorbs(s, into))
+      and (comes_from(first, origin, earlier, meetings)
+        or comes_from(second, origin, earlier, meetings)))
 }
 
 // The table allows each step, the two separators that it takes are there by then, and together the

@@ -5,7 +5,7 @@ part lemmas/style
 import ./adjustments {
   Adjuster, Adjustment, BadAdjustment, Replacement, Site, has_flaw, is_at_fault,
 }
-import ./contest { Step, explains, is_winner, settle }
+import ./contest { Step, explains, is_winner, keeps_the_best, settle }
 import ./meetings { Contradiction, Entry, Table }
 import ./pairs { Pair, find_pairs, marks_keep_pairs, pairs_of }
 import ./punctuation { Side }
@@ -309,8 +309,8 @@ spec fn keeps_items_apart<Kind: Owned, Value: Owned, Separator: Owned>(
   }
 }
 
-// If the piece is a separator, some rules asked for one, it's the winner of their requests, and its
-// reason leads from those to it.
+// If the piece is a separator, some rules asked for one, it's the winner of their requests, it
+// comes from the best of them, and its reason leads from those to it.
 spec fn Style.justifies<Kind: Owned, Separator: Owned + Key + Copy, Value: Owned>(
   self,
   piece: Piece<Kind, Value, Separator>,
@@ -322,6 +322,7 @@ spec fn Style.justifies<Kind: Owned, Separator: Owned + Key + Copy, Value: Owned
     and (every request in reason.requests { request.is_from(@rules, at_end) })
     and explains(reason.steps, reason.requests, separator, @meetings)
     and is_winner(separator, reason.requests, @meetings)
+    and keeps_the_best(reason.steps, reason.requests, separator, @meetings)
 }
 
 // This lets proved.stet speak of the adjustments, which a user's code can't read. As a method, it

@@ -151,12 +151,22 @@ pub fn has_clash(entries: [Entry<Sign>], entry: Entry<Sign>, clash: Clash) -> Bo
   }
 }
 
-type Entrant { sign: Sign, rank: (Size, Size) }
+type Entrant { sign: Sign, rank: (Size, Size), stands_for_best: Bool }
 
 pub fn winner(requests: [Request<Kind, Sign>], entries: [Entry<Sign>]) -> Sign? {
-  var left =
-    requests.map(request => Entrant { sign: request.wants, rank: (request.depth, request.rule) })
+  var left = requests.map(request => Entrant {
+    sign: request.wants,
+    rank: (request.depth, request.rule),
+    stands_for_best: false,
+  })
+
+  left[try left.find_min_by(entrant => entrant.rank)].stands_for_best = true
   loop {
+    signs = left.filter(entrant => entrant.stands_for_best).map(entrant => entrant.sign)
+    for edit strong in left {
+      if signs.any(weak => absorbs(entries, strong.sign, weak)) { strong.stands_for_best = true }
+    }
+
     left = left.filter(weak => not left.any(strong => absorbs(entries, strong.sign, weak.sign)))
     var pairs = List<(Int, Int)>()
     for i in 0..left.size {
@@ -169,9 +179,14 @@ pub fn winner(requests: [Request<Kind, Sign>], entries: [Entry<Sign>]) -> Sign? 
 
     combinable =
       pairs.first_where(((i, j)) => combination(entries, left[i].sign, left[j].sign) is not none)
-    (i, j) = repeat else combinable else return left.min_by(entrant => entrant.rank)?.sign
+    (i, j) = repeat else combinable else break
     second = left.remove(j)
-    sign = combination(entries, left[i].sign, second.sign) else second.sign
-    left[i] = Entrant { sign, rank: min(left[i].rank, second.rank) }
+    left[i] = Entrant {
+      sign: combination(entries, left[i].sign, second.sign) else second.sign,
+      rank: min(left[i].rank, second.rank),
+      stands_for_best: left[i].stands_for_best or second.stands_for_best,
+    }
   }
+
+  left.filter(entrant => entrant.stands_for_best).min_by(entrant => entrant.rank)?.sign
 }

@@ -1,12 +1,12 @@
 // Tries the package, as a user sees it, on drawn trees, rules, tables and adjustments.
 
-import neighbors { Adjustment, Entry, Reason, Rule, Side, Style }
+import neighbors { Adjustment, Entry, Place, Reason, Rule, Side, Style }
 import random { Rng }
 import ./model { Survey }
 import ./model_adjustments
 import ./samples {
   Kind, Sign, Tree, draw_adjustments, draw_chars, draw_deep_trees, draw_entries, draw_rules,
-  draw_texts, draw_tree, draw_trees,
+  draw_texts, draw_tree, draw_trees, pick,
 }
 
 fn draw_sound_entries(edit rng: Rng) -> List<Entry<Sign>> {
@@ -61,6 +61,25 @@ test "they're the model's for hundreds of items" (seed: u64) {
   var rng = random.new(seed)
   nodes = List.filled_by(rng.below(400), _ => draw_tree(edit rng, 2))
   expect_as_modeled(draw_rules(edit rng), draw_sound_entries(edit rng), nodes)
+}
+
+// Few of the trees above leave more than one separator standing after a combination.
+test "they're the model's for a few requests, in any order of rank and of the table" (seed: u64) {
+  var rng = random.new(seed)
+  nodes: List<Tree> = [:item(:a, 1), :item(:b, 2)]
+  places: List<Place<Kind>> = [:after(:a), :between_any, :before(:b)]
+  for _ in 0..100 {
+    rules = List.filled_by(3 + rng.below(4), _ => Rule<Kind, Sign> {
+      place: pick(edit rng, places),
+      wants: pick(edit rng, Sign.all),
+    })
+
+    var entries = draw_sound_entries(edit rng)
+    expect_as_modeled(rules, entries, nodes)
+    pieces = Style.new(rules, entries).arrange(nodes)
+    rng.shuffle(edit entries)
+    expect Style.new(rules, entries).arrange(nodes) == pieces
+  }
 }
 
 fn expect_as_modeled(rules: [Rule<Kind, Sign>], entries: [Entry<Sign>], nodes: [Tree]) {

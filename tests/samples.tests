@@ -8,7 +8,7 @@ pub type Kind = a | b | c
 pub type Sign = space | comma | colon | period | dash
 pub type Tree = Node<Kind, Int>
 
-fn pick<T: Copy>(edit rng: Rng, choices: [T]) -> T { choices[rng.below(choices.size)] }
+pub fn pick<T: Copy>(edit rng: Rng, choices: [T]) -> T { choices[rng.below(choices.size)] }
 
 // About a third of the items are empty, or all of them if `is_empty` says so.
 pub fn draw_tree(edit rng: Rng, levels: Size, is_empty: Bool = false) -> Tree {
