@@ -26,6 +26,8 @@ None.
     before the last of them. By rule 4, an empty child doesn't count.
 14. Wherever a rule between the only two asks, one between the last two with the same conditions asks
     too.
+15. The best request is never lost to one that it outranks: the settled separator is its own, or comes
+    from it by absorbing and combining alone.
 
 ## Other rules
 - A character is a Unicode code point, in a mark's length too. Nothing is normalized, so "…" isn't
@@ -33,8 +35,9 @@ None.
 - If several adjustments are at fault, the failure names the earliest. Of two that disagree, the later
   one is at fault.
 - A rule between two kinds makes one request at a boundary, however many nested pairs match there.
-- A repeated or combined separator keeps the earliest position and the best rank of its parts. One
-  that absorbs another gains nothing from it.
+- A repeated or combined separator keeps the earliest position of its parts.
+- If several separators absorb one, a reason names just one of them as doing so. They all stand for
+  the best request if it did, so another of them may win.
 - A table may repeat an entry, or say that a separator absorbs itself. Neither changes anything,
   though a separator can't both absorb and combine with itself.
 - A reason lists absorptions and repeats as the requests arrive, so a separator may be "repeated" and

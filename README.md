@@ -142,10 +142,19 @@ applies is done:
 1. **Absorb.** A separator that another absorbs is dropped.
 2. **Repeat.** A separator that's there twice is kept once, unless it combines with itself.
 3. **Combine.** The first that combines with a later one does so, with the nearest.
-4. **Overrule.** The table has no more to say, so the request at the least depth wins, and of those,
-   the one from the earliest rule. The rest are dropped. If you can't lose a separator, such as a
-   closing bracket, give it an entry with each one that it can meet. That includes itself, and what
-   it combines into: three brackets need an entry for `")"` and `")"`, and one for `"))"` and `")"`.
+4. **Overrule.** The table has no more to say, so the one that stands for the best request wins. The
+   rest are dropped. If you can't lose a separator, such as a closing bracket, give it an entry with
+   each one that it can meet. That includes itself, and what it combines into: three brackets need an
+   entry for `")"` and `")"`, and one for `"))"` and `")"`.
+
+**The best request** is the one at the least depth, and of those, the one from the earliest rule. At
+first, its own separator stands for it. When one that stands for it is absorbed, every separator
+that's there at that point and absorbs it stands for it instead. When one is merged as a repeat, or
+combines, the result stands for it. So if the best request is for "; " and ". " absorbs that, you get
+". ", and not a ", " that's there too.
+
+If several are left that stand for it, their own requests are ranked in the same way, by depth and
+then by rule. A repeated or combined separator ranks as the best of its parts.
 
 A request is as deep as what its rule names:
 
@@ -269,6 +278,8 @@ only for a few types of kinds, values and separators: see "Where the proofs stop
   only decides what the table leaves unsettled.
 - Requests are settled by the four steps under "The table", including who wins the last of them. You
   get the separator that's left, unless the reason shows that an adjustment replaced it.
+- The best request is never lost to one that it outranks. The settled separator is its own, or comes
+  from it by absorbing, and by combinations that the reason lists.
 - A reason's steps are true. Start with all that was requested, take the steps in order, and just the
   settled separator is left. Each step uses two separators that are there by then, in a way that your
   table allows. One overrules another only if they differ, and your table neither absorbs nor combines

@@ -1,6 +1,6 @@
 // Settles the requests that meet at one boundary into a single separator.
 
-part lemmas/contest
+part lemmas/contest, lemmas/heirs
 
 import ./meetings { Table }
 import ./rules { Request }
@@ -26,10 +26,20 @@ pub Step<Separator: Owned + Shown> is Shown {
 
 pub data Verdict<Separator: Owned> { separator: Separator, steps: List<Step<Separator>> }
 
-// The depth and then the index of the rule that asked. The lowest wins where the table is silent.
+// The depth and then the index of the rule that asked. The best request has the lowest.
 type Rank = (Size, Size)
 
-type Contender<Separator: Owned> { separator: Separator, rank: Rank }
+// An heir stands for the best request, and only an heir can win.
+type Contender<Separator: Owned> { separator: Separator, rank: Rank, is_heir: Bool }
+
+// What two contenders become when they repeat or combine.
+fn Contender.joined(
+  self,
+  other: Contender<Separator>,
+  take separator: Separator,
+) -> Contender<Separator> {
+  Contender { separator, rank: min(@rank, other.rank), is_heir: @is_heir or other.is_heir }
+}
 
 // `standing` is in reading order. None of it absorbs another, and a separator is there twice only
 // if it combines with itself.
@@ -60,19 +70,29 @@ pub fn settle<Kind: Owned, Separator: Owned + Key + Copy>(
   // A lone request is common, and this saves it an allocation.
   if requests is [only] { return Verdict { separator: only.wants, steps: [] } }
 
+  best = try requests.find_min_by(request => (request.depth, request.rule))
+  spec origin = requests[best].wants
+  spec line = inherited(line_up(requests), meetings)
+  proof first_heirs(requests, best, meetings)
+
   var contest = Contest<Separator> { meetings }
   for at, request in requests {
     // From the first request on, some separator is always standing.
     invariant identical(contest.meetings, meetings) and (at == 0) == contest.standing.is_empty()
 
     // Admitting requests one at a time leaves what tidying them all at once would.
-    invariant stands_for(contest.standing, line_up(requests[..at]), meetings)
+    invariant stands_for(contest.standing, line[..at], meetings)
 
-    contender = Contender { separator: request.wants, rank: (request.depth, request.rule) }
-    proof tidying_can_wait(contest.standing, line_up(requests[..at]), contender, meetings)
+    // The best request may be gone before one that absorbs it is admitted, or not be there yet.
+    is_heir = at == best or meetings.absorbs(request.wants, requests[best].wants)
+    contender = Contender { separator: request.wants, rank: (request.depth, request.rule), is_heir }
+    prove identical(line[..at + 1], line[..at] + [contender])
+    proof tidying_can_wait(contest.standing, line[..at], contender, meetings)
     contest.admit(contender, contest.standing.size)
   }
 
+  prove identical(contest.standing, tidied(line, meetings))
+  proof heirs_succeed(line_up(requests), origin, [], contest.steps, meetings)
   while contest.combine_first_pair() {
     invariant identical(contest.meetings, meetings)
       and requests.is_empty() == contest.standing.is_empty()
@@ -83,13 +103,17 @@ pub fn settle<Kind: Owned, Separator: Owned + Key + Copy>(
     invariant every s: Separator { needed(contest.steps, s) <= contest.tally(s) }
     invariant identical(
       winner(contest.standing, meetings),
-      winner(tidied(line_up(requests), meetings), meetings),
+      winner(tidied(line, meetings), meetings),
     )
+    invariant has_true_heirs(contest.standing, origin, contest.steps, meetings)
 
     decreases contest.standing.size
   }
 
-  contest.finish()
+  spec steps = contest.steps
+  verdict = try contest.finish()
+  proof comes_from_stays(origin, steps, verdict.steps, meetings)
+  verdict
 }
 
 // Puts a newcomer at a position, unless it's absorbed, and drops those that it absorbs. A repeat
@@ -105,6 +129,7 @@ fn Contest.admit(edit self, take newcomer: Contender<Separator>, at: Size) {
 
   claim every s: Separator { needed(@steps, s) <= max(needed(old @steps, s), @tally(s)) }
   claim identical(@standing, tidied(inserted(old @standing, at, old newcomer), @meetings))
+  claim (old @steps).is_prefix_of(@steps)
 
   separator = newcomer.separator
   if @standing.first_where(other => @meetings.absorbs(other.separator, separator)) is some(strong) {
@@ -116,14 +141,15 @@ fn Contest.admit(edit self, take newcomer: Contender<Separator>, at: Size) {
   if @standing.find_where(other => other.separator == separator) is some(twin)
       and @meetings.combination(separator, separator) is none {
     proof tidied_when_repeated(@standing, at, newcomer, twin, @meetings)
-    rank = min(@standing.remove(twin).rank, newcomer.rank)
-    @standing.insert(min(twin, at), Contender { separator, rank })
+    both = @standing.remove(twin).joined(newcomer, separator)
+    @standing.insert(min(twin, at), both)
     @steps.push(:repeats(separator))
     return
   }
 
   for seen, other in @standing {
     invariant every step in @steps { step.is_allowed(@meetings) }
+    invariant (old @steps).is_prefix_of(@steps)
     invariant every s: Separator {
       @steps.sum(step => step.uses_up(s))
         == (old @steps).sum(step => step.uses_up(s))
@@ -158,6 +184,11 @@ fn Contest.combine_first_pair(edit self) -> Bool {
   claim every s: Separator { needed(@steps, s) <= max(needed(old @steps, s), @tally(s)) }
   claim result == (first_pair(old @standing, 0, 1, @meetings) is not none)
   claim identical(winner(@standing, @meetings), winner(old @standing, @meetings))
+  claim every origin: Separator {
+    if has_true_heirs(old @standing, origin, old @steps, @meetings) {
+      has_true_heirs(@standing, origin, @steps, @meetings)
+    }
+  }
 
   for i in 0..@standing.size {
     invariant identical(
@@ -177,7 +208,21 @@ fn Contest.combine_first_pair(edit self) -> Bool {
       second = @standing.remove(j)
       first = @standing.remove(i)
       @steps.push(:combines(first.separator, second.separator, into))
-      @admit(Contender { separator: into, rank: min(first.rank, second.rank) }, i)
+      var combined = first.joined(second, into)
+      spec (line, steps) = (inserted(@standing, i, combined), @steps)
+      prove identical(line, (old @standing).without(j).with_item_at(i, combined))
+      @hand_down(edit combined)
+      @admit(combined, i)
+      prove identical(@standing, tidied(inherited(line, @meetings), @meetings))
+      prove every origin: Separator {
+        if has_true_heirs(old @standing, origin, old @steps, @meetings) {
+          has_true_heirs(@standing, origin, @steps, @meetings)
+        }
+      } by {
+        heirs_combine(old @standing, i, j, into, origin, old @steps, @meetings)
+        heirs_succeed(line, origin, steps, @steps, @meetings)
+      }
+
       return true
     }
   }
@@ -185,7 +230,32 @@ fn Contest.combine_first_pair(edit self) -> Bool {
   false
 }
 
-// Chooses by rank among those that the table has nothing more to say about.
+// Before a combination is admitted, makes an heir of each that's about to absorb one.
+fn Contest.hand_down(edit self, edit newcomer: Contender<Separator>) {
+  claim identical(@meetings, old @meetings) and identical(@steps, old @steps)
+  claim @standing.size == old @standing.size and newcomer.separator == old newcomer.separator
+  claim every s: Separator { @tally(s) == (old self).tally(s) }
+  claim every at in 0..=@standing.size {
+    identical(
+      inserted(@standing, at, newcomer),
+      inherited(inserted(old @standing, at, old newcomer), @meetings),
+    )
+  }
+
+  for edit other in @standing {
+    if newcomer.is_heir and @meetings.absorbs(other.separator, newcomer.separator) {
+      other.is_heir = true
+    }
+  }
+
+  if @standing.any(
+    other => other.is_heir and @meetings.absorbs(newcomer.separator, other.separator)
+  ) {
+    newcomer.is_heir = true
+  }
+}
+
+// Chooses by rank among the heirs, once the table has nothing more to say.
 fn Contest.finish(take self) -> Verdict<Separator>? {
   claim (result is none) == (old @standing).is_empty()
   claim if result is some(verdict) and (old self).is_at_rest() {
@@ -205,14 +275,17 @@ fn Contest.finish(take self) -> Verdict<Separator>? {
     }
   }
 
-  claim if result is some(verdict) {
-    best_ranked(old @standing) is some(best) and best.separator == verdict.separator
+  claim if result is some(verdict) and (old @standing).any(each => each.is_heir) {
+    best_heir(old @standing) is some(best) and best.separator == verdict.separator
   }
 
+  claim if result is some(verdict) { (old @steps).is_prefix_of(verdict.steps) }
+
   Contest { standing, steps, .. } = take self
-  best = try standing.find_min_by(contender => contender.rank)
+  best = try standing.find_min_by(contender => (not contender.is_heir, contender.rank))
   var verdict = Verdict { separator: standing[best].separator, steps }
   for at, loser in standing {
+    invariant (old @steps).is_prefix_of(verdict.steps)
     invariant every s: Separator {
       verdict.steps.sum(step => step.uses_up(s)) + one_if(at > best and verdict.separator == s)
         == (old @steps).sum(step => step.uses_up(s))
@@ -243,15 +316,33 @@ pub spec fn is_winner<Kind: Owned, Separator: Owned + Key + Copy>(
   requests: [Request<Kind, Separator>],
   meetings: Table<Separator>,
 ) -> Bool {
-  winner(tidied(line_up(requests), meetings), meetings) is some(last) and last == separator
+  line = tidied(inherited(line_up(requests), meetings), meetings)
+  winner(line, meetings) is some(last) and last == separator
 }
 
+// At first, the best request is its own and only heir.
 spec fn line_up<Kind: Owned, Separator: Owned + Copy>(
   requests: [Request<Kind, Separator>],
 ) -> [Contender<Separator>] {
-  requests.map(request => Contender {
+  line = requests.map(request => Contender {
     separator: request.wants,
     rank: (request.depth, request.rule),
+    is_heir: false,
+  })
+
+  best = line.find_where(each => line.all(other => each.rank <= other.rank)) else return line
+  line.with_item_at(best, Contender { ..line[best], is_heir: true })
+}
+
+// Each that absorbs an heir is one too.
+spec fn inherited<Separator: Owned + Key + Copy>(
+  line: [Contender<Separator>],
+  meetings: Table<Separator>,
+) -> [Contender<Separator>] {
+  line.map(each => Contender {
+    ..each,
+    is_heir: each.is_heir
+      or line.any(other => other.is_heir and meetings.absorbs(each.separator, other.separator)),
   })
 }
 
@@ -283,7 +374,7 @@ spec fn is_absorbed<Separator: Owned + Key + Copy>(
   rivals.any(rival => meetings.absorbs(rival.separator, s))
 }
 
-// A repeat is kept where it came first, with the best of its ranks.
+// A repeat is kept where it came first, with the best of its ranks, and is an heir if any was.
 spec fn merged<Separator: Owned + Key + Copy>(
   line: [Contender<Separator>],
   meetings: Table<Separator>,
@@ -312,7 +403,7 @@ spec fn promoted<Separator: Owned + Key + Copy>(
   twin: Contender<Separator>,
 ) -> [Contender<Separator>] {
   line.map(each => if each.separator == twin.separator {
-    Contender { ..each, rank: min(each.rank, twin.rank) }
+    Contender { ..each, rank: min(each.rank, twin.rank), is_heir: each.is_heir or twin.is_heir }
   } else {
     each
   })
@@ -328,10 +419,15 @@ spec fn winner<Separator: Owned + Key + Copy>(
   decreases line.size
 
   some(Pair { first, second, into }) =
-    first_pair(line, 0, 1, meetings) else return best_ranked(line)?.separator
-  combined = Contender { separator: into, rank: min(line[first].rank, line[second].rank) }
-  next = tidied(line.without(second).with_item_at(first, combined), meetings)
-  winner(next, meetings)
+    first_pair(line, 0, 1, meetings) else return best_heir(line)?.separator
+  combined = Contender {
+    separator: into,
+    rank: min(line[first].rank, line[second].rank),
+    is_heir: line[first].is_heir or line[second].is_heir,
+  }
+
+  next = inherited(line.without(second).with_item_at(first, combined), meetings)
+  winner(tidied(next, meetings), meetings)
 }
 
 spec data Pair<Separator: Owned> { first: Int, second: Int, into: Separator }
@@ -354,11 +450,13 @@ spec fn first_pair<Separator: Owned + Key + Copy>(
   Pair { first: i, second: j, into }
 }
 
-// The first that no other outranks.
-spec fn best_ranked<Separator: Owned + Key + Copy>(
+// The first heir that no other heir outranks.
+spec fn best_heir<Separator: Owned + Key + Copy>(
   line: [Contender<Separator>],
 ) -> Contender<Separator>? {
-  line.first_where(each => line.all(other => each.rank <= other.rank))
+  line.first_where(
+    each => each.is_heir and line.all(other => not other.is_heir or each.rank <= other.rank)
+  )
 }
 
 // The best request isn't lost to one that it outranks: the winner comes from its separator.

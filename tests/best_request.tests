@@ -58,6 +58,30 @@ test "a combination stands for the best request if a part does, or if it absorbs
   expect written(rules, [joined]) == "A; B"
 }
 
+test "all that absorb a combination stand for the best request, and not just the first" {
+  star = Wish { place: :after(:author), wants: " * " }
+  entries: List<Entry<Text>> = [
+    :combines("; ", ", ", ";, "),
+    :absorbs(" / ", ";, "),
+    :absorbs(" * ", ";, "),
+  ]
+  expect written([semicolon, comma, period, slash, star], entries) == "A / B"
+  expect written([semicolon, comma, period, star, slash], entries) == "A * B"
+}
+
+test "a second copy of the best request's separator doesn't stand for it, unless they merge" {
+  early = Wish { place: :after(:author), wants: "; " }
+  entries: List<Entry<Text>> = [
+    :combines("; ", "; ", ";; "),
+    :combines("; ", ". ", ";. "),
+    :absorbs(" - ", ";. "),
+  ]
+
+  // The early copy combines with the period, so the dash absorbs nothing that stands for the best.
+  expect written([semicolon, early, period, dash], entries) == "A; B"
+  expect written([semicolon, early, period, dash], entries[1..]) == "A - B"
+}
+
 test "what absorbs a combination of the best request wins" {
   rules = [semicolon, comma, period, slash, dash]
   expect written(rules, [:combines("; ", " / ", "; / "), :absorbs(" - ", "; / ")]) == "A - B"

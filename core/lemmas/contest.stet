@@ -151,7 +151,7 @@ proof fn tidied_when_repeated<Separator: Owned + Key + Copy>(
   require meetings.combination(newcomer.separator, newcomer.separator) is none
 
   spec all = inserted(line, at, newcomer)
-  spec both = Contender { separator: newcomer.separator, rank: min(line[twin].rank, newcomer.rank) }
+  spec both = line[twin].joined(newcomer, newcomer.separator)
   spec kept = inserted(line.without(twin), min(twin, at), both)
 
   claim is_tidy(kept, meetings) and identical(tidied(all, meetings), kept)
@@ -174,7 +174,7 @@ proof fn merged_with_one_repeat<Separator: Owned + Key + Copy>(
   require meetings.combination(line[i].separator, line[i].separator) is none
   require has_no_repeat(line.without(j), meetings)
 
-  spec both = Contender { separator: line[i].separator, rank: min(line[i].rank, line[j].rank) }
+  spec both = line[i].joined(line[j], line[i].separator)
 
   claim identical(merged(line, meetings), line.without(j).with_item_at(i, both))
 
