@@ -28,6 +28,7 @@ None.
     too.
 15. The best request is never lost to one that it outranks: the settled separator is its own, or comes
     from it by absorbing and combining alone.
+16. The order of my table's entries never changes which separator I get.
 
 ## Other rules
 - A character is a Unicode code point, in a mark's length too. Nothing is normalized, so "…" isn't

@@ -288,6 +288,7 @@ only for a few types of kinds, values and separators: see "Where the proofs stop
 **The table**
 - One separator absorbs another exactly when a chain of your entries says so, and two combine exactly
   as your entries say.
+- The order of your entries never changes which separator is settled on.
 - `Style.new` fails exactly when your entries contradict each other, and names one that takes part.
 
 **Adjustments**

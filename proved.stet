@@ -1,12 +1,15 @@
 // This file is only here for its proofs, and the package's users can't import it.
 
 import ./core/adjustments { Adjustment, Site, replaces_at_a_final_mark, replaces_at_a_real_mark }
-import ./core/meetings { Entry }
+import ./core/contest { tables_that_agree_pick_one_winner }
+import ./core/meetings { Entry, same_entries_agree }
 import ./core/pairs { pairs_of }
 import ./core/rules {
   Ask, Boundary, Gap, Request, Rule, asks_are_exact, asks_at, asks_in, requests_at,
 }
-import ./core/style { Piece, Style, a_separator_has_its_gaps_asks, adjuster_of, gap_after }
+import ./core/style {
+  Piece, Reason, Style, a_separator_has_its_gaps_asks, adjuster_of, gap_after, table_of,
+}
 import ./core/tree {
   Content, Node, is_empty, items_of, marks_of, only_empty_has_no_marks, spots_of,
 }
@@ -365,6 +368,44 @@ pub proof fn no_mark_is_overlooked(style: Style<Int, Text>, nodes: [Tree], at: S
       and pieces.get(at + 1) is some(:separator(separator, _)) {
     replaces_at_a_final_mark(adjuster_of(style), Site { separator, side: :ends_with, kind, text })
   }
+}
+
+// The order of a table's entries, or repeating some, never changes which separator is settled on.
+pub proof fn the_order_of_entries_changes_no_separator(
+  one: Style<Int, Text>,
+  other: Style<Int, Text>,
+  entries: [Entry<Text>],
+  reordered: [Entry<Text>],
+  nodes: [Tree],
+  at: Size,
+) {
+  require identical(one.rules, other.rules)
+  require table_of(one).follows(entries), table_of(other).follows(reordered)
+  require every entry: Entry<Text> { entries.has(entry) == reordered.has(entry) }
+
+  spec (ours, theirs) = (one.arrange(nodes), other.arrange(nodes))
+
+  claim if ours.get(at) is some(:separator(separator, reason)) {
+    theirs.get(at) is some(:separator(same, same_reason))
+      and settled(separator, reason) == settled(same, same_reason)
+  }
+
+  adjustments_change_only_separators(one, other, nodes, at)
+  same_entries_agree(table_of(one), table_of(other), entries, reordered)
+  some(:separator(separator, reason)) = ours.get(at) else return
+  some(:separator(same, same_reason)) = theirs.get(at) else return
+  tables_that_agree_pick_one_winner(
+    settled(separator, reason),
+    settled(same, same_reason),
+    reason.requests,
+    table_of(one),
+    table_of(other),
+  )
+}
+
+// The separator before any adjustment replaced it.
+spec fn settled(separator: Text, reason: Reason<Int, Text>) -> Text {
+  if reason.replacements.first() is some(made) { made.separator } else { separator }
 }
 
 // Generic code is proved for the types that it's called with.

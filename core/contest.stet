@@ -1,6 +1,6 @@
 // Settles the requests that meet at one boundary into a single separator.
 
-part lemmas/contest, lemmas/heirs
+part lemmas/contest, lemmas/heirs, lemmas/same_winner
 
 import ./meetings { Table }
 import ./rules { Request }

@@ -333,6 +333,13 @@ pub spec fn adjuster_of<Kind: Owned + Copy, Separator: Owned + Key + Copy>(
   style.adjuster
 }
 
+// The same, for the table.
+pub spec fn table_of<Kind: Owned + Copy, Separator: Owned + Key + Copy>(
+  style: Style<Kind, Separator>,
+) -> Table<Separator> {
+  style.meetings
+}
+
 // The piece as it was before any replacement, by its reason's account.
 spec fn unadjusted<Kind: Owned + Copy, Value: Owned + Copy, Separator: Owned + Copy>(
   piece: Piece<Kind, Value, Separator>,

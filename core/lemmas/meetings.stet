@@ -200,3 +200,46 @@ proof fn Table.combines_as_listed<Separator: Owned + Key + Copy>(
     if @in_order(a, b) is some(made) { entries.has(:combines(a, b, made)) }
   }
 }
+
+// The two tables give the same answer about every pair.
+pub spec fn Table.agrees_with<Separator: Owned + Key + Copy>(
+  self,
+  other: Table<Separator>,
+) -> Bool {
+  every a: Separator, b: Separator {
+    @absorbs(a, b) == other.absorbs(a, b) and identical(@combination(a, b), other.combination(a, b))
+  }
+}
+
+pub proof fn same_entries_agree<Separator: Owned + Key + Copy>(
+  one: Table<Separator>,
+  other: Table<Separator>,
+  entries: [Entry<Separator>],
+  reordered: [Entry<Separator>],
+) {
+  require one.follows(entries), other.follows(reordered)
+  require every entry: Entry<Separator> { entries.has(entry) == reordered.has(entry) }
+
+  claim one.agrees_with(other)
+
+  prove every chain: Chain<Separator>, a: Separator, b: Separator {
+    chain.joins(entries, a, b) == chain.joins(reordered, a, b)
+  }
+
+  prove every a: Separator, b: Separator {
+    is_chained(entries, a, b) == is_chained(reordered, a, b)
+  }
+
+  prove every entry in entries { reordered.has(entry) }
+  prove every entry in reordered { entries.has(entry) }
+  prove every a: Separator, b: Separator, into: Separator {
+    makes(entries, a, b, into) == makes(reordered, a, b, into)
+  }
+
+  prove every a: Separator, b: Separator {
+    identical(one.combination(a, b), other.combination(a, b))
+  } by {
+    if one.combination(a, b) is some(into) { prove makes(reordered, a, b, into) }
+    if other.combination(a, b) is some(into) { prove makes(entries, a, b, into) }
+  }
+}
