@@ -26,3 +26,32 @@ for n in $(seq "$examples"); do
   stet run main.stet > printed.txt
   diff expected.txt printed.txt
 done
+
+# Users copy the first style, so it has to suit other citations than those that are shown.
+{
+  block stet 1 | sed '/^  )$/q'
+  cat <<'END_OF_MAIN'
+
+  trees: List<List<Node<Field, Text>>> = [
+    [cite("Okafor", "On tides", none), cite("Lind", "Salt", none)],
+    [cite("Okafor", none, none), cite(none, none, none), cite(none, none, "2004")],
+    [cite("Okafor", "On tides", "1999")],
+  ]
+
+  for nodes in trees { Console.print(neighbors.join(style.arrange(nodes))) }
+}
+
+fn cite(author: Text?, title: Text?, year: Text?) -> Node<Field, Text> {
+  :group(:citation, [:item(:author, author), :item(:title, title), :item(:year, year)])
+}
+END_OF_MAIN
+} > main.stet
+
+cat > expected.txt <<'END'
+Okafor. On tides. Lind. Salt.
+Okafor. 2004.
+Okafor. On tides, 1999.
+END
+
+stet run main.stet > printed.txt
+diff expected.txt printed.txt
