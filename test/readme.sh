@@ -39,6 +39,32 @@ done
   ]
 
   for nodes in trees { Console.print(neighbors.join(style.arrange(nodes))) }
+
+  // Whichever fields are missing, each citation reads as it does alone, with a space between two.
+  for first in samples() {
+    for second in samples() {
+      for third in samples() {
+        text = neighbors.join(style.arrange([first.node, second.node, third.node]))
+        alone = [first.text, second.text, third.text].filter(each => not each.is_empty())
+        if text != alone.join(" ") { Console.print("wrong: {text}") }
+      }
+    }
+  }
+}
+
+data Sample { node: Node<Field, Text>, text: Text }
+
+fn samples() -> List<Sample> {
+  [
+    Sample { node: cite(none, none, none), text: "" },
+    Sample { node: cite("A", none, none), text: "A." },
+    Sample { node: cite(none, "T", none), text: "T." },
+    Sample { node: cite(none, none, "Y"), text: "Y." },
+    Sample { node: cite("A", "T", none), text: "A. T." },
+    Sample { node: cite("A", none, "Y"), text: "A, Y." },
+    Sample { node: cite(none, "T", "Y"), text: "T, Y." },
+    Sample { node: cite("A", "T", "Y"), text: "A. T, Y." },
+  ]
 }
 
 fn cite(author: Text?, title: Text?, year: Text?) -> Node<Field, Text> {
