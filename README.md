@@ -21,18 +21,20 @@ fn main() {
       Rule { place: :before(:title), wants: ". " },
       Rule { place: :before(:year), wants: ", " },
       Rule { place: :after(:citation), wants: ".", reach: :ends },
+      Rule { place: :between(:citation, :citation), wants: ". " },
     ],
-    [:absorbs(". ", ", "), :absorbs(".", ", ")],
+    [:absorbs(". ", "."), :absorbs(".", ", ")],
   )
 
-  citation = Node<Field, Text>.group(:citation, [
+  okafor = Node<Field, Text>.group(:citation, [
     :item(:author, "Okafor"),
     :item(:author, ""),
     :item(:title, "On tides"),
     :item(:year, none),
   ])
 
-  pieces = style.arrange([citation])
+  lind = Node<Field, Text>.group(:citation, [:item(:author, "Lind"), :item(:title, "Salt")])
+  pieces = style.arrange([okafor, lind])
   Console.print(neighbors.join(pieces))
   for piece in pieces {
     if piece is :separator(_, reason) { Console.print("{reason}") }
@@ -40,7 +42,9 @@ fn main() {
 }
 ```
 ```text
-Okafor. On tides.
+Okafor. On tides. Lind. Salt.
+rule 0 wants ', ' after author; rule 1 wants '. ' before title; '. ' absorbs ', '
+rule 3 wants '.' after citation; rule 4 wants '. ' between citation and citation; '. ' absorbs '.'
 rule 0 wants ', ' after author; rule 1 wants '. ' before title; '. ' absorbs ', '
 rule 3 wants '.' after citation
 ```
