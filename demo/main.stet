@@ -15,8 +15,8 @@ fn citation(paper: Paper) -> Node<Field, Text> {
 }
 
 // Here the values and the separators are both plain text.
-fn print_bibliography() {
-  style = Style<Field, Text>.new(
+fn citation_style() -> Style<Field, Text> {
+  Style.new(
     [
       Rule { place: :between(:author, :author), wants: ", " },
       Rule { place: :before(:title), wants: ". " },
@@ -27,7 +27,10 @@ fn print_bibliography() {
     ],
     [:absorbs(" (", ". "), :combines(")", ".", ").")],
   )
+}
 
+fn print_bibliography() {
+  style = citation_style()
   papers = [
     Paper { authors: ["Okafor", "Lind"], title: "On tides", journal: "Coasts", year: "1999" },
     Paper { authors: ["Okafor", "", "Mori"], title: "", journal: "Coasts" },

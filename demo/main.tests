@@ -18,3 +18,15 @@ test "no stray punctuation or divider is left where a piece is missing" {
     "[Open] [Print]",
   ]
 }
+
+fn written(papers: [Paper]) -> Text {
+  neighbors.join(citation_style().arrange(papers.map(paper => citation(paper))))
+}
+
+test "a year has a space before its bracket only if something comes before it" {
+  dated = Paper { authors: [], title: "", year: "2004" }
+  expect written([dated]) == "(2004)."
+  expect written([Paper { ..dated, authors: ["Okafor"] }]) == "Okafor (2004)."
+  expect written([Paper { ..dated, journal: "Coasts" }]) == "Coasts (2004)."
+  expect written([Paper { ..dated, year: none }]) == ""
+}
