@@ -30,3 +30,28 @@ test "a year has a space before its bracket only if something comes before it" {
   expect written([Paper { ..dated, journal: "Coasts" }]) == "Coasts (2004)."
   expect written([Paper { ..dated, year: none }]) == ""
 }
+
+fn any_paper() -> Paper {
+  Paper {
+    authors: each([], ["A"], ["A", "B"]),
+    title: each("", "T"),
+    journal: each("", "J"),
+    year: each(none, "Y"),
+  }
+}
+
+// Writes a citation without the package.
+fn by_hand(paper: Paper) -> Text {
+  fields = joined([paper.authors.join(", "), paper.title, paper.journal], ". ")
+  text = joined([fields, paper.year.map(year => "({year})") else ""], " ")
+  if text.is_empty() { "" } else { "{text}." }
+}
+
+fn joined(texts: [Text], separator: Str) -> Text {
+  texts.filter(text => not text.is_empty()).join(separator)
+}
+
+test "a citation reads as it would by hand, whichever fields are missing" {
+  paper = any_paper()
+  expect written([paper]) == by_hand(paper)
+}
