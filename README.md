@@ -132,6 +132,36 @@ A child may be an item or a group, of any kind. A group counts as one child howe
 an empty child doesn't count. Each group is counted by itself. The nodes that you pass to `arrange`
 count as the children of one list too, at depth 0 and with no parent.
 
+### A bracket at the start
+To keep an opening bracket at the start of the output without its space, ask for it twice: with the
+space at the default reach, and without it at `reach: :ends`. Have the first absorb the second.
+
+```stet
+import local/neighbors { Node, Rule, Style }
+
+type Field = author | year
+
+fn main() {
+  style = Style<Field, Text>.new(
+    [
+      Rule { place: :before(:year), wants: " (" },
+      Rule { place: :before(:year), wants: "(", reach: :ends },
+      Rule { place: :after(:year), wants: ")", reach: :ends },
+    ],
+    [:absorbs(" (", "(")],
+  )
+
+  for author in ["Okafor", ""] {
+    nodes: List<Node<Field, Text>> = [:item(:author, author), :item(:year, "2004")]
+    Console.print(neighbors.join(style.arrange(nodes)))
+  }
+}
+```
+```text
+Okafor (2004)
+(2004)
+```
+
 ## The table
 - `:absorbs(a, b)` drops b when it meets a, in either order. What b absorbs, a absorbs too.
 - `:combines(a, b, c)` turns a and then b into c. It covers b and then a as well, unless that order

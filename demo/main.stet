@@ -21,11 +21,12 @@ fn citation_style() -> Style<Field, Text> {
       Rule { place: :between(:author, :author), wants: ", " },
       Rule { place: :before(:title), wants: ". " },
       Rule { place: :before(:source), wants: ". " },
-      Rule { place: :before(:year), wants: " (", reach: :ends },
+      Rule { place: :before(:year), wants: " (" },
+      Rule { place: :before(:year), wants: "(", reach: :ends },  // At the start, only this asks.
       Rule { place: :after(:year), wants: ")", reach: :ends },
       Rule { place: :after(:citation), wants: ".", reach: :ends },
     ],
-    [:absorbs(" (", ". "), :combines(")", ".", ").")],
+    [:absorbs(" (", ". "), :absorbs(" (", "("), :combines(")", ".", ").")],
   )
 }
 
@@ -35,13 +36,14 @@ fn print_bibliography() {
     Paper { authors: ["Okafor", "Lind"], title: "On tides", journal: "Coasts", year: "1999" },
     Paper { authors: ["Okafor", "", "Mori"], title: "", journal: "Coasts" },
     Paper { authors: [], title: "Salt marshes", year: "2004" },
+    Paper { authors: [], title: "", year: "2004" },
   ]
 
   for paper in papers {
     Console.print(neighbors.join(style.arrange([citation(paper)])))
   }
 
-  Console.print("Why the last one is written so:")
+  Console.print("Why the third one is written so:")
   for piece in style.arrange([citation(papers[2])]) {
     if piece is :separator(separator, reason) { Console.print("  '{separator}': {reason}") }
   }

@@ -8,9 +8,11 @@ test "no stray punctuation or divider is left where a piece is missing" {
     "Okafor, Lind. On tides. Coasts (1999).",
     "Okafor, Mori. Coasts.",
     "Salt marshes (2004).",
-    "Why the last one is written so:",
-    "  ' (': rule 2 wants '. ' before source; rule 3 wants ' (' before year; ' (' absorbs '. '",
-    "  ').': rule 4 wants ')' after year; rule 5 wants '.' after citation; "
+    "(2004).",
+    "Why the third one is written so:",
+    "  ' (': rule 2 wants '. ' before source; rule 3 wants ' (' before year; "
+      + "rule 4 wants '(' before year; ' (' absorbs '. '; ' (' absorbs '('",
+    "  ').': rule 5 wants ')' after year; rule 6 wants '.' after citation; "
       + "')' and '.' combine into ').'",
     "",
     "[Open] [Print] | [Cut] [Paste] | [Share]",
