@@ -57,3 +57,13 @@ test "a citation reads as it would by hand, whichever fields are missing" {
   paper = any_paper()
   expect written([paper]) == by_hand(paper)
 }
+
+test "two citations in one call don't run together" {
+  coasts = Paper { authors: [], title: "", journal: "Coasts" }
+  expect written([coasts, Paper { authors: ["Lind"], title: "Salt" }]) == "Coasts. Lind. Salt."
+}
+
+test "each of two citations reads as it does alone, with one space between them" {
+  (first, second) = (any_paper(), any_paper())
+  expect written([first, second]) == joined([by_hand(first), by_hand(second)], " ")
+}
