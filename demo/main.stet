@@ -25,8 +25,20 @@ fn citation_style() -> Style<Field, Text> {
       Rule { place: :before(:year), wants: "(", reach: :ends },  // At the start, only this asks.
       Rule { place: :after(:year), wants: ")", reach: :ends },
       Rule { place: :after(:citation), wants: ".", reach: :ends },
+      Rule { place: :between(:citation, :citation), wants: " " },
     ],
-    [:absorbs(" (", ". "), :absorbs(" (", "("), :combines(")", ".", ").")],
+    [
+      :absorbs(" (", ". "),
+      :absorbs(" (", "("),
+      :combines(")", ".", ")."),
+
+      // Between two citations, the end of the first meets a space, or the second's bracket.
+      :absorbs(" (", " "),
+      :combines(".", " ", ". "),
+      :combines(").", " ", "). "),
+      :combines(".", " (", ". ("),
+      :combines(").", " (", "). ("),
+    ],
   )
 }
 
