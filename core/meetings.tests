@@ -1,3 +1,6 @@
+import graph
+import random
+
 type Sign = space | comma | semicolon | period
 
 fn table_of(entries: [Entry<Sign>]) -> Table<Sign> { Table.new(entries) }
@@ -63,4 +66,33 @@ test "a contradiction names its entry" {
     "the separators of table entry 3 combine, but one absorbs the other, directly or through others",
     "the separators of table entry 3 already combine into a different one",
   ]
+}
+
+test "a table of hundreds of separators has just the chains that its entries make" (seed: u64) {
+  var rng = random.new(seed)
+  count = 1 + rng.below(200)
+
+  // Half of the tables have an entry that goes upward, which may close a ring.
+  var links = List.filled_by(rng.below(3 * count), _ => {
+    strong = rng.below(count)
+    (strong, max(strong - rng.below(20), 0))
+  })
+
+  if rng.below(2) == 0 { links.push((rng.below(count), rng.below(count))) }
+  rng.shuffle(edit links)
+
+  below = List.filled_by(count, strong => {
+    graph.reachable([strong], next => links.filter(link => link.0 == next).map(link => link.1))
+  })
+
+  is_in_ring = links.map(((strong, weak)) => strong != weak and below[weak].has(strong))
+  built = Table<Int>.new(links.map(((strong, weak)) => Entry<Int>.absorbs(strong, weak))) catch e {
+    expect is_in_ring[e.entry] and e.clash == :absorb_each_other
+    return
+  }
+
+  expect not is_in_ring.has(true)
+  for a in 0..count {
+    for b in 0..count { expect built.absorbs(a, b) == (a != b and below[a].has(b)) }
+  }
 }
