@@ -279,10 +279,15 @@ depth, and the `steps` that settled them. Then come its `replacements`, each wit
 index, the side, the mark that won, and both separators. It prints as in the examples.
 
 A million items take about a second. Only memory limits the nesting, but time can grow with the
-square of the depth, which shows at about ten thousand levels. A table's time and memory can grow
-with the square of its separators: a chain of 4,000, each absorbing the next, takes about 350 MB.
-Every adjustment is tried at every separator, and checking them takes time that grows with the square
-of their marks: 10,000 take about a quarter of a second.
+square of the depth, which shows at about ten thousand levels. Every adjustment is tried at every
+separator, and checking them takes time that grows with the square of their marks: 10,000 take about
+a quarter of a second.
+
+A table's time and memory can grow with the square of its separators, in any order of its entries. A
+chain of 16,000, each absorbing the next, takes about 120 MB, and an entry for every pair of 2,000
+takes about a tenth of a second. **Time can grow with the cube** if most separators have entries for
+many others that don't absorb one another. Three layers of 1,000, in which each separator absorbs all
+of the next layer, take about a tenth of a second, and three of 4,000 take about five seconds.
 
 ## What's proved
 These hold for every tree, set of rules, table and list of adjustments, of any size. They're proved
@@ -362,7 +367,9 @@ and `arrange` can't loop forever or panic, and no depth of nesting overflows the
   wording of failures and reasons.
 - The examples on this page, which test/readme.sh runs from an empty project.
 - That a program with its own types can be released, and can prove a claim of its own.
-- A million items, three million levels, and a table of over 100,000 entries.
+- A million items, and three million levels.
+- That tables of many shapes, with up to two million entries, are each made or refused within five
+  seconds, as listed, reversed and shuffled.
 
 The output is also compared with a separate, slow model on random trees, rules and tables, with up to
 hundreds of rules, hundreds of items and dozens of levels. Adjustments have a slow model too, which is

@@ -171,6 +171,9 @@ fn Contest.admit(edit self, take newcomer: Contender<Separator>, at: Size) {
 
   proof tidied_when_new(@standing, at, newcomer, @meetings)
   @standing.insert(at, newcomer)
+
+  // Without this, the tally is proved for some of a user's types and not for others.
+  proof only_the_absorbed_go(@standing, separator, @meetings)
   @standing.retain(other => not @meetings.absorbs(separator, other.separator))
 }
 

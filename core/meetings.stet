@@ -2,6 +2,8 @@
 
 part lemmas/meetings
 
+import ./absorptions { Absorptions }
+
 // `absorbs(a, b)` drops b wherever it meets a, in either order, along with all that b absorbs.
 // `combines(a, b, c)` turns a and then b into c. It covers b and then a too, unless that order has
 // an entry of its own.
@@ -29,8 +31,7 @@ pub Contradiction is Shown {
 }
 
 pub type Table<Separator: Owned + Key> {
-  // For each separator, all that it absorbs, directly or through others.
-  weaker: Map<Separator, Set<Separator>>,
+  weaker: Absorptions<Separator>,
   // By the first separator, and then the second.
   combinations: Map<Separator, Map<Separator, Separator>>,
 }
@@ -45,20 +46,14 @@ pub fn Table.new<Separator: Owned + Key + Copy>(entries: [Entry<Separator>]) -> 
 
   claim if succeeds { result.follows(entries) }
 
-  var built = Table<Separator> { weaker: Map(), combinations: Map() }
-  for index, entry in entries {
-    invariant built.lists_absorptions(entries[..index]) and built.combinations.size == 0
-
-    proof leads_is_transitive(entries[..index])
-    proof built.absorption_clashes(entries, index)
-    :absorbs(strong, weak) = entry else continue
-    built.add_absorption(strong, weak) catch clash { fail Contradiction { entry: index, clash } }
-  }
+  absorptions = Absorptions.new(entries)
+  proof absorptions.is_an_order()
+  var built = Table<Separator> { weaker: absorptions, combinations: Map() }
 
   // These come second, so that each is checked against every absorption.
   spec weaker = built.weaker
   for index, entry in entries {
-    invariant identical(built.weaker, weaker) and built.lists_absorptions(entries)
+    invariant identical(built.weaker, weaker) and built.weaker.follows(entries)
     invariant built.lists_combinations(entries[..index])
 
     proof built.combination_clashes(entries, index)
@@ -70,62 +65,6 @@ pub fn Table.new<Separator: Owned + Key + Copy>(entries: [Entry<Separator>]) -> 
 
   proof built.is_complete(entries)
   built
-}
-
-fn Table.add_absorption<Separator: Owned + Key + Copy>(
-  edit self,
-  strong: Separator,
-  weak: Separator,
-) fails Clash {
-  claim fails == (old self).absorbs(weak, strong)
-  claim identical(@combinations, old @combinations)
-  claim if succeeds {
-    every a: Separator, b: Separator {
-      @lists_as_weaker(a, b)
-        == ((old self).lists_as_weaker(a, b)
-          or ((a == strong or (old self).lists_as_weaker(a, strong))
-            and (b == weak or (old self).lists_as_weaker(weak, b))))
-    }
-  }
-
-  if @absorbs(weak, strong) { fail :absorb_each_other }
-
-  // This is why the loop can skip a separator that absorbs `weak`.
-  proof @lists_through_others()
-
-  var gained = Set.of([weak])
-  if @weaker.get(weak) is some(weakest) { gained.add_all(weakest) }
-  _ = @weaker.get_or_insert(strong, Set())
-  prove every b: Separator {
-    gained.has(b) == (b == weak or (old self).lists_as_weaker(weak, b))
-  }
-
-  prove every a: Separator, b: Separator {
-    @lists_as_weaker(a, b) == (old self).lists_as_weaker(a, b)
-  }
-
-  spec before = self
-  for separator, edit absorbed in @weaker {
-    invariant every a: Separator { @weaker.has(a) == before.weaker.has(a) }
-    invariant every a: Separator, b: Separator {
-      @lists_as_weaker(a, b)
-        == (before.lists_as_weaker(a, b)
-          or (not _rest.has(a)
-            and (a == strong or before.lists_as_weaker(a, strong))
-            and gained.has(b)))
-    }
-
-    // Adding to one that has it all already would make a dense table very slow to build.
-    if (separator == strong or absorbed.has(strong)) and not absorbed.has(weak) {
-      absorbed.add_all(gained)
-    }
-  }
-
-  // Without these two, the order is proved for some of a user's types and not for others.
-  prove every a: Separator, b: Separator { not (@absorbs(a, b) and @absorbs(b, a)) }
-  prove every a: Separator, b: Separator, c: Separator {
-    if @lists_as_weaker(a, b) and @lists_as_weaker(b, c) { @lists_as_weaker(a, c) }
-  }
 }
 
 fn Table.add_combination<Separator: Owned + Key + Copy>(
@@ -145,18 +84,14 @@ fn Table.add_combination<Separator: Owned + Key + Copy>(
     }
   }
 
-  if @lists_as_weaker(first, second) or @lists_as_weaker(second, first) { fail :absorb_and_combine }
+  if @weaker.has(first, second) or @weaker.has(second, first) { fail :absorb_and_combine }
   if @in_order(first, second) is some(other) and other != into { fail :combine_two_ways }
   @combinations.get_or_insert(first, Map()).put(second, into)
 }
 
 // A separator that meets itself is a repeat, even if the table says that it absorbs itself.
 pub fn Table.absorbs(self, strong: Separator, weak: Separator) -> Bool {
-  strong != weak and @lists_as_weaker(strong, weak)
-}
-
-fn Table.lists_as_weaker(self, strong: Separator, weak: Separator) -> Bool {
-  @weaker.get(strong) is some(absorbed) and absorbed.has(weak)
+  strong != weak and @weaker.has(strong, weak)
 }
 
 pub fn Table.combination(self, first: Separator, second: Separator) -> read Separator? {
@@ -202,7 +137,7 @@ pub spec fn Entry.clashes<Separator: Owned + Key + Copy>(
 }
 
 // Whether the entries say that a absorbs b, directly or through others.
-spec fn is_chained<Separator: Owned + Key + Copy>(
+pub spec fn is_chained<Separator: Owned + Key + Copy>(
   entries: [Entry<Separator>],
   a: Separator,
   b: Separator,

@@ -83,6 +83,23 @@ proof fn both_are_counted<Separator: Owned + Key + Copy>(
   }
 }
 
+proof fn only_the_absorbed_go<Separator: Owned + Key + Copy>(
+  line: [Contender<Separator>],
+  strong: Separator,
+  meetings: Table<Separator>,
+) {
+  spec kept = line.filter(other => not meetings.absorbs(strong, other.separator))
+
+  claim every s: Separator {
+    kept.count(each => each.separator == s)
+      == if meetings.absorbs(strong, s) { 0 } else { line.count(each => each.separator == s) }
+  }
+
+  if line.size > 0 {
+    only_the_absorbed_go(line[..line.size - 1], strong, meetings)
+  }
+}
+
 proof fn merged_without_repeats<Separator: Owned + Key + Copy>(
   line: [Contender<Separator>],
   meetings: Table<Separator>,

@@ -1,82 +1,54 @@
-// Why a table that's built one entry at a time has just the chains that its entries make.
+// What chains of entries are like, and why a table has just the combinations that they list.
 
 part of meetings
 
-// The same as `is_chained`, but worked out by adding one entry at a time, as Table.new does.
-spec fn leads<Separator: Owned + Key + Copy>(
+// An entry is a chain, and so are two chains that meet.
+pub proof fn chains_join<Separator: Owned + Key + Copy>(entries: [Entry<Separator>]) {
+  claim every a: Separator, b: Separator {
+    if entries.has(:absorbs(a, b)) { is_chained(entries, a, b) }
+  } by {
+    prove Chain { links: [a, b] }.joins(entries, a, b)
+  }
+
+  claim every a: Separator, b: Separator, c: Separator {
+    if is_chained(entries, a, b) and is_chained(entries, b, c) { is_chained(entries, a, c) }
+  } by {
+    prove every upper: Chain<Separator>, lower: Chain<Separator> {
+      if upper.joins(entries, a, b) and lower.joins(entries, b, c) { is_chained(entries, a, c) }
+    } by {
+      prove Chain { links: upper.links + lower.links[1..] }.joins(entries, a, c)
+    }
+  }
+}
+
+// Whether an entry leads from a to b, or to another separator that has a chain to b.
+spec fn has_first_entry<Separator: Owned + Key + Copy>(
   entries: [Entry<Separator>],
   a: Separator,
   b: Separator,
 ) -> Bool {
-  last = entries.last() else return false
-  rest = entries[..entries.size - 1]
-  leads(rest, a, b)
-    or (last is :absorbs(strong, weak)
-      and (a == strong or leads(rest, a, strong))
-      and (b == weak or leads(rest, weak, b)))
-}
-
-proof fn leads_is_transitive<Separator: Owned + Key + Copy>(entries: [Entry<Separator>]) {
-  claim every a: Separator, b: Separator, c: Separator {
-    if leads(entries, a, b) and leads(entries, b, c) { leads(entries, a, c) }
-  }
-
-  if entries.size > 0 { leads_is_transitive(entries[..entries.size - 1]) }
-}
-
-proof fn entries_lead<Separator: Owned + Key + Copy>(entries: [Entry<Separator>]) {
-  claim every entry in entries {
-    if entry is :absorbs(a, b) { leads(entries, a, b) }
-  }
-
-  if entries.size > 0 { entries_lead(entries[..entries.size - 1]) }
-}
-
-proof fn leads_stays<Separator: Owned + Key + Copy>(entries: [Entry<Separator>], count: Int) {
-  require 0 <= count <= entries.size
-
-  claim every a: Separator, b: Separator {
-    if leads(entries[..count], a, b) { leads(entries, a, b) }
-  }
-
-  if count < entries.size { leads_stays(entries[..entries.size - 1], count) }
-}
-
-proof fn leads_by_chains<Separator: Owned + Key + Copy>(entries: [Entry<Separator>]) {
-  claim every a: Separator, b: Separator { leads(entries, a, b) == is_chained(entries, a, b) }
-
-  prove every a: Separator, b: Separator {
-    if leads(entries, a, b) { is_chained(entries, a, b) }
-  } by {
-    prove chain_of(entries, a, b).joins(entries, a, b)
-  }
-
-  prove every a: Separator, b: Separator, chain: Chain<Separator> {
-    if chain.joins(entries, a, b) { leads(entries, a, b) }
-  } by {
-    chain_leads(entries, chain, a, b)
+  any next: Separator {
+    entries.has(:absorbs(a, next)) and (next == b or (next != a and is_chained(entries, next, b)))
   }
 }
 
-spec fn chain_of<Separator: Owned + Key + Copy>(
+pub proof fn chains_start_with_an_entry<Separator: Owned + Key + Copy>(
   entries: [Entry<Separator>],
   a: Separator,
   b: Separator,
-) -> Chain<Separator> {
-  claim if leads(entries, a, b) { result.joins(entries, a, b) }
+) {
+  require is_chained(entries, a, b)
 
-  last = entries.last() else return Chain { links: [] }
-  rest = entries[..entries.size - 1]
-  if not leads(rest, a, b) and last is :absorbs(strong, weak) {
-    upper: [Separator] = if a == strong { [a] } else { chain_of(rest, a, strong).links }
-    lower: [Separator] = if b == weak { [b] } else { chain_of(rest, weak, b).links }
-    return Chain { links: upper + lower }
+  claim has_first_entry(entries, a, b)
+
+  prove every chain: Chain<Separator> {
+    if chain.joins(entries, a, b) { has_first_entry(entries, a, b) }
+  } by {
+    chain_has_a_first_entry(entries, chain, a, b)
   }
-
-  chain_of(rest, a, b)
 }
 
-proof fn chain_leads<Separator: Owned + Key + Copy>(
+proof fn chain_has_a_first_entry<Separator: Owned + Key + Copy>(
   entries: [Entry<Separator>],
   chain: Chain<Separator>,
   a: Separator,
@@ -85,29 +57,17 @@ proof fn chain_leads<Separator: Owned + Key + Copy>(
   require chain.joins(entries, a, b)
   decreases chain.links.size
 
-  claim leads(entries, a, b)
+  claim has_first_entry(entries, a, b)
 
-  entries_lead(entries)
-  leads_is_transitive(entries)
-  end = chain.links.size - 1
-  if end > 1 {
-    chain_leads(entries, Chain { links: chain.links[..end] }, a, chain.links[end - 1])
-  }
-}
-
-proof fn Table.lists_through_others<Separator: Owned + Key + Copy>(self) {
-  claim every a: Separator, b: Separator { not (@absorbs(a, b) and @absorbs(b, a)) }
-  claim every a: Separator, b: Separator, c: Separator {
-    if @lists_as_weaker(a, b) and @lists_as_weaker(b, c) { @lists_as_weaker(a, c) }
-  }
-}
-
-spec fn Table.lists_absorptions<Separator: Owned + Key + Copy>(
-  self,
-  entries: [Entry<Separator>],
-) -> Bool {
-  every a: Separator, b: Separator {
-    @lists_as_weaker(a, b) == leads(entries, a, b) and not (@absorbs(a, b) and @absorbs(b, a))
+  next = chain.links[1]
+  prove entries.has(:absorbs(a, next))
+  if chain.links.size == 2 { return }
+  rest = Chain { links: chain.links[1..] }
+  prove rest.joins(entries, next, b)
+  if next == a {
+    chain_has_a_first_entry(entries, rest, a, b)
+  } else {
+    prove is_chained(entries, next, b)
   }
 }
 
@@ -117,8 +77,7 @@ spec fn Table.lists_combinations<Separator: Owned + Key + Copy>(
 ) -> Bool {
   every a: Separator, b: Separator, into: Separator {
     (@in_order(a, b) is some(made) and made == into) == entries.has(:combines(a, b, into))
-      and not (entries.has(:combines(a, b, into))
-        and (@lists_as_weaker(a, b) or @lists_as_weaker(b, a)))
+      and not (entries.has(:combines(a, b, into)) and (@weaker.has(a, b) or @weaker.has(b, a)))
   }
 }
 
@@ -128,24 +87,7 @@ spec fn Table.refuses<Separator: Owned + Key + Copy>(
   b: Separator,
   into: Separator,
 ) -> Bool {
-  @lists_as_weaker(a, b)
-    or @lists_as_weaker(b, a)
-    or (@in_order(a, b) is some(other) and other != into)
-}
-
-proof fn Table.absorption_clashes<Separator: Owned + Key + Copy>(
-  self,
-  entries: [Entry<Separator>],
-  at: Int,
-) {
-  require 0 <= at < entries.size, @lists_absorptions(entries[..at])
-
-  claim if entries[at] is :absorbs(strong, weak) and @absorbs(weak, strong) {
-    entries[at].clashes(entries)
-  }
-
-  leads_stays(entries, at)
-  leads_by_chains(entries)
+  @weaker.has(a, b) or @weaker.has(b, a) or (@in_order(a, b) is some(other) and other != into)
 }
 
 proof fn Table.combination_clashes<Separator: Owned + Key + Copy>(
@@ -153,13 +95,12 @@ proof fn Table.combination_clashes<Separator: Owned + Key + Copy>(
   entries: [Entry<Separator>],
   at: Int,
 ) {
-  require 0 <= at < entries.size, @lists_absorptions(entries), @lists_combinations(entries[..at])
+  require 0 <= at < entries.size, @weaker.follows(entries), @lists_combinations(entries[..at])
 
   claim if entries[at] is :combines(a, b, into) and @refuses(a, b, into) {
     entries[at].clashes(entries)
   }
 
-  leads_by_chains(entries)
   if entries[at] is :combines(a, b, _) and @in_order(a, b) is some(other) {
     prove entries[..at].has(:combines(a, b, other))
     prove entries.has(:combines(a, b, other))
@@ -167,15 +108,14 @@ proof fn Table.combination_clashes<Separator: Owned + Key + Copy>(
 }
 
 proof fn Table.is_complete<Separator: Owned + Key + Copy>(self, entries: [Entry<Separator>]) {
-  require @lists_absorptions(entries), @lists_combinations(entries)
+  require @weaker.follows(entries), @lists_combinations(entries)
 
-  claim @follows(entries) by {
-    leads_by_chains(entries)
-    @combines_as_listed(entries)
-  }
+  claim @follows(entries) by { @combines_as_listed(entries) }
 
   claim every entry in entries { not entry.clashes(entries) } by {
-    entries_lead(entries)
+    chains_join(entries)
+    @weaker.is_an_order()
+    prove entries.has(entry)
     if entry is :combines(a, b, into) { prove entries.has(:combines(a, b, into)) }
   }
 }
