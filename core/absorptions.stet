@@ -42,9 +42,7 @@ pub fn Absorptions.new<Separator: Owned + Key + Copy>(
     invariant has_seen(entries[..at], unseen)
 
     :absorbs(start, _) = entry else continue
-    spec (unseen_before, path_before) = (unseen, path)
     enter(start, edit unseen, edit path)
-    proof search_enters(start, unseen_before, path_before, unseen, path, known, entries)
     while edit path.last() is some(visit) {
       invariant is_sound(unseen, path, known, entries) and has_seen(entries[..at + 1], unseen)
       decreases (unseen.size, path.size, links_left(path))
@@ -66,6 +64,7 @@ pub fn Absorptions.new<Separator: Owned + Key + Copy>(
         enter(link.weak, edit unseen, edit path)
         proof search_enters(weak, was_unseen, was_path, unseen, path, known, entries)
       } else {
+        // It's on the path, so it absorbs the separator that this entry says absorbs it.
         proof link_is_true(unseen, was_path, known, entries)
         fail Contradiction { entry: link.entry, clash: :absorb_each_other }
       }

@@ -200,13 +200,7 @@ fn Contest.combine_first_pair(edit self) -> Bool {
     )
 
     for j in i + 1..@standing.size {
-      invariant identical(
-        first_pair(@standing, 0, 1, @meetings),
-        first_pair(@standing, i, j, @meetings),
-      )
-
       into = @meetings.combination(@standing[i].separator, @standing[j].separator) else continue
-      proof stays_tidy(@standing, j, @meetings)
       proof stays_tidy(@standing.without(j), i, @meetings)
       second = @standing.remove(j)
       first = @standing.remove(i)
@@ -288,7 +282,6 @@ fn Contest.finish(take self) -> Verdict<Separator>? {
   best = try standing.find_min_by(contender => (not contender.is_heir, contender.rank))
   var verdict = Verdict { separator: standing[best].separator, steps }
   for at, loser in standing {
-    invariant (old @steps).is_prefix_of(verdict.steps)
     invariant every s: Separator {
       verdict.steps.sum(step => step.uses_up(s)) + one_if(at > best and verdict.separator == s)
         == (old @steps).sum(step => step.uses_up(s))

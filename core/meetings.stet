@@ -51,9 +51,7 @@ pub fn Table.new<Separator: Owned + Key + Copy>(entries: [Entry<Separator>]) -> 
   var built = Table<Separator> { weaker: absorptions, combinations: Map() }
 
   // These come second, so that each is checked against every absorption.
-  spec weaker = built.weaker
   for index, entry in entries {
-    invariant identical(built.weaker, weaker) and built.weaker.follows(entries)
     invariant built.lists_combinations(entries[..index])
 
     proof built.combination_clashes(entries, index)

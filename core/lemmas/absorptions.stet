@@ -58,16 +58,6 @@ proof fn stays_closed(weaker: [NumberSet], direct: [Size], all: NumberSet) {
   require every n: Size { all.has(n) == is_below(n, direct, weaker) }
 
   claim is_closed(weaker + [all])
-
-  prove every low: Size {
-    if all.has(low) and low < weaker.size {
-      every lower: Size {
-        if weaker[low].has(lower) { all.has(lower) }
-      }
-    }
-  } by {
-    skipping_is_safe(direct, low, weaker)
-  }
 }
 
 // `strong` now absorbs what it links to, and all that those do. Nothing else has changed.
@@ -270,13 +260,6 @@ proof fn search_enters<Separator: Owned + Key + Copy>(
   require every visit in was_path { is_chained(entries, visit.strong, strong) }
 
   claim is_sound(unseen, path, known, entries)
-
-  prove is_a_chain(path, entries)
-  prove every s: Separator {
-    if was_path.any(visit => visit.strong == s) or (s == strong and was_unseen.has(s)) {
-      path.any(visit => visit.strong == s)
-    }
-  }
 }
 
 // The next link is an entry's, so all on the path absorb what it leads to. If that's on the path
@@ -301,9 +284,6 @@ proof fn link_is_true<Separator: Owned + Key + Copy>(
     or is_chained(entries, link.weak, last.strong)
 
   chains_join(entries)
-  prove are_links_of(last.links, last.strong, entries)
-  prove entries.has(:absorbs(last.strong, link.weak))
-  prove is_named(link.weak, entries)
 }
 
 proof fn search_advances<Separator: Owned + Key + Copy>(
@@ -323,8 +303,6 @@ proof fn search_advances<Separator: Owned + Key + Copy>(
     }))
 
   claim is_sound(unseen, path, known, entries)
-
-  prove every at, visit in was_path { path[at].strong == visit.strong }
 }
 
 proof fn search_leaves<Separator: Owned + Key + Copy>(
@@ -380,10 +358,10 @@ proof fn search_ends<Separator: Owned + Key + Copy>(
 
   claim known.follows(entries)
 
+  // A chain starts with an entry, and the search has seen every entry's stronger separator.
   prove every a: Separator, b: Separator {
     if is_chained(entries, a, b) { known.numbers.has(a) }
   } by {
     chains_start_with_an_entry(entries, a, b)
-    prove is_named(a, entries)
   }
 }

@@ -199,12 +199,10 @@ proof fn merged_with_one_repeat<Separator: Owned + Key + Copy>(
   if j == line.size - 1 {
     merged_without_repeats(earlier, meetings)
     prove every k in 0..j { k == i or earlier[k].separator != line[j].separator }
-    prove identical(promoted(earlier, line[j]), earlier.with_item_at(i, both))
   } else {
     prove identical(line.without(j), earlier.without(j) + [line[line.size - 1]])
     merged_with_one_repeat(earlier, i, j, meetings)
     prove not is_repeat(line[line.size - 1].separator, earlier.without(j), meetings)
-    prove not is_repeat(line[line.size - 1].separator, merged(earlier, meetings), meetings)
   }
 }
 
@@ -225,7 +223,6 @@ proof fn tidying_can_wait<Separator: Owned + Key + Copy>(
 
   few = standing + [newcomer]
   all = line + [newcomer]
-  prove identical(inserted(standing, standing.size, newcomer), few)
   prove every s: Separator {
     is_absorbed(s, few, meetings) == is_absorbed(s, all, meetings)
   }

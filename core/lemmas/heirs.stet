@@ -37,9 +37,6 @@ proof fn first_heirs<Kind: Owned, Separator: Owned + Key + Copy>(
       is_heir: at == best or meetings.absorbs(request.wants, requests[best].wants),
     })
   }
-
-  prove every at, each in line_up(requests) { each.is_heir == (at == best) }
-  prove line_up(requests)[best].is_heir
 }
 
 proof fn heirs_combine<Separator: Owned + Key + Copy>(
@@ -57,9 +54,6 @@ proof fn heirs_combine<Separator: Owned + Key + Copy>(
   spec step = Step<Separator>.combines(line[i].separator, line[j].separator, into)
 
   claim has_true_heirs(next, origin, steps + [step], meetings)
-
-  heir = line.find_where(each => each.is_heir) else return
-  prove next[if heir < j { heir } else if heir == j { i } else { heir - 1 }].is_heir
 }
 
 // Absorbing and repeating leave an heir, and only ones that come from an earlier heir.
@@ -85,14 +79,12 @@ proof fn heirs_succeed<Separator: Owned + Key + Copy>(
   heir = line.find_where(each => each.is_heir) else return
   top = strongest_over(all, heir, all.size, meetings)
   prove all[top].is_heir and not is_absorbed(all[top].separator, all, meetings)
-  prove has_true_heirs(left, origin, later, meetings)
   merged_keeps_heirs(left, meetings)
   prove has_heir(left, all[top].separator) and has_heir(merged(left, meetings), all[top].separator)
   prove every each in merged(left, meetings) {
     if each.is_heir { comes_from(each.separator, origin, later, meetings) }
   } by {
     prove has_heir(merged(left, meetings), each.separator)
-    prove has_heir(left, each.separator)
   }
 }
 

@@ -60,15 +60,9 @@ proof fn chain_has_a_first_entry<Separator: Owned + Key + Copy>(
   claim has_first_entry(entries, a, b)
 
   next = chain.links[1]
-  prove entries.has(:absorbs(a, next))
   if chain.links.size == 2 { return }
   rest = Chain { links: chain.links[1..] }
-  prove rest.joins(entries, next, b)
-  if next == a {
-    chain_has_a_first_entry(entries, rest, a, b)
-  } else {
-    prove is_chained(entries, next, b)
-  }
+  if next == a { chain_has_a_first_entry(entries, rest, a, b) }
 }
 
 spec fn Table.lists_combinations<Separator: Owned + Key + Copy>(
@@ -114,7 +108,6 @@ proof fn Table.is_complete<Separator: Owned + Key + Copy>(self, entries: [Entry<
 
   claim every entry in entries { not entry.clashes(entries) } by {
     chains_join(entries)
-    @weaker.is_an_order()
     prove entries.has(entry)
     if entry is :combines(a, b, into) { prove entries.has(:combines(a, b, into)) }
   }
@@ -172,9 +165,6 @@ pub proof fn same_entries_agree<Separator: Owned + Key + Copy>(
 
   prove every entry in entries { reordered.has(entry) }
   prove every entry in reordered { entries.has(entry) }
-  prove every a: Separator, b: Separator, into: Separator {
-    makes(entries, a, b, into) == makes(reordered, a, b, into)
-  }
 
   prove every a: Separator, b: Separator {
     identical(one.combination(a, b), other.combination(a, b))
