@@ -69,17 +69,17 @@ test "all that absorb a combination stand for the best request, and not just the
   expect written([semicolon, comma, period, star, slash], entries) == "A * B"
 }
 
-test "a second copy of the best request's separator doesn't stand for it, unless they merge" {
-  early = Wish { place: :after(:author), wants: "; " }
+test "a second copy of the best request's separator doesn't stand for it, if the two don't merge" {
+  second = Wish { place: :before(:author), wants: "; " }
   entries: List<Entry<Text>> = [
     :combines("; ", "; ", ";; "),
-    :combines("; ", ". ", ";. "),
-    :absorbs(" - ", ";. "),
+    :combines(". ", "; ", ".; "),
+    :absorbs(" - ", ".; "),
   ]
 
-  // The early copy combines with the period, so the dash absorbs nothing that stands for the best.
-  expect written([semicolon, early, period, dash], entries) == "A; B"
-  expect written([semicolon, early, period, dash], entries[1..]) == "A - B"
+  // The best request combines with the period, and the dash absorbs that. The copy outranks the
+  // dash.
+  expect written([semicolon, second, period, dash], entries) == "A - B"
 }
 
 test "what absorbs a combination of the best request wins" {
