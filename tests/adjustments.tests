@@ -3,10 +3,10 @@
 import neighbors {
   Adjustment, BadAdjustment, Content, Flaw, Node, Piece, Replacement, Rule, Style, join,
 }
+import ./helpers { printed_reasons, reasons, separators }
 
 type Kind = entry | word | note | code | title
 type Tree = Node<Kind, Text>
-type Pieces = List<Piece<Kind, Text, Text>>
 
 fn after(marks: [Str], separator: Str, becomes: Str, kind: Kind? = none) -> Adjustment<Kind, Text> {
   Adjustment { side: :ends_with, marks: marks.map(mark => "{mark}"), separator, becomes, kind }
@@ -38,27 +38,16 @@ fn words(texts: [Str]) -> List<Tree> { texts.map(text => Tree.item(:word, text))
 
 fn entry(children: [Tree]) -> List<Tree> { [:group(:entry, children)] }
 
-fn separators(pieces: Pieces) -> List<Text> {
-  pieces.filter_map(piece => if piece is :separator(separator, _) { separator } else { none })
-}
-
 // For each separator, the adjustments that its reason names.
-fn named(pieces: Pieces) -> List<List<Int>> {
-  pieces.filter_map(piece => {
-    :separator(_, reason) = piece else return none
-    reason.replacements.map(replacement => Int(replacement.adjustment))
-  })
-}
-
-fn reasons(pieces: Pieces) -> List<Text> {
-  pieces.filter_map(piece => if piece is :separator(_, reason) { "{reason}" } else { none })
+fn named(pieces: [Piece<Kind, Text, Text>]) -> List<List<Int>> {
+  reasons(pieces).map(reason => reason.replacements.map(made => Int(made.adjustment)))
 }
 
 test "a period gives way to an item's own, and the reason says so" {
   nodes = entry(words(["Lind, B.", "Why tides?", "Coasts"]))
   pieces = sentences().arrange(nodes)
   expect join(pieces) == "Lind, B. Why tides? Coasts."
-  expect reasons(pieces)[1]
+  expect printed_reasons(pieces)[1]
     == "rule 0 wants '. ' between any two; the item before ends with '?', so '. ' becomes ' '"
   expect join(plain_sentences().arrange(nodes)) == "Lind, B.. Why tides?. Coasts."
 }
@@ -118,7 +107,7 @@ test "a mark's length is in characters, and a tie goes to the earliest adjustmen
     )
 
   expect named(style.arrange(words(["x?!”", "x?”", "x"]))) == [[2], [0]]
-  expect reasons(style.arrange(words(["x?\u{ad}!", "x"])))[0].contains("ends with '!'")
+  expect printed_reasons(style.arrange(words(["x?\u{ad}!", "x"])))[0].contains("ends with '!'")
 }
 
 test "an adjustment's kind is the item's own, and not a group's" {
@@ -143,7 +132,7 @@ test "the item before goes first, and each side makes one replacement at most" {
 
   pieces = style.arrange(words(["King, M.", ", Jr.", "Why"]))
   expect join(pieces) == "King, M., Jr. Why" and named(pieces) == [[1, 0], [1]]
-  expect reasons(pieces)[0]
+  expect printed_reasons(pieces)[0]
     == [
       "rule 0 wants '. ' between any two",
       "the item before ends with '.', so '. ' becomes ' '",
@@ -164,7 +153,7 @@ test "the start of the output has one side, and a replacement doesn't go back th
     .with_adjustments([after(["("], "(", "["), before(["("], "(", "")])
   pieces = style.arrange(entry(words(["(a("])))
   expect join(pieces) == "(a("
-  expect reasons(pieces)[0]
+  expect printed_reasons(pieces)[0]
     .ends_with("'(' absorbs ' '; the item after starts with '(', so '(' becomes ''")
 }
 

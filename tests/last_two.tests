@@ -1,6 +1,7 @@
 // Rules between the last two children of a group, and between the only two.
 
-import neighbors { Adjustment, Entry, Node, Place, Reach, Reason, Rule, Style, join }
+import neighbors { Adjustment, Node, Place, Reach, Rule, Style, join }
+import ./helpers { arranged, asks, printed_reasons, written }
 
 type Kind = entry | names | person | name | year
 type Tree = Node<Kind, Text>
@@ -21,27 +22,11 @@ fn items(texts: [Str]) -> List<Tree> { texts.map(text => Tree.item(:name, text))
 fn names(texts: [Str]) -> Tree { :group(:names, items(texts)) }
 fn person(texts: [Str]) -> Tree { :group(:person, items(texts)) }
 
-fn written(rules: [Wish], nodes: [Tree], entries: [Entry<Text>] = []) -> Text {
-  join(Style.new(rules, entries).arrange(nodes))
-}
-
-fn reasons(rules: [Wish], nodes: [Tree]) -> List<Reason<Kind, Text>> {
-  pieces = Style.new(rules).arrange(nodes)
-  pieces.filter_map(piece => if piece is :separator(_, reason) { reason } else { none })
-}
-
-// The rule and the depth of each request, for each separator.
-fn asks(rules: [Wish], nodes: [Tree]) -> List<List<(Int, Int)>> {
-  reasons(rules, nodes).map(reason => {
-    reason.requests.map(request => (Int(request.rule), Int(request.depth)))
-  })
-}
-
 test "the last of a list has its own separator" {
   expect written(plain, [names(["Ada", "Bo", "Cy"])]) == "Ada, Bo and Cy"
   expect written(plain, [names(["Ada", "Bo"])]) == "Ada and Bo"
   expect written(plain, [names(["Ada"])]) == "Ada"
-  expect reasons(plain, [names(["Ada", "Bo", "Cy"])]).map(reason => "{reason}") == [
+  expect printed_reasons(arranged(plain, [names(["Ada", "Bo", "Cy"])])) == [
     "rule 1 wants ', ' between any two",
     "rule 0 wants ' and ' between the last two; rule 1 wants ', ' between any two; "
       + "' and ' overrules ', ', as the table has no entry for them",
@@ -53,13 +38,14 @@ test "a list of two can do without the serial comma" {
 
   two = names(["Ada", "Bo"])
   expect written(serial, [two]) == "Ada and Bo"
-  expect asks(serial, [two]) == [[(0, 1), (1, 1), (2, 1)]]
-  expect "{reasons(serial, [two])[0]}".starts_with("rule 0 wants ' and ' between the only two; ")
+  expect asks(arranged(serial, [two])) == [[(0, 1), (1, 1), (2, 1)]]
+  expect printed_reasons(arranged(serial, [two]))[0]
+    .starts_with("rule 0 wants ' and ' between the only two; ")
 }
 
 test "the nodes at the top are a list at depth 0, with no parent" {
   expect written(serial, items(["Ada", "Bo"])) == "Ada and Bo"
-  expect asks(serial, items(["Ada", "Bo"])) == [[(0, 0), (1, 0), (2, 0)]]
+  expect asks(arranged(serial, items(["Ada", "Bo"]))) == [[(0, 0), (1, 0), (2, 0)]]
   expect written(plain, items(["Ada", "Bo"])) == "AdaBo"
 }
 
@@ -75,7 +61,8 @@ test "a group counts as one child, however large it is" {
   people = [person(["Ada", "Lind"]), person(["Bo", "Ek"]), person(["Cy", "van", "Dam"])]
   entry = Tree.group(:entry, [:group(:names, people), :item(:year, "2001")])
   expect written(rules, [entry]) == "Ada Lind, Bo Ek and Cy van Dam 2001"
-  expect asks(rules, [entry]).flat_map(met => met.filter(((rule, _)) => rule == 0)) == [(0, 2)]
+  expect asks(arranged(rules, [entry])).flat_map(met => met.filter(((rule, _)) => rule == 0))
+    == [(0, 2)]
 }
 
 test "each group is counted by itself" {
@@ -94,7 +81,7 @@ test "a rule between the last two outranks one that reaches into both of them" {
 
   people = Tree.group(:names, [person(["Ada"]), person(["Bo"]), person(["Cy"])])
   expect written(rules, [people]) == "Ada, Bo & Cy"
-  expect asks(rules, [people]) == [[(0, 2)], [(0, 2), (1, 1)]]
+  expect asks(arranged(rules, [people])) == [[(0, 2)], [(0, 2), (1, 1)]]
   expect written(rules, [names(["Ada"])]) == "Ada"
 }
 

@@ -1,7 +1,8 @@
 // How deep a request from a rule between two kinds is, and so what it wins against.
 
-import neighbors { Entry, Node, Reason, Rule, Style }
+import neighbors { Node, Rule }
 import random { Rng }
+import ./helpers { arranged, asks, reasons, written }
 
 type Kind =
   | citation
@@ -31,26 +32,12 @@ fn citations(first_year: Text? = none) -> List<Tree> {
   ]
 }
 
-fn written(rules: [Wish], nodes: [Tree], entries: [Entry<Text>] = []) -> Text {
-  neighbors.join(Style.new(rules, entries).arrange(nodes))
-}
-
-fn first_reason(rules: [Wish], nodes: [Tree]) -> Reason<Kind, Text> {
-  :separator(_, reason) = Style.new(rules).arrange(nodes)[1] else panic("it follows the first item")
-  reason
-}
-
-// The rule and the depth of each request at the first boundary.
-fn first_asks(rules: [Wish], nodes: [Tree]) -> List<(Int, Int)> {
-  first_reason(rules, nodes).requests.map(request => (Int(request.rule), Int(request.depth)))
-}
-
 test "two citations stay apart when a year is missing" {
   rules = [between_authors, before_year, between_citations]
   expect written(rules, citations("1999")) == "Ada 1999; Bo, Cy 2001"
   expect written(rules, citations()) == "Ada; Bo, Cy 2001"
-  expect first_asks(rules, citations()) == [(0, 1), (2, 0)]
-  expect first_reason(rules, citations()).steps == [:overrules("; ", ", ")]
+  expect asks(arranged(rules, citations())) == [[(0, 1), (2, 0)], [(0, 1)], [(1, 1)]]
+  expect reasons(arranged(rules, citations()))[0].steps == [:overrules("; ", ", ")]
 }
 
 test "the table comes before rank" {
@@ -65,7 +52,7 @@ test "a rule between inner kinds wins across groups if it has no rival" {
 test "a rule's depth counts the groups around both sides, though its request is deeper" {
   rules = [Wish { ..between_authors, depth: 0 }, before_year]
   expect written(rules, citations()) == "Ada, BoCy 2001"
-  expect first_asks(rules, citations()) == [(0, 1)]
+  expect asks(arranged(rules, citations())) == [[(0, 1)], [(1, 1)]]
 }
 
 test "a toolbar keeps the divider between its sections" {
@@ -91,11 +78,11 @@ test "a rule loses its tie with one between any two only if it reaches into both
   authors = Tree.group(:authors, [:item(:author, "Ada")])
   title = Tree.item(:title, "Tides")
   expect written(rules, [authors, title]) == "Ada. Tides"
-  expect first_asks(rules, [authors, title]) == [(0, 0), (1, 0)]
+  expect asks(arranged(rules, [authors, title])) == [[(0, 0), (1, 0)]]
 
   work = Tree.group(:work, [title])
   expect written(rules, [authors, work]) == "Ada Tides"
-  expect first_asks(rules, [authors, work]) == [(0, 1), (1, 0)]
+  expect asks(arranged(rules, [authors, work])) == [[(0, 1), (1, 0)]]
 }
 
 test "a request is as deep as the outermost of the kinds that it names" {
@@ -110,10 +97,10 @@ test "a request is as deep as the outermost of the kinds that it names" {
   ]
 
   expect written(rules, nodes) == "a; b"
-  expect first_asks(rules, nodes) == [(1, 2), (1, 1), (0, 1)]
+  expect asks(arranged(rules, nodes)) == [[(1, 2), (1, 1), (0, 1)]]
 
   // A list that holds both sides neither ends nor starts at the boundary, so it doesn't count.
-  expect first_asks(rules, [Tree.group(:list, nodes)]) == [(1, 3), (1, 2), (0, 2)]
+  expect asks(arranged(rules, [Tree.group(:list, nodes)])) == [[(1, 3), (1, 2), (0, 2)]]
 }
 
 test "a rule between two groups wins over any between their contents, in any order" (seed: u64) {
