@@ -1,4 +1,4 @@
-// What the tests share for reading an output.
+// What the tests share for making trees and reading outputs.
 
 import neighbors { Entry, Node, Piece, Reason, Rule, Style }
 
@@ -43,4 +43,15 @@ pub fn asks<Kind: Owned + Copy>(pieces: [Piece<Kind, Text, Text>]) -> List<List<
   reasons(pieces).map(reason => {
     reason.requests.map(request => (Int(request.rule), Int(request.depth)))
   })
+}
+
+// Puts a node inside this many groups of one kind.
+pub fn nested<Kind: Owned + Copy>(
+  take node: Node<Kind, Text>,
+  kind: Kind,
+  levels: Size,
+) -> List<Node<Kind, Text>> {
+  var nodes: List<Node<Kind, Text>> = [take node]
+  for _ in 0..levels { nodes = [:group(kind, take nodes)] }
+  nodes
 }

@@ -1,6 +1,6 @@
 // How deep a request from a rule between two kinds is, and so what it wins against.
 
-import neighbors { Node, Rule }
+import neighbors { Node, Reach, Rule }
 import random { Rng }
 import ./helpers { arranged, asks, reasons, written }
 
@@ -32,12 +32,26 @@ fn citations(first_year: Text? = none) -> List<Tree> {
   ]
 }
 
+fn lone_authors() -> List<Tree> {
+  ["Ada", "Bo"].map(name => Tree.group(:citation, [:item(:author, name), :item(:title, "")]))
+}
+
 test "two citations stay apart when a year is missing" {
   rules = [between_authors, before_year, between_citations]
   expect written(rules, citations("1999")) == "Ada 1999; Bo, Cy 2001"
   expect written(rules, citations()) == "Ada; Bo, Cy 2001"
   expect asks(arranged(rules, citations())) == [[(0, 1), (2, 0)], [(0, 1)], [(1, 1)]]
   expect reasons(arranged(rules, citations()))[0].steps == [:overrules("; ", ", ")]
+}
+
+test "a rule between citations wins over an earlier one between authors, whatever its reach" {
+  rules = [Wish { ..between_authors, reach: each(Reach.all) }, between_citations]
+  expect written(rules, lone_authors()) == "Ada; Bo"
+}
+
+test "reach makes no difference to a rule between any two" {
+  rule = Wish { place: :between_any, wants: "|", reach: each(Reach.all) }
+  expect written([rule], lone_authors()) == "Ada|Bo"
 }
 
 test "the table comes before rank" {
