@@ -5,7 +5,7 @@ import neighbors {
 }
 import ./helpers { printed_reasons, reasons, separators }
 
-type Kind = entry | word | note | code | title
+type Kind = entry | word | note | code | title | name | author
 type Tree = Node<Kind, Text>
 
 fn after(marks: [Str], separator: Str, becomes: Str, kind: Kind? = none) -> Adjustment<Kind, Text> {
@@ -155,6 +155,29 @@ test "the start of the output has one side, and a replacement doesn't go back th
   expect join(pieces) == "(a("
   expect printed_reasons(pieces)[0]
     .ends_with("'(' absorbs ' '; the item after starts with '(', so '(' becomes ''")
+}
+
+test "the item after is read past an opening quote, if it's of the adjustment's kind" {
+  before_i = Adjustment { ..before(["I"], " y ", " e "), kind: :name }
+  spanish = between_any(" y ").with_adjustments([before_i], looks_past: ['«'])
+  names: List<Tree> = [:item(:name, "Ana"), :item(:name, "«Irene»")]
+  expect join(spanish.arrange(names)) == "Ana e «Irene»"
+  expect join(spanish.arrange([names[0], :item(:word, "«Irene»")])) == "Ana y «Irene»"
+  expect join(spanish.with_adjustments([before_i]).arrange(names)) == "Ana y «Irene»"
+}
+
+test "a separator that has combined needs an adjustment of its own" {
+  plain = Style<Kind, Text>.new(
+    [Rule { place: :after(:author), wants: "." }, Rule { place: :between_any, wants: " " }],
+    [:combines(".", " ", ". ")],
+  )
+
+  nodes: List<Tree> = [:item(:author, "Lind, B."), :item(:word, "T")]
+  missed = plain.with_adjustments([after(["."], ".", "")]).arrange(nodes)
+  expect join(missed) == "Lind, B.. T" and named(missed) == [[]]
+
+  both = plain.with_adjustments([after(["."], ".", ""), after(["."], ". ", " ")])
+  expect join(both.arrange(nodes)) == "Lind, B. T"
 }
 
 test "a style's new adjustments take the place of its old ones" {

@@ -41,6 +41,14 @@ test "if several absorb the best request, their own ranks choose among them" {
   expect written([semicolon, comma, slash, period], citations, both) == "A / B"
 }
 
+test "a reason names just one that absorbs the best request, and another may win" {
+  entries: List<Entry<Text>> = [:absorbs(" / ", "; "), :absorbs(". ", "; ")]
+  pieces = arranged([semicolon, slash, period], citations, entries)
+  expect neighbors.join(pieces) == "A / B"
+  expect printed_reasons(pieces)[0]
+    .ends_with("'. ' absorbs '; '; ' / ' overrules '. ', as the table has no entry for them")
+}
+
 test "absorbing any other request gains nothing" {
   expect written([semicolon, comma, period, slash], citations, [:absorbs(" / ", ", ")]) == "A; B"
 }

@@ -1,9 +1,10 @@
-// Making a style from a table, however long it is. test/tables.stet times much larger ones.
+// What a table does for a style, however long it is. test/tables.stet times much larger ones.
 
 import neighbors { Contradiction, Entry, Node, Rule, Style, join }
 import random
+import ./helpers { arranged, printed_reasons, separators, written }
 
-type Kind = phrase | word
+type Kind = phrase | word | star | note
 
 const words: List<Node<Kind, Text>> = [:item(:word, "Ada"), :item(:word, "Tides")]
 
@@ -15,6 +16,36 @@ test "a style needs no table, and refuses one that contradicts itself" {
     entry: 1,
     clash: :absorb_each_other,
   }
+}
+
+test "a separator that prints nothing forbids those that it absorbs" {
+  rules: List<Rule<Kind, Text>> = [
+    Rule { place: :between_any, wants: ", " },
+    Rule { place: :before(:star), wants: "" },
+  ]
+
+  entries = [Entry<Text>.absorbs("", ", ")]
+  starred: List<Node<Kind, Text>> = [:item(:word, "Tides"), :item(:star, "*"), :item(:word, "Salt")]
+  pieces = arranged(rules, starred, entries)
+  expect join(pieces) == "Tides*, Salt" and separators(pieces) == ["", ", "]
+  expect printed_reasons(pieces)[0]
+    == "rule 0 wants ', ' between any two; rule 1 wants '' before star; '' absorbs ', '"
+  expect written(rules, [starred[0], :item(:star, none), starred[2]], entries) == "Tides, Salt"
+  expect written(rules, starred) == "Tides, *, Salt"
+}
+
+type Em = Decimal(2)
+
+test "a separator may be a decimal width" {
+  style = Style<Kind, Em>.new(
+    [Rule { place: :between_any, wants: 0.5 }, Rule { place: :before(:note), wants: 1.25 }],
+    [:absorbs(1.25, 0.5)],
+  )
+
+  nodes: List<Node<Kind, Text>> = [:item(:word, "a"), :item(:word, "b"), :item(:note, "c")]
+  pieces = style.arrange(nodes)
+  expect separators(pieces).map(width => "{width}") == ["0.50", "1.25"]
+  expect printed_reasons(pieces)[1].ends_with("'1.25' absorbs '0.50'")
 }
 
 test "every entry of a long table counts, in whatever order they're listed" (seed: u64) {
