@@ -14,8 +14,8 @@ import local/neighbors { Node, Rule, Style }
 
 type Field = citation | author | title | year
 
-fn main() {
-  style = Style<Field, Text>.new(
+fn citation_style() -> Style<Field, Text> {
+  Style.new(
     [
       Rule { place: :after(:author), wants: ", " },
       Rule { place: :before(:title), wants: ". " },
@@ -25,7 +25,9 @@ fn main() {
     ],
     [:absorbs(". ", "."), :absorbs(".", ", ")],
   )
+}
 
+fn main() {
   okafor = Node<Field, Text>.group(:citation, [
     :item(:author, "Okafor"),
     :item(:author, ""),
@@ -34,7 +36,7 @@ fn main() {
   ])
 
   lind = Node<Field, Text>.group(:citation, [:item(:author, "Lind"), :item(:title, "Salt")])
-  pieces = style.arrange([okafor, lind])
+  pieces = citation_style().arrange([okafor, lind])
   Console.print(neighbors.join(pieces))
   for piece in pieces {
     if piece is :separator(_, reason) { Console.print("{reason}") }
