@@ -58,7 +58,7 @@ give a width as an Int or a Decimal, and not as a float. demo/main.stet also dra
 A `Node` is `:item(kind, value)` or `:group(kind, children)`. An item is empty if its value is `none`
 or blank text, and a group is empty if all its children are. An empty piece asks for nothing.
 
-Text is blank if it has no characters but these. Other text comes out unchanged, with its marks.
+Text is blank if it has no characters but these. Other text comes out unchanged, blanks and all.
 
 | Blank characters | Code points |
 |-|-|

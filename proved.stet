@@ -11,7 +11,7 @@ import ./core/style {
   Piece, Reason, Style, a_separator_has_its_gaps_asks, adjuster_of, gap_after, table_of,
 }
 import ./core/tree {
-  Content, Node, is_empty, items_of, marks_of, only_empty_has_no_marks, spots_of,
+  Content, Node, is_empty, items_of, tokens_of, only_empty_has_no_tokens, spots_of,
 }
 
 type Tree = Node<Int, Text>
@@ -45,36 +45,36 @@ pub proof fn an_empty_piece_changes_nothing(
 
   claim identical(style.arrange(before), style.arrange(after))
 
-  marks_stay(before, after, path)
+  tokens_stay(before, after, path)
 }
 
-proof fn marks_stay(before: [Tree], after: [Tree], path: [Int]) {
+proof fn tokens_stay(before: [Tree], after: [Tree], path: [Int]) {
   require adds_empty_at(before, after, path)
   decreases path.size
 
-  claim identical(before.flat_map(node => marks_of(node)), after.flat_map(node => marks_of(node)))
+  claim identical(before.flat_map(node => tokens_of(node)), after.flat_map(node => tokens_of(node)))
 
   at = path[0]
-  split_marks(after, at)
+  split_tokens(after, at)
   if path.size == 1 {
-    only_empty_has_no_marks(after[at])
+    only_empty_has_no_tokens(after[at])
   } else {
-    split_marks(before, at)
+    split_tokens(before, at)
     prove identical(before[..at], after[..at]) and identical(before[at + 1..], after[at + 1..])
     if before[at] is :group(_, children) and after[at] is :group(_, more_children) {
-      marks_stay(children, more_children, path[1..])
+      tokens_stay(children, more_children, path[1..])
     }
   }
 }
 
-proof fn split_marks(nodes: [Tree], at: Int) {
+proof fn split_tokens(nodes: [Tree], at: Int) {
   require 0 <= at < nodes.size
 
   claim identical(
-    nodes.flat_map(node => marks_of(node)),
-    nodes[..at].flat_map(node => marks_of(node))
-      + marks_of(nodes[at])
-      + nodes[at + 1..].flat_map(node => marks_of(node)),
+    nodes.flat_map(node => tokens_of(node)),
+    nodes[..at].flat_map(node => tokens_of(node))
+      + tokens_of(nodes[at])
+      + nodes[at + 1..].flat_map(node => tokens_of(node)),
   )
 }
 

@@ -2,7 +2,7 @@
 
 part lemmas/pairs
 
-import ./tree { Content, Mark, Node, is_empty, marks_of, only_empty_has_no_marks }
+import ./tree { Content, Token, Node, is_empty, tokens_of, only_empty_has_no_tokens }
 
 // Which two children meet at a boundary, in the innermost group that holds both sides. An end of
 // the output is `other`.
@@ -11,23 +11,23 @@ pub type Pair = other | last_of_several | only
 // The children of a group so far, and the number of items in the output before the latest of them.
 type Tally { children: Size = 0, latest_start: Size = 0 }
 
-// Lists, for each item, the pair that meets just before it. Empty children leave no marks, so
+// Lists, for each item, the pair that meets just before it. Empty children leave no tokens, so
 // they aren't counted.
-pub fn find_pairs<Kind: Owned, Value: Owned>(marks: [Mark<Kind, Value>]) -> List<Pair> {
+pub fn find_pairs<Kind: Owned, Value: Owned>(tokens: [Token<Kind, Value>]) -> List<Pair> {
   // `flatten` is proved to leave no stray `close` and no group without an item. This doesn't panic
   // at those, or a program that must not panic would have to prove that again for its own types.
-  claim if pairs_in(marks) is some(found) { result == found }
+  claim if pairs_in(tokens) is some(found) { result == found }
 
   // `tally` is for the innermost open group. Looking ahead from each boundary would need no stack,
-  // but would read a deep tree's marks once for each level.
+  // but would read a deep tree's tokens once for each level.
   var pairs = List<Pair>(), tally = Tally {}, outer = List<Tally>()
-  for at, mark in marks {
-    invariant pairs_in(marks) is none
-      or finished(marks[at..], pairs, tally.count(), outer.map(level => level.count()))
-        == pairs_in(marks)
+  for at, token in tokens {
+    invariant pairs_in(tokens) is none
+      or finished(tokens[at..], pairs, tally.count(), outer.map(level => level.count()))
+        == pairs_in(tokens)
     invariant tally.children <= at and every level in outer { level.children <= at }
 
-    match mark {
+    match token {
       :open(_) => {
         outer.push(Tally { children: tally.children + 1, latest_start: pairs.size })
         tally = Tally {}

@@ -7,13 +7,13 @@ import ./adjustments {
 }
 import ./contest { Step, explains, is_winner, keeps_the_best, settle }
 import ./meetings { Contradiction, Entry, Table }
-import ./pairs { Pair, find_pairs, marks_keep_pairs, pairs_of }
+import ./pairs { Pair, find_pairs, tokens_keep_pairs, pairs_of }
 import ./punctuation { Side }
 import ./rules {
   Ask, Boundary, Gap, Request, Rule, asks_at, asks_in, has_fallback, needs_pairs,
   other_rules_ignore_the_pair, requests_at,
 }
-import ./tree { Content, Mark, Node, Spot, flatten, item_in, items_of, spots_of, walk }
+import ./tree { Content, Token, Node, Spot, flatten, item_in, items_of, spots_of, walk }
 
 // Why a separator is there: all that was requested, in reading order, how that became one, and
 // what the items on either side then made of it.
@@ -104,13 +104,13 @@ pub fn Style.arrange<Kind: Owned + Copy + Equal, Separator: Owned + Key + Copy, 
   claim terminates
   claim never panics
 
-  proof marks_keep_pairs(nodes)
+  proof tokens_keep_pairs(nodes)
   proof pairs_can_be_skipped(spots_of(nodes, [], 0), pairs_of(nodes, is_whole: true), @rules)
 
   // Finding the pairs can add a tenth to the time, so only a style that needs them pays for it.
-  marks = flatten(nodes)
-  pairs = if needs_pairs(@rules) { find_pairs(marks) } else { [] }
-  var pieces = @separate(marks, pairs)
+  tokens = flatten(nodes)
+  pairs = if needs_pairs(@rules) { find_pairs(tokens) } else { [] }
+  var pieces = @separate(tokens, pairs)
   if not @adjuster.adjustments.is_empty() { @adjust(edit pieces) }
   pieces
 }
@@ -118,35 +118,38 @@ pub fn Style.arrange<Kind: Owned + Copy + Equal, Separator: Owned + Key + Copy, 
 // `pairs` has one for each item, or is empty if no rule needs them.
 fn Style.separate<Kind: Owned + Copy + Equal, Separator: Owned + Key + Copy, Value: Owned + Copy>(
   self,
-  marks: [Mark<Kind, Value>],
+  tokens: [Token<Kind, Value>],
   pairs: [Pair],
 ) -> List<Piece<Kind, Value, Separator>> {
-  claim identical(result.flat_map(piece => item_of(piece)), marks.flat_map(mark => item_in(mark)))
+  claim identical(
+    result.flat_map(piece => item_of(piece)),
+    tokens.flat_map(token => item_in(token)),
+  )
   claim has_no_double(result)
   claim every at, piece in result { @justifies(piece, at_end: at == 0 or at == result.size - 1) }
-  claim identical(outline(result), wanted(walk(marks).spots, pairs, @rules))
+  claim identical(outline(result), wanted(walk(tokens).spots, pairs, @rules))
   claim if has_fallback(@rules) { keeps_items_apart(result) }
 
   var pieces = List<Piece<Kind, Value, Separator>>(), items_done = 0
 
   // `left` leads down to the last item, and `right` has the groups that are open now.
   var left = List<Kind>(), right = List<Kind>(), shared: Size = 0
-  for at, mark in marks {
+  for at, token in tokens {
     invariant (pieces.size == 0) == (left.size == 0)
     invariant if has_fallback(@rules) { keeps_items_apart(pieces) }
     invariant every index, piece in pieces { @justifies(piece, at_end: index == 0) }
     invariant identical(
       pieces.flat_map(piece => item_of(piece)),
-      marks[..at].flat_map(mark => item_in(mark)),
+      tokens[..at].flat_map(token => item_in(token)),
     )
     invariant has_no_double(pieces) and (pieces.size == 0 or pieces[pieces.size - 1] is :item(_, _))
-    invariant identical(outline(pieces), wanted_up_to_last(walk(marks[..at]).spots, pairs, @rules))
-    invariant items_done == walk(marks[..at]).spots.size
-    invariant identical(left, last_path(walk(marks[..at]).spots))
-    invariant identical(right, walk(marks[..at]).groups) and shared == walk(marks[..at]).shared
+    invariant identical(outline(pieces), wanted_up_to_last(walk(tokens[..at]).spots, pairs, @rules))
+    invariant items_done == walk(tokens[..at]).spots.size
+    invariant identical(left, last_path(walk(tokens[..at]).spots))
+    invariant identical(right, walk(tokens[..at]).groups) and shared == walk(tokens[..at]).shared
     invariant shared <= left.size and identical(left[..shared], right[..shared])
 
-    match mark {
+    match token {
       :open(kind) => right.push(kind)
       :close => {
         _ = right.pop()

@@ -48,33 +48,33 @@ Int is Content {}
 pub type Node<Kind: Owned, Value: Owned> = item(Kind, Value?) | group(Kind, List<Node<Kind, Value>>)
 
 // A tree in reading order, with each group's children between an `open` and a `close`.
-pub type Mark<Kind: Owned, Value: Owned> = open(Kind) | item(Kind, Value) | close
+pub type Token<Kind: Owned, Value: Owned> = open(Kind) | item(Kind, Value) | close
 
 // Lists the items and groups that aren't empty. All later work reads only this list, which is why
 // an empty piece can't affect the output.
 pub fn flatten<Kind: Owned + Copy, Value: Owned + Copy + Content>(
   nodes: [Node<Kind, Value>],
-) -> List<Mark<Kind, Value>> {
-  claim identical(result, nodes.flat_map(node => marks_of(node)))
+) -> List<Token<Kind, Value>> {
+  claim identical(result, nodes.flat_map(node => tokens_of(node)))
   claim identical(
-    result.flat_map(mark => item_in(mark)),
+    result.flat_map(token => item_in(token)),
     nodes.flat_map(node => items_of(node)),
   ) by {
-    marks_keep_items(nodes)
+    tokens_keep_items(nodes)
   }
 
   claim identical(walk(result).spots, spots_of(nodes, [], 0)) by { walk_finds_spots(nodes, []) }
 
   // `rest` is what's left of the innermost open group, and `outer` has what follows each open
   // group. Recursion would be shorter, but a deep tree would overflow the stack.
-  var marks = List<Mark<Kind, Value>>(), rest = nodes, outer = List<[Node<Kind, Value>]>()
+  var tokens = List<Token<Kind, Value>>(), rest = nodes, outer = List<[Node<Kind, Value>]>()
   loop {
-    invariant identical(finished(marks, rest, outer), nodes.flat_map(node => marks_of(node)))
+    invariant identical(finished(tokens, rest, outer), nodes.flat_map(node => tokens_of(node)))
     decreases passes(rest) + outer.sum(level => 1 + passes(level))
 
     if rest.is_empty() {
-      rest = outer.pop() else return marks
-      if marks.last() is some(:open(_)) { _ = marks.pop() } else { marks.push(:close) }
+      rest = outer.pop() else return tokens
+      if tokens.last() is some(:open(_)) { _ = tokens.pop() } else { tokens.push(:close) }
       continue
     }
 
@@ -82,11 +82,11 @@ pub fn flatten<Kind: Owned + Copy, Value: Owned + Copy + Content>(
     rest = rest[1..]
     match node {
       :item(kind, value) => if value is some(content) and content.has_content() {
-        marks.push(:item(kind, content))
+        tokens.push(:item(kind, content))
       }
       :group(kind, children) => {
-        proof closing_a_group(marks, node)
-        marks.push(:open(kind))
+        proof closing_a_group(tokens, node)
+        tokens.push(:open(kind))
         outer.push(rest)
         rest = children
       }
@@ -107,9 +107,9 @@ pub spec fn is_listed_as_blank(code: Int) -> Bool {
     or 0x2066 <= code <= 0x2069
 }
 
-pub spec fn marks_of<Kind: Owned + Copy, Value: Owned + Copy + Content>(
+pub spec fn tokens_of<Kind: Owned + Copy, Value: Owned + Copy + Content>(
   node: Node<Kind, Value>,
-) -> [Mark<Kind, Value>] {
+) -> [Token<Kind, Value>] {
   match node {
     :item(kind, value) => if value is some(content) and content.has_content() {
       [:item(kind, content)]
@@ -117,11 +117,11 @@ pub spec fn marks_of<Kind: Owned + Copy, Value: Owned + Copy + Content>(
       []
     }
     :group(kind, children) => {
-      inner = children.flat_map(child => marks_of(child))
+      inner = children.flat_map(child => tokens_of(child))
       if inner.size == 0 {
         []
       } else {
-        [Mark<Kind, Value>.open(kind)] + inner + [Mark<Kind, Value>.close]
+        [Token<Kind, Value>.open(kind)] + inner + [Token<Kind, Value>.close]
       }
     }
   }
@@ -149,9 +149,9 @@ pub spec fn items_of<Kind: Owned + Copy, Value: Owned + Copy + Content>(
 }
 
 pub spec fn item_in<Kind: Owned + Copy, Value: Owned + Copy>(
-  mark: Mark<Kind, Value>,
+  token: Token<Kind, Value>,
 ) -> [(Kind, Value)] {
-  if mark is :item(kind, value) { [(kind, value)] } else { [] }
+  if token is :item(kind, value) { [(kind, value)] } else { [] }
 }
 
 // An item that has content, and where it stands. `groups` has the kinds of the groups around it,
@@ -183,7 +183,7 @@ pub spec fn spots_of<Kind: Owned + Copy, Value: Owned + Copy + Content>(
   }
 }
 
-// What a reader of marks knows: the spots so far, the groups that are open, and how many of those
+// What a reader of tokens knows: the spots so far, the groups that are open, and how many of those
 // have been open since the last item.
 pub spec data Walk<Kind: Owned, Value: Owned> {
   spots: List<Spot<Kind, Value>>,
@@ -192,12 +192,12 @@ pub spec data Walk<Kind: Owned, Value: Owned> {
 }
 
 pub spec fn walk<Kind: Owned + Copy, Value: Owned + Copy>(
-  marks: [Mark<Kind, Value>],
+  tokens: [Token<Kind, Value>],
 ) -> Walk<Kind, Value> {
   claim 0 <= result.shared <= result.groups.size
 
-  last = marks.last() else return Walk { spots: [], groups: [], shared: 0 }
-  Walk { spots, groups, shared } = walk(marks[..marks.size - 1])
+  last = tokens.last() else return Walk { spots: [], groups: [], shared: 0 }
+  Walk { spots, groups, shared } = walk(tokens[..tokens.size - 1])
   match last {
     :open(kind) => Walk { spots, groups: groups + [kind], shared }
     :item(kind, value) => Walk {

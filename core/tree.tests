@@ -27,7 +27,7 @@ test "0 is content" {
   expect flatten(nodes) == [:item(:word, 0)]
 }
 
-test "a zero-width space, a direction mark and a soft hyphen are all blank" {
+test "a zero-width space, a direction control and a soft hyphen are all blank" {
   nodes = ["\u{200b}", "\u{200e}", "\u{feff}", "\u{ad}"].map(text => Tree.item(:word, text))
   expect flatten(nodes).is_empty()
 }

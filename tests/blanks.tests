@@ -6,10 +6,10 @@ import random
 type Kind = word
 
 // The soft hyphen and the direction controls.
-const marks = "\u{ad}\u{61c}\u{200e}\u{200f}\u{202a}\u{202b}\u{202c}\u{202d}\u{202e}"
+const invisibles = "\u{ad}\u{61c}\u{200e}\u{200f}\u{202a}\u{202b}\u{202c}\u{202d}\u{202e}"
   + "\u{2066}\u{2067}\u{2068}\u{2069}"
 
-fn is_blank(char: Char) -> Bool { "{char}".is_blank() or marks.char_list().has(char) }
+fn is_blank(char: Char) -> Bool { "{char}".is_blank() or invisibles.char_list().has(char) }
 
 fn commas() -> Style<Kind, Text> { Style.new([Rule { place: :between_any, wants: ", " }]) }
 
@@ -17,14 +17,14 @@ fn listed(words: [Str]) -> List<Piece<Kind, Text, Text>> {
   commas().arrange(words.map(word => Node<Kind, Text>.item(:word, word)))
 }
 
-test "a word that's only invisible marks changes nothing, not even a reason" {
+test "a word that's only invisible characters changes nothing, not even a reason" {
   middle = each("\u{200e}", "\u{ad}", "\u{2068}\u{2069}", " \u{200f}\u{202c} ")
   pieces = listed(["A", middle, "B"])
   expect neighbors.join(pieces) == "A, B"
   expect pieces == listed(["A", "B"])
 }
 
-test "a word with any other character comes out with its marks" {
+test "a word with any other character comes out with its invisible ones" {
   middle = each("\u{2068}Bo\u{2069}", "co\u{ad}op", "\u{2061}")
   expect neighbors.join(listed(["A", middle, "B"])) == "A, {middle}, B"
 }
@@ -41,7 +41,7 @@ test "any run of blanks changes nothing, and one more character keeps it all" (
   other: Char,
 ) {
   var rng = random.new(seed)
-  blanks = (marks + " \t\n\u{a0}\u{200b}\u{3000}\u{feff}").char_list()
+  blanks = (invisibles + " \t\n\u{a0}\u{200b}\u{3000}\u{feff}").char_list()
   var chars = List.filled_by(rng.below(40), _ => "{blanks[rng.below(blanks.size)]}")
   expect listed(["A", chars.join(""), "B"]) == listed(["A", "B"])
 

@@ -1,4 +1,4 @@
-// Why one pass over the marks finds the pairs of the tree.
+// Why one pass over the tokens finds the pairs of the tree.
 
 part of pairs
 
@@ -8,25 +8,25 @@ spec data Count { children: Int = 0, latest_start: Int = 0 }
 spec fn Tally.count(self) -> Count { Count { children: @children, latest_start: @latest_start } }
 
 // What `find_pairs` returns, or none if it meets a stray `close` or a last child with no item.
-pub spec fn pairs_in<Kind: Owned, Value: Owned>(marks: [Mark<Kind, Value>]) -> List<Pair>? {
-  finished(marks, [], Count {}, [])
+pub spec fn pairs_in<Kind: Owned, Value: Owned>(tokens: [Token<Kind, Value>]) -> List<Pair>? {
+  finished(tokens, [], Count {}, [])
 }
 
-// The same, if it goes on from here with these marks left to read.
+// The same, if it goes on from here with these tokens left to read.
 spec fn finished<Kind: Owned, Value: Owned>(
-  marks: [Mark<Kind, Value>],
+  tokens: [Token<Kind, Value>],
   pairs: [Pair],
   count: Count,
   outer: [Count],
 ) -> List<Pair>? {
-  first = marks.first() else return ended(pairs, count)
+  first = tokens.first() else return ended(pairs, count)
   one_more = Count { children: count.children + 1, latest_start: pairs.size }
   match first {
-    :open(_) => finished(marks[1..], pairs, Count {}, outer + [one_more])
-    :item(_, _) => finished(marks[1..], pairs + [Pair.other], one_more, outer)
+    :open(_) => finished(tokens[1..], pairs, Count {}, outer + [one_more])
+    :item(_, _) => finished(tokens[1..], pairs + [Pair.other], one_more, outer)
     :close => {
       around = try outer.last()
-      finished(marks[1..], try ended(pairs, count), around, outer[..outer.size - 1])
+      finished(tokens[1..], try ended(pairs, count), around, outer[..outer.size - 1])
     }
   }
 }
@@ -54,10 +54,10 @@ spec fn count_after<Kind: Owned, Value: Owned + Content>(
   }
 }
 
-pub proof fn marks_keep_pairs<Kind: Owned + Copy, Value: Owned + Copy + Content>(
+pub proof fn tokens_keep_pairs<Kind: Owned + Copy, Value: Owned + Copy + Content>(
   nodes: [Node<Kind, Value>],
 ) {
-  claim pairs_in(nodes.flat_map(node => marks_of(node))) is some(found)
+  claim pairs_in(nodes.flat_map(node => tokens_of(node))) is some(found)
     and found == pairs_of(nodes, is_whole: true)
 
   reading_children(nodes, [], [], [])
@@ -75,14 +75,14 @@ proof fn ending_a_group<Kind: Owned, Value: Owned + Content>(
   if nodes.size > 0 { ending_a_group(nodes[..nodes.size - 1], before) }
 }
 
-// The marks of a group's first children add their pairs, and leave the same groups open.
+// The tokens of a group's first children add their pairs, and leave the same groups open.
 proof fn reading_children<Kind: Owned + Copy, Value: Owned + Copy + Content>(
   nodes: [Node<Kind, Value>],
-  rest: [Mark<Kind, Value>],
+  rest: [Token<Kind, Value>],
   before: [Pair],
   outer: [Count],
 ) {
-  claim finished(nodes.flat_map(node => marks_of(node)) + rest, before, Count {}, outer)
+  claim finished(nodes.flat_map(node => tokens_of(node)) + rest, before, Count {}, outer)
     == finished(
       rest,
       before + pairs_of(nodes, is_whole: false),
@@ -92,21 +92,21 @@ proof fn reading_children<Kind: Owned + Copy, Value: Owned + Copy + Content>(
 
   last = nodes.last() else return
   earlier = nodes[..nodes.size - 1]
-  reading_children(earlier, marks_of(last) + rest, before, outer)
-  only_empty_has_no_marks(last)
+  reading_children(earlier, tokens_of(last) + rest, before, outer)
+  only_empty_has_no_tokens(last)
   prove identical(
-    nodes.flat_map(node => marks_of(node)) + rest,
-    earlier.flat_map(node => marks_of(node)) + (marks_of(last) + rest),
+    nodes.flat_map(node => tokens_of(node)) + rest,
+    earlier.flat_map(node => tokens_of(node)) + (tokens_of(last) + rest),
   )
 
   if last is :group(_, children) and not is_empty(last) {
     middle = before + pairs_of(earlier, is_whole: false)
-    closing = [Mark<Kind, Value>.close] + rest
+    closing = [Token<Kind, Value>.close] + rest
     reading_children(children, closing, middle, outer + [count_after(nodes, before.size)])
     ending_a_group(children, middle)
     prove identical(
-      (marks_of(last) + rest)[1..],
-      children.flat_map(node => marks_of(node)) + closing,
+      (tokens_of(last) + rest)[1..],
+      children.flat_map(node => tokens_of(node)) + closing,
     )
   }
 }
