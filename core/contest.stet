@@ -93,7 +93,7 @@ pub fn settle<Kind: Owned, Separator: Owned + Key + Copy>(
 
   prove identical(contest.standing, tidied(line, meetings))
   proof heirs_succeed(line_up(requests), origin, [], contest.steps, meetings)
-  while contest.combine_first_pair() {
+  while contest.combine_once() {
     invariant identical(contest.meetings, meetings)
       and requests.is_empty() == contest.standing.is_empty()
     invariant every s: Separator {
@@ -179,13 +179,13 @@ fn Contest.admit(edit self, take newcomer: Contender<Separator>, at: Size) {
 
 // Replaces the first separator that combines with a later one, and the nearest such partner, by
 // their combination. Returns false if no two combine.
-fn Contest.combine_first_pair(edit self) -> Bool {
+fn Contest.combine_once(edit self) -> Bool {
   claim result or @is_at_rest()
   claim if result { 1 <= @standing.size < old @standing.size } else { identical(self, old self) }
   claim identical(@meetings, old @meetings)
   claim every s: Separator { @tally(s) == (old self).tally(s) }
   claim every s: Separator { needed(@steps, s) <= max(needed(old @steps, s), @tally(s)) }
-  claim result == (first_pair(old @standing, 0, 1, @meetings) is not none)
+  claim result == (first_partners(old @standing, 0, 1, @meetings) is not none)
   claim identical(winner(@standing, @meetings), winner(old @standing, @meetings))
   claim every origin: Separator {
     if has_true_heirs(old @standing, origin, old @steps, @meetings) {
@@ -195,8 +195,8 @@ fn Contest.combine_first_pair(edit self) -> Bool {
 
   for i in 0..@standing.size {
     invariant identical(
-      first_pair(@standing, 0, 1, @meetings),
-      first_pair(@standing, i, i + 1, @meetings),
+      first_partners(@standing, 0, 1, @meetings),
+      first_partners(@standing, i, i + 1, @meetings),
     )
 
     for j in i + 1..@standing.size {
@@ -414,8 +414,8 @@ spec fn winner<Separator: Owned + Key + Copy>(
 
   decreases line.size
 
-  some(Pair { first, second, into }) =
-    first_pair(line, 0, 1, meetings) else return best_heir(line)?.separator
+  some(Partners { first, second, into }) =
+    first_partners(line, 0, 1, meetings) else return best_heir(line)?.separator
   combined = Contender {
     separator: into,
     rank: min(line[first].rank, line[second].rank),
@@ -426,24 +426,25 @@ spec fn winner<Separator: Owned + Key + Copy>(
   winner(tidied(next, meetings), meetings)
 }
 
-spec data Pair<Separator: Owned> { first: Int, second: Int, into: Separator }
+// Two contenders that combine, by their positions, and what they make.
+spec data Partners<Separator: Owned> { first: Int, second: Int, into: Separator }
 
 // The first that combines with a later one, and the nearest such partner, looking from i and j on.
-spec fn first_pair<Separator: Owned + Key + Copy>(
+spec fn first_partners<Separator: Owned + Key + Copy>(
   line: [Contender<Separator>],
   i: Int,
   j: Int,
   meetings: Table<Separator>,
-) -> Pair<Separator>? {
+) -> Partners<Separator>? {
   decreases (line.size - i, line.size - j)
 
-  claim if result is some(pair) { 0 <= pair.first < pair.second < line.size }
+  claim if result is some(found) { 0 <= found.first < found.second < line.size }
 
   if not (0 <= i < line.size and i < j) { return none }
-  if j >= line.size { return first_pair(line, i + 1, i + 2, meetings) }
+  if j >= line.size { return first_partners(line, i + 1, i + 2, meetings) }
   into = meetings.combination(line[i].separator, line[j].separator)
-    else return first_pair(line, i, j + 1, meetings)
-  Pair { first: i, second: j, into }
+    else return first_partners(line, i, j + 1, meetings)
+  Partners { first: i, second: j, into }
 }
 
 // The first heir that no other heir outranks.

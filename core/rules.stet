@@ -85,11 +85,11 @@ pub fn requests_at<Kind: Owned + Copy + Equal, Separator: Owned + Copy>(
     add_requests(edit requests, boundary, rules, :left, depth)
   }
 
-  add_requests(edit requests, boundary, rules, :both, boundary.shared)
+  add_requests(edit requests, boundary, rules, :middle, boundary.shared)
   for depth in boundary.shared..boundary.right.size {
     invariant asks_in(requests)
       == asks_after(boundary.gap(), rules, boundary.shared)
-        + asks_of(boundary.gap(), rules, :both, boundary.shared)
+        + asks_of(boundary.gap(), rules, :middle, boundary.shared)
         + asks_before(boundary.gap(), rules, depth)
 
     add_requests(edit requests, boundary, rules, :right, depth)
@@ -98,60 +98,63 @@ pub fn requests_at<Kind: Owned + Copy + Equal, Separator: Owned + Copy>(
   requests
 }
 
-type Side = left | both | right
+// Where at a boundary a rule asks: after what's on the left, between the two sides, or before
+// what's on the right.
+type Zone = left | middle | right
 
-// Whether something at this depth touches that side of the boundary.
-fn Boundary.has_level(self, side: Side, depth: Size) -> Bool {
-  match side {
+// Whether something at this depth is in that zone of the boundary.
+fn Boundary.has_level(self, zone: Zone, depth: Size) -> Bool {
+  match zone {
     :left => @shared <= depth < @left.size
-    :both => depth == @shared
+    :middle => depth == @shared
     :right => @shared <= depth < @right.size
   }
 }
 
-// Inlining gives each side a loop of its own, so the places between two cost the others nothing.
+// Inlining gives each zone a loop of its own, so the places between two cost the others nothing.
 inline fn add_requests<Kind: Owned + Copy + Equal, Separator: Owned + Copy>(
   edit requests: List<Request<Kind, Separator>>,
   boundary: Boundary<Kind>,
   rules: [Rule<Kind, Separator>],
-  side: Side,
+  zone: Zone,
   depth: Size,
 ) {
-  require boundary.has_level(side, depth)
+  require boundary.has_level(zone, depth)
 
   claim if every request in old requests { request.is_from(rules, at_end: boundary.is_end()) } {
     every request in requests { request.is_from(rules, at_end: boundary.is_end()) }
   }
 
-  claim asks_in(requests) == asks_in(old requests) + asks_of(boundary.gap(), rules, side, depth)
+  claim asks_in(requests) == asks_in(old requests) + asks_of(boundary.gap(), rules, zone, depth)
 
-  groups = if side == :right { boundary.right[..depth] } else { boundary.left[..depth] }
+  groups = if zone == :right { boundary.right[..depth] } else { boundary.left[..depth] }
   for index, rule in rules {
     invariant asks_in(requests)
-      == asks_in(old requests) + asks_of(boundary.gap(), rules[..index], side, depth)
+      == asks_in(old requests) + asks_of(boundary.gap(), rules[..index], zone, depth)
 
-    named = rule.named_depth(boundary, side, depth) else continue
+    named = rule.named_depth(boundary, zone, depth) else continue
     if rule.reaches(boundary, depth) and rule.fits(groups) {
       requests.push(Request { rule: index, place: rule.place, wants: rule.wants, depth: named })
     }
   }
 }
 
-// If the rule's place is this side of the boundary, at this depth, returns how deep what it names
-// is. Between two kinds that can be further in, so that a rule between their groups outranks it.
+// If the rule's place is in this zone of the boundary, at this depth, returns how deep what it
+// names is. Between two kinds that can be further in, so that a rule between their groups outranks
+// it.
 fn Rule.named_depth<Kind: Owned + Equal, Separator: Owned>(
   self,
   boundary: Boundary<Kind>,
-  side: Side,
+  zone: Zone,
   depth: Size,
 ) -> Size? {
-  require boundary.has_level(side, depth)
+  require boundary.has_level(zone, depth)
 
-  // This runs for every rule at every level, and is faster with the side tested first.
-  match side {
+  // This runs for every rule at every level, and is faster with the zone tested first.
+  match zone {
     :left if @place is :after(kind) and boundary.left[depth] == kind => depth
     :right if @place is :before(kind) and boundary.right[depth] == kind => depth
-    :both if not boundary.is_end() => match @place {
+    :middle if not boundary.is_end() => match @place {
       :between(first, second) => min(
         try @outermost_depth(first, boundary.left, depth),
         try @outermost_depth(second, boundary.right, depth),
@@ -225,7 +228,7 @@ pub spec fn asks_at<Kind: Owned + Copy + Equal, Separator: Owned + Copy>(
   opaque
 
   asks_after(gap, rules, gap.shared)
-    + asks_of(gap, rules, :both, gap.shared)
+    + asks_of(gap, rules, :middle, gap.shared)
     + asks_before(gap, rules, gap.right.size)
 }
 
@@ -253,26 +256,26 @@ spec fn asks_before<Kind: Owned + Copy + Equal, Separator: Owned + Copy>(
   asks_before(gap, rules, depth - 1) + asks_of(gap, rules, :right, depth - 1)
 }
 
-// On one side and at one depth, in the order of the rules.
+// In one zone and at one depth, in the order of the rules.
 spec fn asks_of<Kind: Owned + Copy + Equal, Separator: Owned + Copy>(
   gap: Gap<Kind>,
   rules: [Rule<Kind, Separator>],
-  side: Side,
+  zone: Zone,
   depth: Int,
 ) -> [Ask] {
   last = rules.last() else return []
-  earlier = asks_of(gap, rules[..rules.size - 1], side, depth)
-  if last.side() == side and last.asks(gap, depth) {
+  earlier = asks_of(gap, rules[..rules.size - 1], zone, depth)
+  if last.zone() == zone and last.asks(gap, depth) {
     earlier + [Ask { rule: rules.size - 1, depth: last.ranks_at(gap, depth) }]
   } else {
     earlier
   }
 }
 
-spec fn Rule.side(self) -> Side {
+spec fn Rule.zone(self) -> Zone {
   match @place {
     :after(_) => :left
-    :between(_, _) | :between_any | :between_last_two | :between_only_two => :both
+    :between(_, _) | :between_any | :between_last_two | :between_only_two => :middle
     :before(_) => :right
   }
 }

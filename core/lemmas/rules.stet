@@ -13,7 +13,7 @@ pub proof fn asks_are_exact<Kind: Owned + Copy + Equal, Separator: Owned + Copy>
     == if rules.get(ask.rule) is some(rule) and rule.requests(gap, ask.depth) { 1 } else { 0 }
 
   count_after(gap, rules, ask, gap.shared)
-  count_at_level(gap, rules, ask, :both, gap.shared)
+  count_at_level(gap, rules, ask, :middle, gap.shared)
   count_before(gap, rules, ask, gap.right.size)
 }
 
@@ -23,40 +23,40 @@ spec fn Rule.requests<Kind: Owned + Copy + Equal, Separator: Owned>(
   gap: Gap<Kind>,
   depth: Int,
 ) -> Bool {
-  level = asking_level(gap, @side(), depth)
+  level = asking_level(gap, @zone(), depth)
   @asks(gap, level) and @ranks_at(gap, level) == depth
 }
 
 // Where a request of this depth was made.
-spec fn asking_level<Kind: Owned>(gap: Gap<Kind>, side: Side, depth: Int) -> Int {
-  if side == :both { gap.shared } else { depth }
+spec fn asking_level<Kind: Owned>(gap: Gap<Kind>, zone: Zone, depth: Int) -> Int {
+  if zone == :middle { gap.shared } else { depth }
 }
 
 spec fn is_asked<Kind: Owned + Copy + Equal, Separator: Owned + Copy>(
   gap: Gap<Kind>,
   rules: [Rule<Kind, Separator>],
   ask: Ask,
-  side: Side,
+  zone: Zone,
 ) -> Bool {
-  rules.get(ask.rule) is some(rule) and rule.side() == side and rule.requests(gap, ask.depth)
+  rules.get(ask.rule) is some(rule) and rule.zone() == zone and rule.requests(gap, ask.depth)
 }
 
 proof fn count_at_level<Kind: Owned + Copy + Equal, Separator: Owned + Copy>(
   gap: Gap<Kind>,
   rules: [Rule<Kind, Separator>],
   ask: Ask,
-  side: Side,
+  zone: Zone,
   depth: Int,
 ) {
-  claim asks_of(gap, rules, side, depth).count_of(ask)
-    == if asking_level(gap, side, ask.depth) == depth and is_asked(gap, rules, ask, side) {
+  claim asks_of(gap, rules, zone, depth).count_of(ask)
+    == if asking_level(gap, zone, ask.depth) == depth and is_asked(gap, rules, ask, zone) {
       1
     } else {
       0
     }
 
   if rules.size > 0 {
-    count_at_level(gap, rules[..rules.size - 1], ask, side, depth)
+    count_at_level(gap, rules[..rules.size - 1], ask, zone, depth)
   }
 }
 

@@ -28,14 +28,14 @@ proof fn same_winner<Separator: Owned + Key + Copy>(
 
   claim identical(winner(line, one), winner(line, other))
 
-  same_first_pair(line, 0, 1, one, other)
-  some(Pair { first, second, into }) = first_pair(line, 0, 1, one) else return
+  same_first_partners(line, 0, 1, one, other)
+  some(Partners { first, second, into }) = first_partners(line, 0, 1, one) else return
   next = line.without(second).with_item_at(first, line[first].joined(line[second], into))
   same_tidied(next, one, other)
   same_winner(tidied(inherited(next, one), one), one, other)
 }
 
-proof fn same_first_pair<Separator: Owned + Key + Copy>(
+proof fn same_first_partners<Separator: Owned + Key + Copy>(
   line: [Contender<Separator>],
   i: Int,
   j: Int,
@@ -45,13 +45,13 @@ proof fn same_first_pair<Separator: Owned + Key + Copy>(
   require one.agrees_with(other)
   decreases (line.size - i, line.size - j)
 
-  claim identical(first_pair(line, i, j, one), first_pair(line, i, j, other))
+  claim identical(first_partners(line, i, j, one), first_partners(line, i, j, other))
 
   if not (0 <= i < line.size and i < j) { return }
   if j >= line.size {
-    same_first_pair(line, i + 1, i + 2, one, other)
+    same_first_partners(line, i + 1, i + 2, one, other)
   } else {
-    same_first_pair(line, i, j + 1, one, other)
+    same_first_partners(line, i, j + 1, one, other)
   }
 }
 
