@@ -9,7 +9,7 @@ must only panic explicitly
 
 import ./core/adjustments
 import ./core/contest
-import ./core/meetings
+import ./core/table
 import ./core/punctuation
 import ./core/rules
 import ./core/style
@@ -24,9 +24,9 @@ pub type Style<Kind: Owned, Separator: Owned + Key> = style.Style<Kind, Separato
 pub type Rule<Kind: Owned, Separator: Owned> = rules.Rule<Kind, Separator>
 pub type Place<Kind: Owned> = rules.Place<Kind>
 pub type Reach = rules.Reach
-pub type Entry<Separator: Owned> = meetings.Entry<Separator>
-pub type Contradiction = meetings.Contradiction
-pub type Clash = meetings.Clash
+pub type Entry<Separator: Owned> = table.Entry<Separator>
+pub type Contradiction = table.Contradiction
+pub type Clash = table.Clash
 
 // The adjustments.
 pub type Adjustment<Kind: Owned, Separator: Owned> = adjustments.Adjustment<Kind, Separator>

@@ -2,7 +2,7 @@
 
 import ./core/adjustments { Adjustment, Site, replaces_at_a_final_mark, replaces_at_a_real_mark }
 import ./core/contest { tables_that_agree_pick_one_winner }
-import ./core/meetings { Entry, same_entries_agree }
+import ./core/table { Entry, same_entries_agree }
 import ./core/pairs { pairs_of }
 import ./core/rules {
   Ask, Boundary, Gap, Request, Rule, asks_are_exact, asks_at, asks_in, requests_at,

@@ -5,17 +5,17 @@
 
 part lemmas/absorptions
 
-import ./meetings { Contradiction, Entry, chains_join, chains_start_with_an_entry, is_chained }
+import ./table { Contradiction, Entry, chains_join, chains_start_with_an_entry, is_chained }
 import ./number_set { NumberSet }
 
 pub type Absorptions<Separator: Owned + Key> {
   // Each separator that an `absorbs` entry names has a number, above those that it absorbs.
   numbers: Map<Separator, Size>,
   // For each number, all that its separator absorbs.
-  weaker: List<NumberSet>,
+  absorbed_by: List<NumberSet>,
 }
   claim @is_well_numbered()
-  claim is_closed(@weaker)
+  claim is_closed(@absorbed_by)
 
 // What an entry says that a separator absorbs, and that entry's index.
 type Link<Separator: Owned> { weak: Separator, entry: Size }
@@ -35,7 +35,7 @@ pub fn Absorptions.new<Separator: Owned + Key + Copy>(
 
   // This is a depth-first search. A separator goes from `unseen` to `path`, and then to `known`.
   var unseen = links_in(entries), path = List<Visit<Separator>>()
-  var known = Absorptions<Separator> { numbers: Map(), weaker: [] }
+  var known = Absorptions<Separator> { numbers: Map(), absorbed_by: [] }
   proof search_starts(unseen, known, entries)
   for at, entry in entries {
     invariant is_sound(unseen, path, known, entries) and path.is_empty()
@@ -119,34 +119,34 @@ fn Absorptions.add<Separator: Owned + Key + Copy>(
 ) {
   claim if not (old @numbers).has(strong) { @has_added(old self, strong, links) }
 
-  @numbers.put(strong, @weaker.size)
+  @numbers.put(strong, @absorbed_by.size)
 
   // With the strongest first, a link that follows from the others is always skipped.
   var direct = links.filter_map(link => @numbers.get(link.weak))
   direct.sort_by_int(number => -number)
   var all = NumberSet.new()
   for at, weak in direct {
-    invariant every n: Size { all.has(n) == is_below(n, direct[..at], @weaker) }
+    invariant every n: Size { all.has(n) == is_below(n, direct[..at], @absorbed_by) }
 
-    proof skipping_is_safe(direct[..at], weak, @weaker)
+    proof skipping_is_safe(direct[..at], weak, @absorbed_by)
     prove identical(direct[..at + 1], direct[..at] + [weak])
     if all.has(weak) { continue }
     all.add(weak)
-    if @weaker.get(weak) is some(weakest) { all.add_all(weakest) }
+    if @absorbed_by.get(weak) is some(absorbed) { all.add_all(absorbed) }
   }
 
   prove every n: Size {
     direct.has(n) == links.any(link => @numbers.get(link.weak) == n)
   }
 
-  proof stays_closed(@weaker, direct, all)
-  @weaker.push(all)
+  proof stays_closed(@absorbed_by, direct, all)
+  @absorbed_by.push(all)
 }
 
 // This is true of a separator and itself if an entry says so.
 pub fn Absorptions.has(self, strong: Separator, weak: Separator) -> Bool {
   @numbers.get(strong) is some(high)
-    and @weaker.get(high) is some(absorbed)
+    and @absorbed_by.get(high) is some(absorbed)
     and @numbers.get(weak) is some(low)
     and absorbed.has(low)
 }

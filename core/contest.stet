@@ -2,7 +2,7 @@
 
 part lemmas/contest, lemmas/heirs, lemmas/same_winner
 
-import ./meetings { Table }
+import ./table { Table }
 import ./rules { Request }
 
 // Each step turns two separators into one. In `absorbs` and `overrules`, the first is kept.
@@ -44,27 +44,25 @@ fn Contender.joined(
 // `standing` is in reading order. None of it absorbs another, and a separator is there twice only
 // if it combines with itself.
 type Contest<Separator: Owned + Key + Copy> {
-  meetings: read Table<Separator>,
+  table: read Table<Separator>,
   standing: List<Contender<Separator>> = [],
   steps: List<Step<Separator>> = [],
 }
-  claim every step in @steps { step.is_allowed(@meetings) }
-  claim is_tidy(@standing, @meetings)
+  claim every step in @steps { step.is_allowed(@table) }
+  claim is_tidy(@standing, @table)
 
 // Returns none if there are no requests. Absorbing comes before combining, so that a separator
 // can't escape what absorbs it by first combining with a third.
 pub fn settle<Kind: Owned, Separator: Owned + Key + Copy>(
   requests: [Request<Kind, Separator>],
-  meetings: Table<Separator>,
+  table: Table<Separator>,
 ) -> Verdict<Separator>? {
   claim (result is none) == requests.is_empty()
-  claim if result is some(verdict) {
-    explains(verdict.steps, requests, verdict.separator, meetings)
-  }
+  claim if result is some(verdict) { explains(verdict.steps, requests, verdict.separator, table) }
 
-  claim if result is some(verdict) { is_winner(verdict.separator, requests, meetings) }
+  claim if result is some(verdict) { is_winner(verdict.separator, requests, table) }
   claim if result is some(verdict) {
-    keeps_the_best(verdict.steps, requests, verdict.separator, meetings)
+    keeps_the_best(verdict.steps, requests, verdict.separator, table)
   }
 
   // A lone request is common, and this saves it an allocation.
@@ -72,47 +70,43 @@ pub fn settle<Kind: Owned, Separator: Owned + Key + Copy>(
 
   best = try requests.find_min_by(request => (request.depth, request.rule))
   spec origin = requests[best].wants
-  spec line = inherited(line_up(requests), meetings)
-  proof first_heirs(requests, best, meetings)
+  spec line = inherited(line_up(requests), table)
+  proof first_heirs(requests, best, table)
 
-  var contest = Contest<Separator> { meetings }
+  var contest = Contest<Separator> { table }
   for at, request in requests {
     // From the first request on, some separator is always standing.
-    invariant identical(contest.meetings, meetings) and (at == 0) == contest.standing.is_empty()
+    invariant identical(contest.table, table) and (at == 0) == contest.standing.is_empty()
 
     // Admitting requests one at a time leaves what tidying them all at once would.
-    invariant stands_for(contest.standing, line[..at], meetings)
+    invariant stands_for(contest.standing, line[..at], table)
 
     // The best request may be gone before one that absorbs it is admitted, or not be there yet.
-    is_heir = at == best or meetings.absorbs(request.wants, requests[best].wants)
+    is_heir = at == best or table.absorbs(request.wants, requests[best].wants)
     contender = Contender { separator: request.wants, rank: (request.depth, request.rule), is_heir }
     prove identical(line[..at + 1], line[..at] + [contender])
-    proof tidying_can_wait(contest.standing, line[..at], contender, meetings)
+    proof tidying_can_wait(contest.standing, line[..at], contender, table)
     contest.admit(contender, contest.standing.size)
   }
 
-  prove identical(contest.standing, tidied(line, meetings))
-  proof heirs_succeed(line_up(requests), origin, [], contest.steps, meetings)
+  prove identical(contest.standing, tidied(line, table))
+  proof heirs_succeed(line_up(requests), origin, [], contest.steps, table)
   while contest.combine_once() {
-    invariant identical(contest.meetings, meetings)
-      and requests.is_empty() == contest.standing.is_empty()
+    invariant identical(contest.table, table) and requests.is_empty() == contest.standing.is_empty()
     invariant every s: Separator {
       contest.tally(s) == requests.count(request => request.wants == s)
     }
 
     invariant every s: Separator { needed(contest.steps, s) <= contest.tally(s) }
-    invariant identical(
-      winner(contest.standing, meetings),
-      winner(tidied(line, meetings), meetings),
-    )
-    invariant has_true_heirs(contest.standing, origin, contest.steps, meetings)
+    invariant identical(winner(contest.standing, table), winner(tidied(line, table), table))
+    invariant has_true_heirs(contest.standing, origin, contest.steps, table)
 
     decreases contest.standing.size
   }
 
   spec steps = contest.steps
   verdict = try contest.finish()
-  proof comes_from_stays(origin, steps, verdict.steps, meetings)
+  proof comes_from_stays(origin, steps, verdict.steps, table)
   verdict
 }
 
@@ -122,25 +116,25 @@ fn Contest.admit(edit self, take newcomer: Contender<Separator>, at: Size) {
   require at <= @standing.size
 
   claim 1 <= @standing.size <= old @standing.size + 1
-  claim identical(@meetings, old @meetings)
+  claim identical(@table, old @table)
   claim every s: Separator {
     @tally(s) == (old self).tally(s) + one_if(old newcomer.separator == s)
   }
 
   claim every s: Separator { needed(@steps, s) <= max(needed(old @steps, s), @tally(s)) }
-  claim identical(@standing, tidied(inserted(old @standing, at, old newcomer), @meetings))
+  claim identical(@standing, tidied(inserted(old @standing, at, old newcomer), @table))
   claim (old @steps).is_prefix_of(@steps)
 
   separator = newcomer.separator
-  if @standing.first_where(other => @meetings.absorbs(other.separator, separator)) is some(strong) {
-    proof tidied_when_absorbed(@standing, at, newcomer, @meetings)
+  if @standing.first_where(other => @table.absorbs(other.separator, separator)) is some(strong) {
+    proof tidied_when_absorbed(@standing, at, newcomer, @table)
     @steps.push(:absorbs(strong.separator, separator))
     return
   }
 
   if @standing.find_where(other => other.separator == separator) is some(twin)
-      and @meetings.combination(separator, separator) is none {
-    proof tidied_when_repeated(@standing, at, newcomer, twin, @meetings)
+      and @table.combination(separator, separator) is none {
+    proof tidied_when_repeated(@standing, at, newcomer, twin, @table)
     both = @standing.remove(twin).joined(newcomer, separator)
     @standing.insert(min(twin, at), both)
     @steps.push(:repeats(separator))
@@ -148,12 +142,12 @@ fn Contest.admit(edit self, take newcomer: Contender<Separator>, at: Size) {
   }
 
   for seen, other in @standing {
-    invariant every step in @steps { step.is_allowed(@meetings) }
+    invariant every step in @steps { step.is_allowed(@table) }
     invariant (old @steps).is_prefix_of(@steps)
     invariant every s: Separator {
       @steps.sum(step => step.uses_up(s))
         == (old @steps).sum(step => step.uses_up(s))
-          + if @meetings.absorbs(separator, s) {
+          + if @table.absorbs(separator, s) {
             @standing[..seen].count(each => each.separator == s)
           } else {
             0
@@ -164,17 +158,17 @@ fn Contest.admit(edit self, take newcomer: Contender<Separator>, at: Size) {
       needed(@steps, s) <= max(needed(old @steps, s), (old self).tally(s) + one_if(separator == s))
     }
 
-    if @meetings.absorbs(separator, other.separator) {
+    if @table.absorbs(separator, other.separator) {
       @steps.push(:absorbs(separator, other.separator))
     }
   }
 
-  proof tidied_when_new(@standing, at, newcomer, @meetings)
+  proof tidied_when_new(@standing, at, newcomer, @table)
   @standing.insert(at, newcomer)
 
   // Without this, the tally is proved for some of a user's types and not for others.
-  proof only_the_absorbed_go(@standing, separator, @meetings)
-  @standing.retain(other => not @meetings.absorbs(separator, other.separator))
+  proof only_the_absorbed_go(@standing, separator, @table)
+  @standing.retain(other => not @table.absorbs(separator, other.separator))
 }
 
 // Replaces the first separator that combines with a later one, and the nearest such partner, by
@@ -182,26 +176,26 @@ fn Contest.admit(edit self, take newcomer: Contender<Separator>, at: Size) {
 fn Contest.combine_once(edit self) -> Bool {
   claim result or @is_at_rest()
   claim if result { 1 <= @standing.size < old @standing.size } else { identical(self, old self) }
-  claim identical(@meetings, old @meetings)
+  claim identical(@table, old @table)
   claim every s: Separator { @tally(s) == (old self).tally(s) }
   claim every s: Separator { needed(@steps, s) <= max(needed(old @steps, s), @tally(s)) }
-  claim result == (first_partners(old @standing, 0, 1, @meetings) is not none)
-  claim identical(winner(@standing, @meetings), winner(old @standing, @meetings))
+  claim result == (first_partners(old @standing, 0, 1, @table) is not none)
+  claim identical(winner(@standing, @table), winner(old @standing, @table))
   claim every origin: Separator {
-    if has_true_heirs(old @standing, origin, old @steps, @meetings) {
-      has_true_heirs(@standing, origin, @steps, @meetings)
+    if has_true_heirs(old @standing, origin, old @steps, @table) {
+      has_true_heirs(@standing, origin, @steps, @table)
     }
   }
 
   for i in 0..@standing.size {
     invariant identical(
-      first_partners(@standing, 0, 1, @meetings),
-      first_partners(@standing, i, i + 1, @meetings),
+      first_partners(@standing, 0, 1, @table),
+      first_partners(@standing, i, i + 1, @table),
     )
 
     for j in i + 1..@standing.size {
-      into = @meetings.combination(@standing[i].separator, @standing[j].separator) else continue
-      proof stays_tidy(@standing.without(j), i, @meetings)
+      into = @table.combination(@standing[i].separator, @standing[j].separator) else continue
+      proof stays_tidy(@standing.without(j), i, @table)
       second = @standing.remove(j)
       first = @standing.remove(i)
       @steps.push(:combines(first.separator, second.separator, into))
@@ -210,14 +204,14 @@ fn Contest.combine_once(edit self) -> Bool {
       prove identical(line, (old @standing).without(j).with_item_at(i, combined))
       @hand_down(edit combined)
       @admit(combined, i)
-      prove identical(@standing, tidied(inherited(line, @meetings), @meetings))
+      prove identical(@standing, tidied(inherited(line, @table), @table))
       prove every origin: Separator {
-        if has_true_heirs(old @standing, origin, old @steps, @meetings) {
-          has_true_heirs(@standing, origin, @steps, @meetings)
+        if has_true_heirs(old @standing, origin, old @steps, @table) {
+          has_true_heirs(@standing, origin, @steps, @table)
         }
       } by {
-        heirs_combine(old @standing, i, j, into, origin, old @steps, @meetings)
-        heirs_succeed(line, origin, steps, @steps, @meetings)
+        heirs_combine(old @standing, i, j, into, origin, old @steps, @table)
+        heirs_succeed(line, origin, steps, @steps, @table)
       }
 
       return true
@@ -229,25 +223,23 @@ fn Contest.combine_once(edit self) -> Bool {
 
 // Before a combination is admitted, makes an heir of each that's about to absorb one.
 fn Contest.hand_down(edit self, edit newcomer: Contender<Separator>) {
-  claim identical(@meetings, old @meetings) and identical(@steps, old @steps)
+  claim identical(@table, old @table) and identical(@steps, old @steps)
   claim @standing.size == old @standing.size and newcomer.separator == old newcomer.separator
   claim every s: Separator { @tally(s) == (old self).tally(s) }
   claim every at in 0..=@standing.size {
     identical(
       inserted(@standing, at, newcomer),
-      inherited(inserted(old @standing, at, old newcomer), @meetings),
+      inherited(inserted(old @standing, at, old newcomer), @table),
     )
   }
 
   for edit other in @standing {
-    if newcomer.is_heir and @meetings.absorbs(other.separator, newcomer.separator) {
+    if newcomer.is_heir and @table.absorbs(other.separator, newcomer.separator) {
       other.is_heir = true
     }
   }
 
-  if @standing.any(
-    other => other.is_heir and @meetings.absorbs(newcomer.separator, other.separator)
-  ) {
+  if @standing.any(other => other.is_heir and @table.absorbs(newcomer.separator, other.separator)) {
     newcomer.is_heir = true
   }
 }
@@ -256,7 +248,7 @@ fn Contest.hand_down(edit self, edit newcomer: Contender<Separator>) {
 fn Contest.finish(take self) -> Verdict<Separator>? {
   claim (result is none) == (old @standing).is_empty()
   claim if result is some(verdict) and (old self).is_at_rest() {
-    every step in verdict.steps { step.is_allowed(old @meetings) }
+    every step in verdict.steps { step.is_allowed(old @table) }
   }
 
   claim if result is some(verdict) {
@@ -310,10 +302,10 @@ fn Contest.finish(take self) -> Verdict<Separator>? {
 pub spec fn is_winner<Kind: Owned, Separator: Owned + Key + Copy>(
   separator: Separator,
   requests: [Request<Kind, Separator>],
-  meetings: Table<Separator>,
+  table: Table<Separator>,
 ) -> Bool {
-  line = tidied(inherited(line_up(requests), meetings), meetings)
-  winner(line, meetings) is some(last) and last == separator
+  line = tidied(inherited(line_up(requests), table), table)
+  winner(line, table) is some(last) and last == separator
 }
 
 // At first, the best request is its own and only heir.
@@ -333,65 +325,61 @@ spec fn line_up<Kind: Owned, Separator: Owned + Copy>(
 // Each that absorbs an heir is one too.
 spec fn inherited<Separator: Owned + Key + Copy>(
   line: [Contender<Separator>],
-  meetings: Table<Separator>,
+  table: Table<Separator>,
 ) -> [Contender<Separator>] {
   line.map(each => Contender {
     ..each,
     is_heir: each.is_heir
-      or line.any(other => other.is_heir and meetings.absorbs(each.separator, other.separator)),
+      or line.any(other => other.is_heir and table.absorbs(each.separator, other.separator)),
   })
 }
 
 // Steps 1 and 2: what's left when nothing more can be absorbed or is repeated.
 spec fn tidied<Separator: Owned + Key + Copy>(
   line: [Contender<Separator>],
-  meetings: Table<Separator>,
+  table: Table<Separator>,
 ) -> [Contender<Separator>] {
   opaque
 
   claim result.size <= line.size
 
-  merged(unabsorbed(line, line, meetings), meetings)
+  merged(unabsorbed(line, line, table), table)
 }
 
 spec fn unabsorbed<Separator: Owned + Key + Copy>(
   line: [Contender<Separator>],
   rivals: [Contender<Separator>],
-  meetings: Table<Separator>,
+  table: Table<Separator>,
 ) -> [Contender<Separator>] {
-  line.filter(each => not is_absorbed(each.separator, rivals, meetings))
+  line.filter(each => not is_absorbed(each.separator, rivals, table))
 }
 
 spec fn is_absorbed<Separator: Owned + Key + Copy>(
   s: Separator,
   rivals: [Contender<Separator>],
-  meetings: Table<Separator>,
+  table: Table<Separator>,
 ) -> Bool {
-  rivals.any(rival => meetings.absorbs(rival.separator, s))
+  rivals.any(rival => table.absorbs(rival.separator, s))
 }
 
 // A repeat is kept where it came first, with the best of its ranks, and is an heir if any was.
 spec fn merged<Separator: Owned + Key + Copy>(
   line: [Contender<Separator>],
-  meetings: Table<Separator>,
+  table: Table<Separator>,
 ) -> [Contender<Separator>] {
   claim result.size <= line.size
 
   last = line.last() else return []
-  earlier = merged(line[..line.size - 1], meetings)
-  if is_repeat(last.separator, earlier, meetings) {
-    promoted(earlier, last)
-  } else {
-    earlier + [last]
-  }
+  earlier = merged(line[..line.size - 1], table)
+  if is_repeat(last.separator, earlier, table) { promoted(earlier, last) } else { earlier + [last] }
 }
 
 spec fn is_repeat<Separator: Owned + Key + Copy>(
   s: Separator,
   earlier: [Contender<Separator>],
-  meetings: Table<Separator>,
+  table: Table<Separator>,
 ) -> Bool {
-  earlier.any(each => each.separator == s) and meetings.combination(s, s) is none
+  earlier.any(each => each.separator == s) and table.combination(s, s) is none
 }
 
 spec fn promoted<Separator: Owned + Key + Copy>(
@@ -408,22 +396,22 @@ spec fn promoted<Separator: Owned + Key + Copy>(
 // Steps 3 and 4, for a line that's been tidied.
 spec fn winner<Separator: Owned + Key + Copy>(
   line: [Contender<Separator>],
-  meetings: Table<Separator>,
+  table: Table<Separator>,
 ) -> Separator? {
   opaque
 
   decreases line.size
 
   some(Partners { first, second, into }) =
-    first_partners(line, 0, 1, meetings) else return best_heir(line)?.separator
+    first_partners(line, 0, 1, table) else return best_heir(line)?.separator
   combined = Contender {
     separator: into,
     rank: min(line[first].rank, line[second].rank),
     is_heir: line[first].is_heir or line[second].is_heir,
   }
 
-  next = inherited(line.without(second).with_item_at(first, combined), meetings)
-  winner(tidied(next, meetings), meetings)
+  next = inherited(line.without(second).with_item_at(first, combined), table)
+  winner(tidied(next, table), table)
 }
 
 // Two contenders that combine, by their positions, and what they make.
@@ -434,16 +422,16 @@ spec fn first_partners<Separator: Owned + Key + Copy>(
   line: [Contender<Separator>],
   i: Int,
   j: Int,
-  meetings: Table<Separator>,
+  table: Table<Separator>,
 ) -> Partners<Separator>? {
   decreases (line.size - i, line.size - j)
 
   claim if result is some(found) { 0 <= found.first < found.second < line.size }
 
   if not (0 <= i < line.size and i < j) { return none }
-  if j >= line.size { return first_partners(line, i + 1, i + 2, meetings) }
-  into = meetings.combination(line[i].separator, line[j].separator)
-    else return first_partners(line, i, j + 1, meetings)
+  if j >= line.size { return first_partners(line, i + 1, i + 2, table) }
+  into = table.combination(line[i].separator, line[j].separator)
+    else return first_partners(line, i, j + 1, table)
   Partners { first: i, second: j, into }
 }
 
@@ -461,11 +449,11 @@ pub spec fn keeps_the_best<Kind: Owned, Separator: Owned + Key + Copy>(
   steps: [Step<Separator>],
   requests: [Request<Kind, Separator>],
   winner: Separator,
-  meetings: Table<Separator>,
+  table: Table<Separator>,
 ) -> Bool {
   any best in requests {
     (every other in requests { (best.depth, best.rule) <= (other.depth, other.rule) })
-      and comes_from(winner, best.wants, steps, meetings)
+      and comes_from(winner, best.wants, steps, table)
   }
 }
 
@@ -474,15 +462,14 @@ spec fn comes_from<Separator: Owned + Key + Copy>(
   s: Separator,
   origin: Separator,
   steps: [Step<Separator>],
-  meetings: Table<Separator>,
+  table: Table<Separator>,
 ) -> Bool {
-  last = steps.last() else return s == origin or meetings.absorbs(s, origin)
+  last = steps.last() else return s == origin or table.absorbs(s, origin)
   earlier = steps[..steps.size - 1]
-  comes_from(s, origin, earlier, meetings)
+  comes_from(s, origin, earlier, table)
     or (last is :combines(first, second, into)
-      and (s == into or meetings.absorbs(s, into))
-      and (comes_from(first, origin, earlier, meetings)
-        or comes_from(second, origin, earlier, meetings)))
+      and (s == into or table.absorbs(s, into))
+      and (comes_from(first, origin, earlier, table) or comes_from(second, origin, earlier, table)))
 }
 
 // The table allows each step, the two separators that it takes are there by then, and together the
@@ -492,9 +479,9 @@ pub spec fn explains<Kind: Owned, Separator: Owned + Key + Copy>(
   steps: [Step<Separator>],
   requests: [Request<Kind, Separator>],
   winner: Separator,
-  meetings: Table<Separator>,
+  table: Table<Separator>,
 ) -> Bool {
-  (every step in steps { step.is_allowed(meetings) }) and every s: Separator {
+  (every step in steps { step.is_allowed(table) }) and every s: Separator {
     requests.count(request => request.wants == s)
         == steps.sum(step => step.uses_up(s)) + one_if(winner == s)
       and needed(steps, s) <= requests.count(request => request.wants == s)
@@ -508,15 +495,15 @@ spec fn needed<Separator: Owned + Key>(steps: [Step<Separator>], s: Separator) -
   max(needed(earlier, s), earlier.sum(step => step.uses_up(s)) + last.takes(s))
 }
 
-spec fn Step.is_allowed<Separator: Owned + Key + Copy>(self, meetings: Table<Separator>) -> Bool {
+spec fn Step.is_allowed<Separator: Owned + Key + Copy>(self, table: Table<Separator>) -> Bool {
   match self {
-    :absorbs(kept, dropped) => meetings.absorbs(kept, dropped)
-    :repeats(separator) => meetings.combination(separator, separator) is none
+    :absorbs(kept, dropped) => table.absorbs(kept, dropped)
+    :repeats(separator) => table.combination(separator, separator) is none
     :combines(first, second, into) =>
-      meetings.combination(first, second) is some(listed) and listed == into
+      table.combination(first, second) is some(listed) and listed == into
     :overrules(kept, dropped) => kept != dropped
-      and meetings.combination(kept, dropped) is none
-      and not (meetings.absorbs(kept, dropped) or meetings.absorbs(dropped, kept))
+      and table.combination(kept, dropped) is none
+      and not (table.absorbs(kept, dropped) or table.absorbs(dropped, kept))
   }
 }
 
@@ -545,7 +532,7 @@ spec fn Contest.tally(self, s: Separator) -> Int {
 spec fn Contest.is_at_rest(self) -> Bool {
   every i in 0..@standing.size {
     every j in i + 1..@standing.size {
-      @meetings.combination(@standing[i].separator, @standing[j].separator) is none
+      @table.combination(@standing[i].separator, @standing[j].separator) is none
     }
   }
 }

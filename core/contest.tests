@@ -1,4 +1,4 @@
-import ./meetings { Entry }
+import ./table { Entry }
 
 const entries: List<Entry<Text>> = [
   :absorbs(".", ","),

@@ -6,7 +6,7 @@ import ./adjustments {
   Adjuster, Adjustment, BadAdjustment, Replacement, Site, has_flaw, is_at_fault,
 }
 import ./contest { Step, explains, is_winner, keeps_the_best, settle }
-import ./meetings { Contradiction, Entry, Table }
+import ./table { Contradiction, Entry, Table }
 import ./pairs { Pair, find_pairs, tokens_keep_pairs, pairs_of }
 import ./punctuation { Side }
 import ./rules {
@@ -37,7 +37,7 @@ pub type Piece<Kind: Owned, Value: Owned, Separator: Owned> =
 // Rules, a table and any adjustments. Make one once, and use it for any number of trees.
 pub type Style<Kind: Owned, Separator: Owned + Key> {
   pub readonly rules: List<Rule<Kind, Separator>>,
-  meetings: Table<Separator>,
+  table: Table<Separator>,
   adjuster: Adjuster<Kind, Separator>,
 }
 
@@ -52,14 +52,14 @@ pub fn Style.new<Kind: Owned, Separator: Owned + Key + Copy>(
 
   claim if succeeds {
     identical(result.rules, old rules)
-      and result.meetings.follows(entries)
+      and result.table.follows(entries)
       and result.adjuster.adjustments.size == 0
   }
 
   claim terminates
   claim never panics
 
-  Style { rules, meetings: Table.new(entries), adjuster: Adjuster.empty() }
+  Style { rules, table: Table.new(entries), adjuster: Adjuster.empty() }
 }
 
 // Returns the style with these adjustments, in place of any that it had. Between a mark and its end
@@ -73,7 +73,7 @@ pub fn Style.with_adjustments<Kind: Owned + Equal, Separator: Owned + Key>(
   claim if fails BadAdjustment { adjustment, flaw } { has_flaw(old adjustments, adjustment, flaw) }
   claim if succeeds {
     identical(result.rules, old @rules)
-      and identical(result.meetings, old @meetings)
+      and identical(result.table, old @table)
       and identical(result.adjuster.adjustments, old adjustments)
       and result.adjuster.looks_past == old looks_past
   }
@@ -185,7 +185,7 @@ fn Style.add_separator<Kind: Owned + Copy + Equal, Separator: Owned + Key + Copy
   )
 
   requests = requests_at(boundary, @rules)
-  verdict = settle(requests, @meetings) else return
+  verdict = settle(requests, @table) else return
   pieces.push(:separator(verdict.separator, Reason { requests, steps: verdict.steps }))
 }
 
@@ -323,9 +323,9 @@ spec fn Style.justifies<Kind: Owned, Separator: Owned + Key + Copy, Value: Owned
   reason.requests.size > 0
     and reason.replacements.size == 0
     and (every request in reason.requests { request.is_from(@rules, at_end) })
-    and explains(reason.steps, reason.requests, separator, @meetings)
-    and is_winner(separator, reason.requests, @meetings)
-    and keeps_the_best(reason.steps, reason.requests, separator, @meetings)
+    and explains(reason.steps, reason.requests, separator, @table)
+    and is_winner(separator, reason.requests, @table)
+    and keeps_the_best(reason.steps, reason.requests, separator, @table)
 }
 
 // This lets proved.stet speak of the adjustments, which a user's code can't read. As a method, it
@@ -340,7 +340,7 @@ pub spec fn adjuster_of<Kind: Owned + Copy, Separator: Owned + Key + Copy>(
 pub spec fn table_of<Kind: Owned + Copy, Separator: Owned + Key + Copy>(
   style: Style<Kind, Separator>,
 ) -> Table<Separator> {
-  style.meetings
+  style.table
 }
 
 // The piece as it was before any replacement, by its reason's account.

@@ -5,7 +5,7 @@ part of absorptions
 // No two separators have the same number, and each number has a set.
 spec fn Absorptions.is_well_numbered<Separator: Owned + Key>(self) -> Bool {
   (every a: Separator {
-    if @numbers.get(a) is some(number) { number < @weaker.size }
+    if @numbers.get(a) is some(number) { number < @absorbed_by.size }
   })
     and every a: Separator, b: Separator {
       if @numbers.has(a) and @numbers.get(a) == @numbers.get(b) { a == b }
@@ -13,12 +13,12 @@ spec fn Absorptions.is_well_numbered<Separator: Owned + Key>(self) -> Bool {
 }
 
 // A number's set has none above it, and has the sets of all that are in it.
-spec fn is_closed(weaker: [NumberSet]) -> Bool {
-  every high in 0..weaker.size {
+spec fn is_closed(absorbed_by: [NumberSet]) -> Bool {
+  every high in 0..absorbed_by.size {
     every low: Size {
-      if weaker[high].has(low) {
+      if absorbed_by[high].has(low) {
         low <= high and every lower: Size {
-          if weaker[low].has(lower) { weaker[high].has(lower) }
+          if absorbed_by[low].has(lower) { absorbed_by[high].has(lower) }
         }
       }
     }
@@ -39,25 +39,25 @@ pub proof fn Absorptions.is_an_order<Separator: Owned + Key + Copy>(self) {
 }
 
 // Whether n is one of these numbers, or is in the set of one.
-spec fn is_below(n: Size, direct: [Size], weaker: [NumberSet]) -> Bool {
-  direct.any(weak => n == weak or (weak < weaker.size and weaker[weak].has(n)))
+spec fn is_below(n: Size, direct: [Size], absorbed_by: [NumberSet]) -> Bool {
+  direct.any(weak => n == weak or (weak < absorbed_by.size and absorbed_by[weak].has(n)))
 }
 
-proof fn skipping_is_safe(direct: [Size], weak: Size, weaker: [NumberSet]) {
-  require is_closed(weaker)
+proof fn skipping_is_safe(direct: [Size], weak: Size, absorbed_by: [NumberSet]) {
+  require is_closed(absorbed_by)
 
-  claim if is_below(weak, direct, weaker) and weak < weaker.size {
+  claim if is_below(weak, direct, absorbed_by) and weak < absorbed_by.size {
     every n: Size {
-      if weaker[weak].has(n) { is_below(n, direct, weaker) }
+      if absorbed_by[weak].has(n) { is_below(n, direct, absorbed_by) }
     }
   }
 }
 
-proof fn stays_closed(weaker: [NumberSet], direct: [Size], all: NumberSet) {
-  require is_closed(weaker), every weak in direct { weak <= weaker.size }
-  require every n: Size { all.has(n) == is_below(n, direct, weaker) }
+proof fn stays_closed(absorbed_by: [NumberSet], direct: [Size], all: NumberSet) {
+  require is_closed(absorbed_by), every weak in direct { weak <= absorbed_by.size }
+  require every n: Size { all.has(n) == is_below(n, direct, absorbed_by) }
 
-  claim is_closed(weaker + [all])
+  claim is_closed(absorbed_by + [all])
 }
 
 // `strong` now absorbs what it links to, and all that those do. Nothing else has changed.

@@ -13,21 +13,21 @@ spec fn inserted<Separator: Owned + Key + Copy>(
 // Nothing in the line is absorbed or repeated.
 spec fn is_tidy<Separator: Owned + Key + Copy>(
   line: [Contender<Separator>],
-  meetings: Table<Separator>,
+  table: Table<Separator>,
 ) -> Bool {
   opaque
 
-  has_no_repeat(line, meetings) and every a in line {
-    every b in line { not meetings.absorbs(a.separator, b.separator) }
+  has_no_repeat(line, table) and every a in line {
+    every b in line { not table.absorbs(a.separator, b.separator) }
   }
 }
 
 spec fn has_no_repeat<Separator: Owned + Key + Copy>(
   line: [Contender<Separator>],
-  meetings: Table<Separator>,
+  table: Table<Separator>,
 ) -> Bool {
   every s: Separator {
-    meetings.combination(s, s) is not none or line.count(each => each.separator == s) <= 1
+    table.combination(s, s) is not none or line.count(each => each.separator == s) <= 1
   }
 }
 
@@ -35,23 +35,23 @@ spec fn has_no_repeat<Separator: Owned + Key + Copy>(
 spec fn stands_for<Separator: Owned + Key + Copy>(
   standing: [Contender<Separator>],
   line: [Contender<Separator>],
-  meetings: Table<Separator>,
+  table: Table<Separator>,
 ) -> Bool {
   opaque
 
-  identical(standing, tidied(line, meetings)) and every s: Separator {
-    is_absorbed(s, standing, meetings) == is_absorbed(s, line, meetings)
+  identical(standing, tidied(line, table)) and every s: Separator {
+    is_absorbed(s, standing, table) == is_absorbed(s, line, table)
   }
 }
 
 proof fn stays_tidy<Separator: Owned + Key + Copy>(
   line: [Contender<Separator>],
   at: Int,
-  meetings: Table<Separator>,
+  table: Table<Separator>,
 ) {
-  require is_tidy(line, meetings), 0 <= at < line.size
+  require is_tidy(line, table), 0 <= at < line.size
 
-  claim is_tidy(line.without(at), meetings)
+  claim is_tidy(line.without(at), table)
 }
 
 proof fn each_stands_once<Separator: Owned + Key + Copy>(
@@ -61,9 +61,9 @@ proof fn each_stands_once<Separator: Owned + Key + Copy>(
 ) {
   require 0 <= i < line.size, 0 <= j < line.size, i != j
 
-  claim every meetings: Table<Separator> {
-    if is_tidy(line, meetings) and line[i].separator == line[j].separator {
-      meetings.combination(line[i].separator, line[j].separator) is not none
+  claim every table: Table<Separator> {
+    if is_tidy(line, table) and line[i].separator == line[j].separator {
+      table.combination(line[i].separator, line[j].separator) is not none
     }
   }
 }
@@ -86,74 +86,71 @@ proof fn both_are_counted<Separator: Owned + Key + Copy>(
 proof fn only_the_absorbed_go<Separator: Owned + Key + Copy>(
   line: [Contender<Separator>],
   strong: Separator,
-  meetings: Table<Separator>,
+  table: Table<Separator>,
 ) {
-  spec kept = line.filter(other => not meetings.absorbs(strong, other.separator))
+  spec kept = line.filter(other => not table.absorbs(strong, other.separator))
 
   claim every s: Separator {
     kept.count(each => each.separator == s)
-      == if meetings.absorbs(strong, s) { 0 } else { line.count(each => each.separator == s) }
+      == if table.absorbs(strong, s) { 0 } else { line.count(each => each.separator == s) }
   }
 
-  if line.size > 0 {
-    only_the_absorbed_go(line[..line.size - 1], strong, meetings)
-  }
+  if line.size > 0 { only_the_absorbed_go(line[..line.size - 1], strong, table) }
 }
 
 proof fn merged_without_repeats<Separator: Owned + Key + Copy>(
   line: [Contender<Separator>],
-  meetings: Table<Separator>,
+  table: Table<Separator>,
 ) {
-  require has_no_repeat(line, meetings)
+  require has_no_repeat(line, table)
 
-  claim identical(merged(line, meetings), line)
+  claim identical(merged(line, table), line)
 
-  if line.size > 0 { merged_without_repeats(line[..line.size - 1], meetings) }
+  if line.size > 0 { merged_without_repeats(line[..line.size - 1], table) }
 }
 
 proof fn tidied_when_absorbed<Separator: Owned + Key + Copy>(
   line: [Contender<Separator>],
   at: Int,
   newcomer: Contender<Separator>,
-  meetings: Table<Separator>,
+  table: Table<Separator>,
 ) {
-  require is_tidy(line, meetings)
-  require 0 <= at <= line.size, is_absorbed(newcomer.separator, line, meetings)
+  require is_tidy(line, table)
+  require 0 <= at <= line.size, is_absorbed(newcomer.separator, line, table)
 
-  claim identical(tidied(inserted(line, at, newcomer), meetings), line)
+  claim identical(tidied(inserted(line, at, newcomer), table), line)
 
   all = inserted(line, at, newcomer)
-  prove is_absorbed(newcomer.separator, all, meetings)
-  prove every each in line { not is_absorbed(each.separator, all, meetings) }
-  prove identical(unabsorbed(line[..at], all, meetings), line[..at])
-  prove identical(unabsorbed(line[at..], all, meetings), line[at..])
-  merged_without_repeats(line, meetings)
+  prove is_absorbed(newcomer.separator, all, table)
+  prove every each in line { not is_absorbed(each.separator, all, table) }
+  prove identical(unabsorbed(line[..at], all, table), line[..at])
+  prove identical(unabsorbed(line[at..], all, table), line[at..])
+  merged_without_repeats(line, table)
 }
 
 proof fn tidied_when_new<Separator: Owned + Key + Copy>(
   line: [Contender<Separator>],
   at: Int,
   newcomer: Contender<Separator>,
-  meetings: Table<Separator>,
+  table: Table<Separator>,
 ) {
-  require is_tidy(line, meetings)
+  require is_tidy(line, table)
   require 0 <= at <= line.size
-  require not is_absorbed(newcomer.separator, line, meetings),
-    not is_repeat(newcomer.separator, line, meetings)
+  require not is_absorbed(newcomer.separator, line, table),
+    not is_repeat(newcomer.separator, line, table)
 
   spec all = inserted(line, at, newcomer)
-  spec kept = all.filter(other => not meetings.absorbs(newcomer.separator, other.separator))
+  spec kept = all.filter(other => not table.absorbs(newcomer.separator, other.separator))
 
-  claim is_tidy(kept, meetings) and identical(tidied(all, meetings), kept)
+  claim is_tidy(kept, table) and identical(tidied(all, table), kept)
 
   prove every each in all {
-    is_absorbed(each.separator, all, meetings)
-      == meetings.absorbs(newcomer.separator, each.separator)
+    is_absorbed(each.separator, all, table) == table.absorbs(newcomer.separator, each.separator)
   }
 
-  prove identical(unabsorbed(all, all, meetings), kept)
-  prove has_no_repeat(all, meetings)
-  merged_without_repeats(kept, meetings)
+  prove identical(unabsorbed(all, all, table), kept)
+  prove has_no_repeat(all, table)
+  merged_without_repeats(kept, table)
 }
 
 proof fn tidied_when_repeated<Separator: Owned + Key + Copy>(
@@ -161,48 +158,48 @@ proof fn tidied_when_repeated<Separator: Owned + Key + Copy>(
   at: Int,
   newcomer: Contender<Separator>,
   twin: Int,
-  meetings: Table<Separator>,
+  table: Table<Separator>,
 ) {
-  require is_tidy(line, meetings)
+  require is_tidy(line, table)
   require 0 <= at <= line.size, 0 <= twin < line.size, line[twin].separator == newcomer.separator
-  require meetings.combination(newcomer.separator, newcomer.separator) is none
+  require table.combination(newcomer.separator, newcomer.separator) is none
 
   spec all = inserted(line, at, newcomer)
   spec both = line[twin].joined(newcomer, newcomer.separator)
   spec kept = inserted(line.without(twin), min(twin, at), both)
 
-  claim is_tidy(kept, meetings) and identical(tidied(all, meetings), kept)
+  claim is_tidy(kept, table) and identical(tidied(all, table), kept)
 
-  prove every each in all { not is_absorbed(each.separator, all, meetings) }
-  prove identical(unabsorbed(all, all, meetings), all)
-  prove has_no_repeat(kept, meetings)
+  prove every each in all { not is_absorbed(each.separator, all, table) }
+  prove identical(unabsorbed(all, all, table), all)
+  prove has_no_repeat(kept, table)
   (i, j) = if twin < at { (twin, at) } else { (at, twin + 1) }
   prove identical(kept, all.without(j).with_item_at(i, both))
-  merged_with_one_repeat(all, i, j, meetings)
+  merged_with_one_repeat(all, i, j, table)
 }
 
 proof fn merged_with_one_repeat<Separator: Owned + Key + Copy>(
   line: [Contender<Separator>],
   i: Int,
   j: Int,
-  meetings: Table<Separator>,
+  table: Table<Separator>,
 ) {
   require 0 <= i < j < line.size, line[i].separator == line[j].separator
-  require meetings.combination(line[i].separator, line[i].separator) is none
-  require has_no_repeat(line.without(j), meetings)
+  require table.combination(line[i].separator, line[i].separator) is none
+  require has_no_repeat(line.without(j), table)
 
   spec both = line[i].joined(line[j], line[i].separator)
 
-  claim identical(merged(line, meetings), line.without(j).with_item_at(i, both))
+  claim identical(merged(line, table), line.without(j).with_item_at(i, both))
 
   earlier = line[..line.size - 1]
   if j == line.size - 1 {
-    merged_without_repeats(earlier, meetings)
+    merged_without_repeats(earlier, table)
     prove every k in 0..j { k == i or earlier[k].separator != line[j].separator }
   } else {
     prove identical(line.without(j), earlier.without(j) + [line[line.size - 1]])
-    merged_with_one_repeat(earlier, i, j, meetings)
-    prove not is_repeat(line[line.size - 1].separator, earlier.without(j), meetings)
+    merged_with_one_repeat(earlier, i, j, table)
+    prove not is_repeat(line[line.size - 1].separator, earlier.without(j), table)
   }
 }
 
@@ -211,56 +208,51 @@ proof fn tidying_can_wait<Separator: Owned + Key + Copy>(
   standing: [Contender<Separator>],
   line: [Contender<Separator>],
   newcomer: Contender<Separator>,
-  meetings: Table<Separator>,
+  table: Table<Separator>,
 ) {
-  require is_tidy(standing, meetings), stands_for(standing, line, meetings)
+  require is_tidy(standing, table), stands_for(standing, line, table)
 
   claim stands_for(
-    tidied(inserted(standing, standing.size, newcomer), meetings),
+    tidied(inserted(standing, standing.size, newcomer), table),
     line + [newcomer],
-    meetings,
+    table,
   )
 
   few = standing + [newcomer]
   all = line + [newcomer]
-  prove every s: Separator {
-    is_absorbed(s, few, meetings) == is_absorbed(s, all, meetings)
-  }
+  prove every s: Separator { is_absorbed(s, few, table) == is_absorbed(s, all, table) }
 
-  absorbed_twice(few, few, all, meetings)
-  absorbed_twice(line, line, all, meetings)
-  absorbs_as_much(standing, newcomer, meetings)
-  merged_then_absorbed(unabsorbed(line, line, meetings), all, meetings)
-  prove identical(
-    unabsorbed(standing, all, meetings),
-    merged(unabsorbed(line, all, meetings), meetings),
-  )
-  merged_without_repeats(unabsorbed(standing, all, meetings), meetings)
-  prove identical(tidied(few, meetings), tidied(all, meetings))
+  absorbed_twice(few, few, all, table)
+  absorbed_twice(line, line, all, table)
+  absorbs_as_much(standing, newcomer, table)
+  merged_then_absorbed(unabsorbed(line, line, table), all, table)
+  prove identical(unabsorbed(standing, all, table), merged(unabsorbed(line, all, table), table))
+  merged_without_repeats(unabsorbed(standing, all, table), table)
+  prove identical(tidied(few, table), tidied(all, table))
 }
 
 proof fn absorbed_twice<Separator: Owned + Key + Copy>(
   line: [Contender<Separator>],
   weaker: [Contender<Separator>],
   stronger: [Contender<Separator>],
-  meetings: Table<Separator>,
+  table: Table<Separator>,
 ) {
   require every s: Separator {
-    if is_absorbed(s, weaker, meetings) { is_absorbed(s, stronger, meetings) }
+    if is_absorbed(s, weaker, table) { is_absorbed(s, stronger, table) }
   }
 
   claim identical(
-    unabsorbed(unabsorbed(line, weaker, meetings), stronger, meetings),
-    unabsorbed(line, stronger, meetings),
+    unabsorbed(unabsorbed(line, weaker, table), stronger, table),
+    unabsorbed(line, stronger, table),
   )
   claim if every s: Separator {
-    if is_absorbed(s, stronger, meetings) { is_absorbed(s, weaker, meetings) }
+    if is_absorbed(s, stronger, table) { is_absorbed(s, weaker, table) }
   } {
-    identical(unabsorbed(line, weaker, meetings), unabsorbed(line, stronger, meetings))
+    identical(unabsorbed(line, weaker, table), unabsorbed(line, stronger, table))
   }
 
   if line.size > 0 {
-    absorbed_twice(line[..line.size - 1], weaker, stronger, meetings)
+    absorbed_twice(line[..line.size - 1], weaker, stronger, table)
   }
 }
 
@@ -268,26 +260,26 @@ proof fn absorbed_twice<Separator: Owned + Key + Copy>(
 proof fn absorbs_as_much<Separator: Owned + Key + Copy>(
   line: [Contender<Separator>],
   newcomer: Contender<Separator>,
-  meetings: Table<Separator>,
+  table: Table<Separator>,
 ) {
-  require is_tidy(line, meetings)
+  require is_tidy(line, table)
 
   spec all = inserted(line, line.size, newcomer)
 
   claim every s: Separator {
-    is_absorbed(s, tidied(all, meetings), meetings) == is_absorbed(s, all, meetings)
+    is_absorbed(s, tidied(all, table), table) == is_absorbed(s, all, table)
   }
 
-  if is_absorbed(newcomer.separator, line, meetings) {
-    tidied_when_absorbed(line, line.size, newcomer, meetings)
-  } else if is_repeat(newcomer.separator, line, meetings) {
+  if is_absorbed(newcomer.separator, line, table) {
+    tidied_when_absorbed(line, line.size, newcomer, table)
+  } else if is_repeat(newcomer.separator, line, table) {
     twin = line.find_where(each => each.separator == newcomer.separator) else return
-    tidied_when_repeated(line, line.size, newcomer, twin, meetings)
+    tidied_when_repeated(line, line.size, newcomer, twin, table)
   } else {
-    tidied_when_new(line, line.size, newcomer, meetings)
-    prove tidied(all, meetings).has(newcomer)
+    tidied_when_new(line, line.size, newcomer, table)
+    prove tidied(all, table).has(newcomer)
     prove every each in all {
-      tidied(all, meetings).has(each) or meetings.absorbs(newcomer.separator, each.separator)
+      tidied(all, table).has(each) or table.absorbs(newcomer.separator, each.separator)
     }
   }
 }
@@ -295,33 +287,33 @@ proof fn absorbs_as_much<Separator: Owned + Key + Copy>(
 proof fn merged_then_absorbed<Separator: Owned + Key + Copy>(
   line: [Contender<Separator>],
   rivals: [Contender<Separator>],
-  meetings: Table<Separator>,
+  table: Table<Separator>,
 ) {
   claim identical(
-    unabsorbed(merged(line, meetings), rivals, meetings),
-    merged(unabsorbed(line, rivals, meetings), meetings),
+    unabsorbed(merged(line, table), rivals, table),
+    merged(unabsorbed(line, rivals, table), table),
   )
 
   last = line.last() else return
   earlier = line[..line.size - 1]
-  merged_then_absorbed(earlier, rivals, meetings)
-  promoted_then_absorbed(merged(earlier, meetings), last, rivals, meetings)
+  merged_then_absorbed(earlier, rivals, table)
+  promoted_then_absorbed(merged(earlier, table), last, rivals, table)
 }
 
 proof fn promoted_then_absorbed<Separator: Owned + Key + Copy>(
   line: [Contender<Separator>],
   twin: Contender<Separator>,
   rivals: [Contender<Separator>],
-  meetings: Table<Separator>,
+  table: Table<Separator>,
 ) {
-  spec kept = unabsorbed(line, rivals, meetings)
+  spec kept = unabsorbed(line, rivals, table)
 
   claim identical(
-    unabsorbed(promoted(line, twin), rivals, meetings),
-    if is_absorbed(twin.separator, rivals, meetings) { kept } else { promoted(kept, twin) },
+    unabsorbed(promoted(line, twin), rivals, table),
+    if is_absorbed(twin.separator, rivals, table) { kept } else { promoted(kept, twin) },
   )
 
   if line.size > 0 {
-    promoted_then_absorbed(line[..line.size - 1], twin, rivals, meetings)
+    promoted_then_absorbed(line[..line.size - 1], twin, rivals, table)
   }
 }

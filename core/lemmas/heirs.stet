@@ -7,19 +7,19 @@ spec fn has_true_heirs<Separator: Owned + Key + Copy>(
   line: [Contender<Separator>],
   origin: Separator,
   steps: [Step<Separator>],
-  meetings: Table<Separator>,
+  table: Table<Separator>,
 ) -> Bool {
   opaque
 
   line.any(each => each.is_heir) and every each in line {
-    if each.is_heir { comes_from(each.separator, origin, steps, meetings) }
+    if each.is_heir { comes_from(each.separator, origin, steps, table) }
   }
 }
 
 proof fn first_heirs<Kind: Owned, Separator: Owned + Key + Copy>(
   requests: [Request<Kind, Separator>],
   best: Int,
-  meetings: Table<Separator>,
+  table: Table<Separator>,
 ) {
   require 0 <= best < requests.size
   require every at, other in requests {
@@ -27,14 +27,14 @@ proof fn first_heirs<Kind: Owned, Separator: Owned + Key + Copy>(
       and (at >= best or (requests[best].depth, requests[best].rule) < (other.depth, other.rule))
   }
 
-  spec line = inherited(line_up(requests), meetings)
+  spec line = inherited(line_up(requests), table)
 
-  claim has_true_heirs(line_up(requests), requests[best].wants, [], meetings)
+  claim has_true_heirs(line_up(requests), requests[best].wants, [], table)
   claim line.size == requests.size and every at, request in requests {
     identical(line[at], Contender {
       separator: request.wants,
       rank: (request.depth, request.rule),
-      is_heir: at == best or meetings.absorbs(request.wants, requests[best].wants),
+      is_heir: at == best or table.absorbs(request.wants, requests[best].wants),
     })
   }
 }
@@ -46,14 +46,14 @@ proof fn heirs_combine<Separator: Owned + Key + Copy>(
   into: Separator,
   origin: Separator,
   steps: [Step<Separator>],
-  meetings: Table<Separator>,
+  table: Table<Separator>,
 ) {
-  require 0 <= i < j < line.size, has_true_heirs(line, origin, steps, meetings)
+  require 0 <= i < j < line.size, has_true_heirs(line, origin, steps, table)
 
   spec next = line.without(j).with_item_at(i, line[i].joined(line[j], into))
   spec step = Step<Separator>.combines(line[i].separator, line[j].separator, into)
 
-  claim has_true_heirs(next, origin, steps + [step], meetings)
+  claim has_true_heirs(next, origin, steps + [step], table)
 }
 
 // Absorbing and repeating leave an heir, and only ones that come from an earlier heir.
@@ -62,29 +62,29 @@ proof fn heirs_succeed<Separator: Owned + Key + Copy>(
   origin: Separator,
   steps: [Step<Separator>],
   later: [Step<Separator>],
-  meetings: Table<Separator>,
+  table: Table<Separator>,
 ) {
-  require has_true_heirs(line, origin, steps, meetings), steps.is_prefix_of(later)
+  require has_true_heirs(line, origin, steps, table), steps.is_prefix_of(later)
 
-  claim has_true_heirs(tidied(inherited(line, meetings), meetings), origin, later, meetings)
+  claim has_true_heirs(tidied(inherited(line, table), table), origin, later, table)
 
-  all = inherited(line, meetings)
-  left = unabsorbed(all, all, meetings)
-  comes_from_stays(origin, steps, later, meetings)
-  comes_from_by_absorbing(origin, later, meetings)
+  all = inherited(line, table)
+  left = unabsorbed(all, all, table)
+  comes_from_stays(origin, steps, later, table)
+  comes_from_by_absorbing(origin, later, table)
   prove every each in all {
-    if each.is_heir { comes_from(each.separator, origin, later, meetings) }
+    if each.is_heir { comes_from(each.separator, origin, later, table) }
   }
 
   heir = line.find_where(each => each.is_heir) else return
-  top = strongest_over(all, heir, all.size, meetings)
-  prove all[top].is_heir and not is_absorbed(all[top].separator, all, meetings)
-  merged_keeps_heirs(left, meetings)
-  prove has_heir(left, all[top].separator) and has_heir(merged(left, meetings), all[top].separator)
-  prove every each in merged(left, meetings) {
-    if each.is_heir { comes_from(each.separator, origin, later, meetings) }
+  top = strongest_over(all, heir, all.size, table)
+  prove all[top].is_heir and not is_absorbed(all[top].separator, all, table)
+  merged_keeps_heirs(left, table)
+  prove has_heir(left, all[top].separator) and has_heir(merged(left, table), all[top].separator)
+  prove every each in merged(left, table) {
+    if each.is_heir { comes_from(each.separator, origin, later, table) }
   } by {
-    prove has_heir(merged(left, meetings), each.separator)
+    prove has_heir(merged(left, table), each.separator)
   }
 }
 
@@ -93,20 +93,20 @@ spec fn strongest_over<Separator: Owned + Key + Copy>(
   line: [Contender<Separator>],
   start: Int,
   few: Int,
-  meetings: Table<Separator>,
+  table: Table<Separator>,
 ) -> Int {
   require 0 <= start < line.size, 0 <= few <= line.size
   decreases few
 
   claim 0 <= result < line.size
-    and (result == start or meetings.absorbs(line[result].separator, line[start].separator))
+    and (result == start or table.absorbs(line[result].separator, line[start].separator))
     and every at in 0..few {
-      not meetings.absorbs(line[at].separator, line[result].separator)
+      not table.absorbs(line[at].separator, line[result].separator)
     }
 
   if few == 0 { return start }
-  top = strongest_over(line, start, few - 1, meetings)
-  if meetings.absorbs(line[few - 1].separator, line[top].separator) { few - 1 } else { top }
+  top = strongest_over(line, start, few - 1, table)
+  if table.absorbs(line[few - 1].separator, line[top].separator) { few - 1 } else { top }
 }
 
 spec fn has_heir<Separator: Owned + Key + Copy>(
@@ -118,42 +118,42 @@ spec fn has_heir<Separator: Owned + Key + Copy>(
 
 proof fn merged_keeps_heirs<Separator: Owned + Key + Copy>(
   line: [Contender<Separator>],
-  meetings: Table<Separator>,
+  table: Table<Separator>,
 ) {
-  claim every s: Separator { has_heir(merged(line, meetings), s) == has_heir(line, s) }
+  claim every s: Separator { has_heir(merged(line, table), s) == has_heir(line, s) }
 
-  if line.size > 0 { merged_keeps_heirs(line[..line.size - 1], meetings) }
+  if line.size > 0 { merged_keeps_heirs(line[..line.size - 1], table) }
 }
 
 proof fn comes_from_stays<Separator: Owned + Key + Copy>(
   origin: Separator,
   steps: [Step<Separator>],
   later: [Step<Separator>],
-  meetings: Table<Separator>,
+  table: Table<Separator>,
 ) {
   require steps.is_prefix_of(later)
 
   claim every s: Separator {
-    if comes_from(s, origin, steps, meetings) { comes_from(s, origin, later, meetings) }
+    if comes_from(s, origin, steps, table) { comes_from(s, origin, later, table) }
   }
 
   if steps.size < later.size {
-    comes_from_stays(origin, steps, later[..later.size - 1], meetings)
+    comes_from_stays(origin, steps, later[..later.size - 1], table)
   }
 }
 
 proof fn comes_from_by_absorbing<Separator: Owned + Key + Copy>(
   origin: Separator,
   steps: [Step<Separator>],
-  meetings: Table<Separator>,
+  table: Table<Separator>,
 ) {
   claim every strong: Separator, weak: Separator {
-    if comes_from(weak, origin, steps, meetings) and meetings.absorbs(strong, weak) {
-      comes_from(strong, origin, steps, meetings)
+    if comes_from(weak, origin, steps, table) and table.absorbs(strong, weak) {
+      comes_from(strong, origin, steps, table)
     }
   }
 
   if steps.size > 0 {
-    comes_from_by_absorbing(origin, steps[..steps.size - 1], meetings)
+    comes_from_by_absorbing(origin, steps[..steps.size - 1], table)
   }
 }

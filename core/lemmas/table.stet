@@ -1,6 +1,6 @@
 // What chains of entries are like, and why a table has just the combinations that they list.
 
-part of meetings
+part of table
 
 // An entry is a chain, and so are two chains that meet.
 pub proof fn chains_join<Separator: Owned + Key + Copy>(entries: [Entry<Separator>]) {
@@ -71,7 +71,8 @@ spec fn Table.lists_combinations<Separator: Owned + Key + Copy>(
 ) -> Bool {
   every a: Separator, b: Separator, into: Separator {
     (@in_order(a, b) is some(made) and made == into) == entries.has(:combines(a, b, into))
-      and not (entries.has(:combines(a, b, into)) and (@weaker.has(a, b) or @weaker.has(b, a)))
+      and not (entries.has(:combines(a, b, into))
+        and (@absorptions.has(a, b) or @absorptions.has(b, a)))
   }
 }
 
@@ -81,7 +82,9 @@ spec fn Table.refuses<Separator: Owned + Key + Copy>(
   b: Separator,
   into: Separator,
 ) -> Bool {
-  @weaker.has(a, b) or @weaker.has(b, a) or (@in_order(a, b) is some(other) and other != into)
+  @absorptions.has(a, b)
+    or @absorptions.has(b, a)
+    or (@in_order(a, b) is some(other) and other != into)
 }
 
 proof fn Table.combination_clashes<Separator: Owned + Key + Copy>(
@@ -89,7 +92,7 @@ proof fn Table.combination_clashes<Separator: Owned + Key + Copy>(
   entries: [Entry<Separator>],
   at: Int,
 ) {
-  require 0 <= at < entries.size, @weaker.follows(entries), @lists_combinations(entries[..at])
+  require 0 <= at < entries.size, @absorptions.follows(entries), @lists_combinations(entries[..at])
 
   claim if entries[at] is :combines(a, b, into) and @refuses(a, b, into) {
     entries[at].clashes(entries)
@@ -102,7 +105,7 @@ proof fn Table.combination_clashes<Separator: Owned + Key + Copy>(
 }
 
 proof fn Table.is_complete<Separator: Owned + Key + Copy>(self, entries: [Entry<Separator>]) {
-  require @weaker.follows(entries), @lists_combinations(entries)
+  require @absorptions.follows(entries), @lists_combinations(entries)
 
   claim @follows(entries) by { @combines_as_listed(entries) }
 

@@ -1,6 +1,6 @@
 // The user's table of what happens when two separators meet.
 
-part lemmas/meetings
+part lemmas/table
 
 import ./absorptions { Absorptions }
 
@@ -31,7 +31,7 @@ pub Contradiction is Shown {
 }
 
 pub type Table<Separator: Owned + Key> {
-  weaker: Absorptions<Separator>,
+  absorptions: Absorptions<Separator>,
   // By the first separator, and then the second.
   combinations: Map<Separator, Map<Separator, Separator>>,
 }
@@ -48,21 +48,21 @@ pub fn Table.new<Separator: Owned + Key + Copy>(entries: [Entry<Separator>]) -> 
 
   absorptions = Absorptions.new(entries)
   proof absorptions.is_an_order()
-  var built = Table<Separator> { weaker: absorptions, combinations: Map() }
+  var table = Table<Separator> { absorptions, combinations: Map() }
 
   // These come second, so that each is checked against every absorption.
   for index, entry in entries {
-    invariant built.lists_combinations(entries[..index])
+    invariant table.lists_combinations(entries[..index])
 
-    proof built.combination_clashes(entries, index)
+    proof table.combination_clashes(entries, index)
     :combines(first, second, into) = entry else continue
-    built.add_combination(first, second, into) catch clash {
+    table.add_combination(first, second, into) catch clash {
       fail Contradiction { entry: index, clash }
     }
   }
 
-  proof built.is_complete(entries)
-  built
+  proof table.is_complete(entries)
+  table
 }
 
 fn Table.add_combination<Separator: Owned + Key + Copy>(
@@ -72,7 +72,7 @@ fn Table.add_combination<Separator: Owned + Key + Copy>(
   into: Separator,
 ) fails Clash {
   claim fails == (old self).refuses(first, second, into)
-  claim identical(@weaker, old @weaker)
+  claim identical(@absorptions, old @absorptions)
   claim if succeeds {
     every a: Separator, b: Separator {
       identical(
@@ -82,14 +82,14 @@ fn Table.add_combination<Separator: Owned + Key + Copy>(
     }
   }
 
-  if @weaker.has(first, second) or @weaker.has(second, first) { fail :absorb_and_combine }
+  if @absorptions.has(first, second) or @absorptions.has(second, first) { fail :absorb_and_combine }
   if @in_order(first, second) is some(other) and other != into { fail :combine_two_ways }
   @combinations.get_or_insert(first, Map()).put(second, into)
 }
 
 // A separator that meets itself is a repeat, even if the table says that it absorbs itself.
 pub fn Table.absorbs(self, strong: Separator, weak: Separator) -> Bool {
-  strong != weak and @weaker.has(strong, weak)
+  strong != weak and @absorptions.has(strong, weak)
 }
 
 pub fn Table.combination(self, first: Separator, second: Separator) -> read Separator? {
