@@ -1,6 +1,6 @@
 // Settles the requests that meet at one boundary into a single separator.
 
-part lemmas/contest, lemmas/heirs, lemmas/same_winner
+part lemmas/contest, lemmas/stand_ins, lemmas/same_winner
 
 import ./table { Table }
 import ./rules { Request }
@@ -29,8 +29,9 @@ pub data Verdict<Separator: Owned> { separator: Separator, steps: List<Step<Sepa
 // The depth and then the index of the rule that asked. The best request has the lowest.
 type Rank = (Size, Size)
 
-// An heir stands for the best request, and only an heir can win.
-type Contender<Separator: Owned> { separator: Separator, rank: Rank, is_heir: Bool }
+// A separator that's still in the contest. One that stands for the best request is a "stand-in",
+// and only a stand-in can win.
+type Contender<Separator: Owned> { separator: Separator, rank: Rank, stands_for_best: Bool }
 
 // What two contenders become when they repeat or combine.
 fn Contender.joined(
@@ -38,18 +39,22 @@ fn Contender.joined(
   other: Contender<Separator>,
   take separator: Separator,
 ) -> Contender<Separator> {
-  Contender { separator, rank: min(@rank, other.rank), is_heir: @is_heir or other.is_heir }
+  Contender {
+    separator,
+    rank: min(@rank, other.rank),
+    stands_for_best: @stands_for_best or other.stands_for_best,
+  }
 }
 
-// `standing` is in reading order. None of it absorbs another, and a separator is there twice only
+// The contenders are in reading order. None absorbs another, and a separator is there twice only
 // if it combines with itself.
 type Contest<Separator: Owned + Key + Copy> {
   table: read Table<Separator>,
-  standing: List<Contender<Separator>> = [],
+  contenders: List<Contender<Separator>> = [],
   steps: List<Step<Separator>> = [],
 }
   claim every step in @steps { step.is_allowed(@table) }
-  claim is_tidy(@standing, @table)
+  claim is_tidy(@contenders, @table)
 
 // Returns none if there are no requests. Absorbing comes before combining, so that a separator
 // can't escape what absorbs it by first combining with a third.
@@ -71,37 +76,43 @@ pub fn settle<Kind: Owned, Separator: Owned + Key + Copy>(
   best = try requests.find_min_by(request => (request.depth, request.rule))
   spec origin = requests[best].wants
   spec line = inherited(line_up(requests), table)
-  proof first_heirs(requests, best, table)
+  proof first_stand_ins(requests, best, table)
 
   var contest = Contest<Separator> { table }
   for at, request in requests {
-    // From the first request on, some separator is always standing.
-    invariant identical(contest.table, table) and (at == 0) == contest.standing.is_empty()
+    // From the first request on, there's always a contender.
+    invariant identical(contest.table, table) and (at == 0) == contest.contenders.is_empty()
 
     // Admitting requests one at a time leaves what tidying them all at once would.
-    invariant stands_for(contest.standing, line[..at], table)
+    invariant sums_up(contest.contenders, line[..at], table)
 
     // The best request may be gone before one that absorbs it is admitted, or not be there yet.
-    is_heir = at == best or table.absorbs(request.wants, requests[best].wants)
-    contender = Contender { separator: request.wants, rank: (request.depth, request.rule), is_heir }
+    stands_for_best = at == best or table.absorbs(request.wants, requests[best].wants)
+    contender = Contender {
+      separator: request.wants,
+      rank: (request.depth, request.rule),
+      stands_for_best,
+    }
+
     prove identical(line[..at + 1], line[..at] + [contender])
-    proof tidying_can_wait(contest.standing, line[..at], contender, table)
-    contest.admit(contender, contest.standing.size)
+    proof tidying_can_wait(contest.contenders, line[..at], contender, table)
+    contest.admit(contender, contest.contenders.size)
   }
 
-  prove identical(contest.standing, tidied(line, table))
-  proof heirs_succeed(line_up(requests), origin, [], contest.steps, table)
+  prove identical(contest.contenders, tidied(line, table))
+  proof stand_ins_succeed(line_up(requests), origin, [], contest.steps, table)
   while contest.combine_once() {
-    invariant identical(contest.table, table) and requests.is_empty() == contest.standing.is_empty()
+    invariant identical(contest.table, table)
+      and requests.is_empty() == contest.contenders.is_empty()
     invariant every s: Separator {
       contest.tally(s) == requests.count(request => request.wants == s)
     }
 
     invariant every s: Separator { needed(contest.steps, s) <= contest.tally(s) }
-    invariant identical(winner(contest.standing, table), winner(tidied(line, table), table))
-    invariant has_true_heirs(contest.standing, origin, contest.steps, table)
+    invariant identical(winner(contest.contenders, table), winner(tidied(line, table), table))
+    invariant has_true_stand_ins(contest.contenders, origin, contest.steps, table)
 
-    decreases contest.standing.size
+    decreases contest.contenders.size
   }
 
   spec steps = contest.steps
@@ -113,42 +124,42 @@ pub fn settle<Kind: Owned, Separator: Owned + Key + Copy>(
 // Puts a newcomer at a position, unless it's absorbed, and drops those that it absorbs. A repeat
 // merges with its twin, at the earlier position and with the better rank.
 fn Contest.admit(edit self, take newcomer: Contender<Separator>, at: Size) {
-  require at <= @standing.size
+  require at <= @contenders.size
 
-  claim 1 <= @standing.size <= old @standing.size + 1
+  claim 1 <= @contenders.size <= old @contenders.size + 1
   claim identical(@table, old @table)
   claim every s: Separator {
     @tally(s) == (old self).tally(s) + one_if(old newcomer.separator == s)
   }
 
   claim every s: Separator { needed(@steps, s) <= max(needed(old @steps, s), @tally(s)) }
-  claim identical(@standing, tidied(inserted(old @standing, at, old newcomer), @table))
+  claim identical(@contenders, tidied(inserted(old @contenders, at, old newcomer), @table))
   claim (old @steps).is_prefix_of(@steps)
 
   separator = newcomer.separator
-  if @standing.first_where(other => @table.absorbs(other.separator, separator)) is some(strong) {
-    proof tidied_when_absorbed(@standing, at, newcomer, @table)
+  if @contenders.first_where(other => @table.absorbs(other.separator, separator)) is some(strong) {
+    proof tidied_when_absorbed(@contenders, at, newcomer, @table)
     @steps.push(:absorbs(strong.separator, separator))
     return
   }
 
-  if @standing.find_where(other => other.separator == separator) is some(twin)
+  if @contenders.find_where(other => other.separator == separator) is some(twin)
       and @table.combination(separator, separator) is none {
-    proof tidied_when_repeated(@standing, at, newcomer, twin, @table)
-    both = @standing.remove(twin).joined(newcomer, separator)
-    @standing.insert(min(twin, at), both)
+    proof tidied_when_repeated(@contenders, at, newcomer, twin, @table)
+    both = @contenders.remove(twin).joined(newcomer, separator)
+    @contenders.insert(min(twin, at), both)
     @steps.push(:repeats(separator))
     return
   }
 
-  for seen, other in @standing {
+  for seen, other in @contenders {
     invariant every step in @steps { step.is_allowed(@table) }
     invariant (old @steps).is_prefix_of(@steps)
     invariant every s: Separator {
       @steps.sum(step => step.uses_up(s))
         == (old @steps).sum(step => step.uses_up(s))
           + if @table.absorbs(separator, s) {
-            @standing[..seen].count(each => each.separator == s)
+            @contenders[..seen].count(each => each.separator == s)
           } else {
             0
           }
@@ -163,55 +174,60 @@ fn Contest.admit(edit self, take newcomer: Contender<Separator>, at: Size) {
     }
   }
 
-  proof tidied_when_new(@standing, at, newcomer, @table)
-  @standing.insert(at, newcomer)
+  proof tidied_when_new(@contenders, at, newcomer, @table)
+  @contenders.insert(at, newcomer)
 
   // Without this, the tally is proved for some of a user's types and not for others.
-  proof only_the_absorbed_go(@standing, separator, @table)
-  @standing.retain(other => not @table.absorbs(separator, other.separator))
+  proof only_the_absorbed_go(@contenders, separator, @table)
+  @contenders.retain(other => not @table.absorbs(separator, other.separator))
 }
 
 // Replaces the first separator that combines with a later one, and the nearest such partner, by
 // their combination. Returns false if no two combine.
 fn Contest.combine_once(edit self) -> Bool {
   claim result or @is_at_rest()
-  claim if result { 1 <= @standing.size < old @standing.size } else { identical(self, old self) }
+  claim if result {
+    1 <= @contenders.size < old @contenders.size
+  } else {
+    identical(self, old self)
+  }
+
   claim identical(@table, old @table)
   claim every s: Separator { @tally(s) == (old self).tally(s) }
   claim every s: Separator { needed(@steps, s) <= max(needed(old @steps, s), @tally(s)) }
-  claim result == (first_partners(old @standing, 0, 1, @table) is not none)
-  claim identical(winner(@standing, @table), winner(old @standing, @table))
+  claim result == (first_partners(old @contenders, 0, 1, @table) is not none)
+  claim identical(winner(@contenders, @table), winner(old @contenders, @table))
   claim every origin: Separator {
-    if has_true_heirs(old @standing, origin, old @steps, @table) {
-      has_true_heirs(@standing, origin, @steps, @table)
+    if has_true_stand_ins(old @contenders, origin, old @steps, @table) {
+      has_true_stand_ins(@contenders, origin, @steps, @table)
     }
   }
 
-  for i in 0..@standing.size {
+  for i in 0..@contenders.size {
     invariant identical(
-      first_partners(@standing, 0, 1, @table),
-      first_partners(@standing, i, i + 1, @table),
+      first_partners(@contenders, 0, 1, @table),
+      first_partners(@contenders, i, i + 1, @table),
     )
 
-    for j in i + 1..@standing.size {
-      into = @table.combination(@standing[i].separator, @standing[j].separator) else continue
-      proof stays_tidy(@standing.without(j), i, @table)
-      second = @standing.remove(j)
-      first = @standing.remove(i)
+    for j in i + 1..@contenders.size {
+      into = @table.combination(@contenders[i].separator, @contenders[j].separator) else continue
+      proof stays_tidy(@contenders.without(j), i, @table)
+      second = @contenders.remove(j)
+      first = @contenders.remove(i)
       @steps.push(:combines(first.separator, second.separator, into))
       var combined = first.joined(second, into)
-      spec (line, steps) = (inserted(@standing, i, combined), @steps)
-      prove identical(line, (old @standing).without(j).with_item_at(i, combined))
+      spec (line, steps) = (inserted(@contenders, i, combined), @steps)
+      prove identical(line, (old @contenders).without(j).with_item_at(i, combined))
       @hand_down(edit combined)
       @admit(combined, i)
-      prove identical(@standing, tidied(inherited(line, @table), @table))
+      prove identical(@contenders, tidied(inherited(line, @table), @table))
       prove every origin: Separator {
-        if has_true_heirs(old @standing, origin, old @steps, @table) {
-          has_true_heirs(@standing, origin, @steps, @table)
+        if has_true_stand_ins(old @contenders, origin, old @steps, @table) {
+          has_true_stand_ins(@contenders, origin, @steps, @table)
         }
       } by {
-        heirs_combine(old @standing, i, j, into, origin, old @steps, @table)
-        heirs_succeed(line, origin, steps, @steps, @table)
+        stand_ins_combine(old @contenders, i, j, into, origin, old @steps, @table)
+        stand_ins_succeed(line, origin, steps, @steps, @table)
       }
 
       return true
@@ -221,32 +237,34 @@ fn Contest.combine_once(edit self) -> Bool {
   false
 }
 
-// Before a combination is admitted, makes an heir of each that's about to absorb one.
+// Before a combination is admitted, makes a stand-in of each that's about to absorb one.
 fn Contest.hand_down(edit self, edit newcomer: Contender<Separator>) {
   claim identical(@table, old @table) and identical(@steps, old @steps)
-  claim @standing.size == old @standing.size and newcomer.separator == old newcomer.separator
+  claim @contenders.size == old @contenders.size and newcomer.separator == old newcomer.separator
   claim every s: Separator { @tally(s) == (old self).tally(s) }
-  claim every at in 0..=@standing.size {
+  claim every at in 0..=@contenders.size {
     identical(
-      inserted(@standing, at, newcomer),
-      inherited(inserted(old @standing, at, old newcomer), @table),
+      inserted(@contenders, at, newcomer),
+      inherited(inserted(old @contenders, at, old newcomer), @table),
     )
   }
 
-  for edit other in @standing {
-    if newcomer.is_heir and @table.absorbs(other.separator, newcomer.separator) {
-      other.is_heir = true
+  for edit other in @contenders {
+    if newcomer.stands_for_best and @table.absorbs(other.separator, newcomer.separator) {
+      other.stands_for_best = true
     }
   }
 
-  if @standing.any(other => other.is_heir and @table.absorbs(newcomer.separator, other.separator)) {
-    newcomer.is_heir = true
+  if @contenders.any(
+    other => other.stands_for_best and @table.absorbs(newcomer.separator, other.separator)
+  ) {
+    newcomer.stands_for_best = true
   }
 }
 
-// Chooses by rank among the heirs, once the table has nothing more to say.
+// Chooses by rank among the stand-ins, once the table has nothing more to say.
 fn Contest.finish(take self) -> Verdict<Separator>? {
-  claim (result is none) == (old @standing).is_empty()
+  claim (result is none) == (old @contenders).is_empty()
   claim if result is some(verdict) and (old self).is_at_rest() {
     every step in verdict.steps { step.is_allowed(old @table) }
   }
@@ -264,20 +282,20 @@ fn Contest.finish(take self) -> Verdict<Separator>? {
     }
   }
 
-  claim if result is some(verdict) and (old @standing).any(each => each.is_heir) {
-    best_heir(old @standing) is some(best) and best.separator == verdict.separator
+  claim if result is some(verdict) and (old @contenders).any(each => each.stands_for_best) {
+    best_stand_in(old @contenders) is some(best) and best.separator == verdict.separator
   }
 
   claim if result is some(verdict) { (old @steps).is_prefix_of(verdict.steps) }
 
-  Contest { standing, steps, .. } = take self
-  best = try standing.find_min_by(contender => (not contender.is_heir, contender.rank))
-  var verdict = Verdict { separator: standing[best].separator, steps }
-  for at, loser in standing {
+  Contest { contenders, steps, .. } = take self
+  best = try contenders.find_min_by(contender => (not contender.stands_for_best, contender.rank))
+  var verdict = Verdict { separator: contenders[best].separator, steps }
+  for at, loser in contenders {
     invariant every s: Separator {
       verdict.steps.sum(step => step.uses_up(s)) + one_if(at > best and verdict.separator == s)
         == (old @steps).sum(step => step.uses_up(s))
-          + standing[..at].count(each => each.separator == s)
+          + contenders[..at].count(each => each.separator == s)
     }
 
     invariant every s: Separator {
@@ -285,10 +303,10 @@ fn Contest.finish(take self) -> Verdict<Separator>? {
     }
 
     if at != best {
-      proof each_stands_once(standing, best, at)
+      proof only_combiners_are_twice(contenders, best, at)
 
       // Neither of the two has been used up yet.
-      proof both_are_counted(standing, best, at)
+      proof both_are_counted(contenders, best, at)
       verdict.steps.push(:overrules(verdict.separator, loser.separator))
     }
   }
@@ -308,29 +326,31 @@ pub spec fn is_winner<Kind: Owned, Separator: Owned + Key + Copy>(
   winner(line, table) is some(last) and last == separator
 }
 
-// At first, the best request is its own and only heir.
+// At first, the best request is its own and only stand-in.
 spec fn line_up<Kind: Owned, Separator: Owned + Copy>(
   requests: [Request<Kind, Separator>],
 ) -> [Contender<Separator>] {
   line = requests.map(request => Contender {
     separator: request.wants,
     rank: (request.depth, request.rule),
-    is_heir: false,
+    stands_for_best: false,
   })
 
   best = line.find_where(each => line.all(other => each.rank <= other.rank)) else return line
-  line.with_item_at(best, Contender { ..line[best], is_heir: true })
+  line.with_item_at(best, Contender { ..line[best], stands_for_best: true })
 }
 
-// Each that absorbs an heir is one too.
+// Each that absorbs a stand-in is one too.
 spec fn inherited<Separator: Owned + Key + Copy>(
   line: [Contender<Separator>],
   table: Table<Separator>,
 ) -> [Contender<Separator>] {
   line.map(each => Contender {
     ..each,
-    is_heir: each.is_heir
-      or line.any(other => other.is_heir and table.absorbs(each.separator, other.separator)),
+    stands_for_best: each.stands_for_best
+      or line.any(
+        other => other.stands_for_best and table.absorbs(each.separator, other.separator)
+      ),
   })
 }
 
@@ -362,7 +382,7 @@ spec fn is_absorbed<Separator: Owned + Key + Copy>(
   rivals.any(rival => table.absorbs(rival.separator, s))
 }
 
-// A repeat is kept where it came first, with the best of its ranks, and is an heir if any was.
+// A repeat is kept where it came first, with the best of its ranks, and is a stand-in if any was.
 spec fn merged<Separator: Owned + Key + Copy>(
   line: [Contender<Separator>],
   table: Table<Separator>,
@@ -387,7 +407,11 @@ spec fn promoted<Separator: Owned + Key + Copy>(
   twin: Contender<Separator>,
 ) -> [Contender<Separator>] {
   line.map(each => if each.separator == twin.separator {
-    Contender { ..each, rank: min(each.rank, twin.rank), is_heir: each.is_heir or twin.is_heir }
+    Contender {
+      ..each,
+      rank: min(each.rank, twin.rank),
+      stands_for_best: each.stands_for_best or twin.stands_for_best,
+    }
   } else {
     each
   })
@@ -403,11 +427,11 @@ spec fn winner<Separator: Owned + Key + Copy>(
   decreases line.size
 
   some(Partners { first, second, into }) =
-    first_partners(line, 0, 1, table) else return best_heir(line)?.separator
+    first_partners(line, 0, 1, table) else return best_stand_in(line)?.separator
   combined = Contender {
     separator: into,
     rank: min(line[first].rank, line[second].rank),
-    is_heir: line[first].is_heir or line[second].is_heir,
+    stands_for_best: line[first].stands_for_best or line[second].stands_for_best,
   }
 
   next = inherited(line.without(second).with_item_at(first, combined), table)
@@ -435,12 +459,13 @@ spec fn first_partners<Separator: Owned + Key + Copy>(
   Partners { first: i, second: j, into }
 }
 
-// The first heir that no other heir outranks.
-spec fn best_heir<Separator: Owned + Key + Copy>(
+// The first stand-in that no other stand-in outranks.
+spec fn best_stand_in<Separator: Owned + Key + Copy>(
   line: [Contender<Separator>],
 ) -> Contender<Separator>? {
   line.first_where(
-    each => each.is_heir and line.all(other => not other.is_heir or each.rank <= other.rank)
+    each => each.stands_for_best
+      and line.all(other => not other.stands_for_best or each.rank <= other.rank)
   )
 }
 
@@ -523,16 +548,16 @@ spec fn Step.uses_up<Separator: Owned + Key>(self, s: Separator) -> Int {
   }
 }
 
-// How many of one separator are standing or used up.
+// How many of one separator are contenders or are used up.
 spec fn Contest.tally(self, s: Separator) -> Int {
-  @standing.count(each => each.separator == s) + @steps.sum(step => step.uses_up(s))
+  @contenders.count(each => each.separator == s) + @steps.sum(step => step.uses_up(s))
 }
 
-// No two that are standing combine.
+// No two contenders combine.
 spec fn Contest.is_at_rest(self) -> Bool {
-  every i in 0..@standing.size {
-    every j in i + 1..@standing.size {
-      @table.combination(@standing[i].separator, @standing[j].separator) is none
+  every i in 0..@contenders.size {
+    every j in i + 1..@contenders.size {
+      @table.combination(@contenders[i].separator, @contenders[j].separator) is none
     }
   }
 }

@@ -31,16 +31,16 @@ spec fn has_no_repeat<Separator: Owned + Key + Copy>(
   }
 }
 
-// What's standing is the line when tidied, and absorbs all that the whole line does.
-spec fn stands_for<Separator: Owned + Key + Copy>(
-  standing: [Contender<Separator>],
+// The contenders are the line when tidied, and absorb all that the whole line does.
+spec fn sums_up<Separator: Owned + Key + Copy>(
+  contenders: [Contender<Separator>],
   line: [Contender<Separator>],
   table: Table<Separator>,
 ) -> Bool {
   opaque
 
-  identical(standing, tidied(line, table)) and every s: Separator {
-    is_absorbed(s, standing, table) == is_absorbed(s, line, table)
+  identical(contenders, tidied(line, table)) and every s: Separator {
+    is_absorbed(s, contenders, table) == is_absorbed(s, line, table)
   }
 }
 
@@ -54,7 +54,7 @@ proof fn stays_tidy<Separator: Owned + Key + Copy>(
   claim is_tidy(line.without(at), table)
 }
 
-proof fn each_stands_once<Separator: Owned + Key + Copy>(
+proof fn only_combiners_are_twice<Separator: Owned + Key + Copy>(
   line: [Contender<Separator>],
   i: Int,
   j: Int,
@@ -205,29 +205,29 @@ proof fn merged_with_one_repeat<Separator: Owned + Key + Copy>(
 
 // Tidying before a newcomer is added makes no difference to what's left afterward.
 proof fn tidying_can_wait<Separator: Owned + Key + Copy>(
-  standing: [Contender<Separator>],
+  contenders: [Contender<Separator>],
   line: [Contender<Separator>],
   newcomer: Contender<Separator>,
   table: Table<Separator>,
 ) {
-  require is_tidy(standing, table), stands_for(standing, line, table)
+  require is_tidy(contenders, table), sums_up(contenders, line, table)
 
-  claim stands_for(
-    tidied(inserted(standing, standing.size, newcomer), table),
+  claim sums_up(
+    tidied(inserted(contenders, contenders.size, newcomer), table),
     line + [newcomer],
     table,
   )
 
-  few = standing + [newcomer]
+  few = contenders + [newcomer]
   all = line + [newcomer]
   prove every s: Separator { is_absorbed(s, few, table) == is_absorbed(s, all, table) }
 
   absorbed_twice(few, few, all, table)
   absorbed_twice(line, line, all, table)
-  absorbs_as_much(standing, newcomer, table)
+  absorbs_as_much(contenders, newcomer, table)
   merged_then_absorbed(unabsorbed(line, line, table), all, table)
-  prove identical(unabsorbed(standing, all, table), merged(unabsorbed(line, all, table), table))
-  merged_without_repeats(unabsorbed(standing, all, table), table)
+  prove identical(unabsorbed(contenders, all, table), merged(unabsorbed(line, all, table), table))
+  merged_without_repeats(unabsorbed(contenders, all, table), table)
   prove identical(tidied(few, table), tidied(all, table))
 }
 

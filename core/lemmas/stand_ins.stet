@@ -1,9 +1,9 @@
-// Why there's always an heir, and why each comes from the best request.
+// Why there's always a stand-in, and why each comes from the best request.
 
 part of contest
 
-// The line has an heir, and each of its heirs comes from `origin`.
-spec fn has_true_heirs<Separator: Owned + Key + Copy>(
+// The line has a stand-in, and each of its stand-ins comes from `origin`.
+spec fn has_true_stand_ins<Separator: Owned + Key + Copy>(
   line: [Contender<Separator>],
   origin: Separator,
   steps: [Step<Separator>],
@@ -11,12 +11,12 @@ spec fn has_true_heirs<Separator: Owned + Key + Copy>(
 ) -> Bool {
   opaque
 
-  line.any(each => each.is_heir) and every each in line {
-    if each.is_heir { comes_from(each.separator, origin, steps, table) }
+  line.any(each => each.stands_for_best) and every each in line {
+    if each.stands_for_best { comes_from(each.separator, origin, steps, table) }
   }
 }
 
-proof fn first_heirs<Kind: Owned, Separator: Owned + Key + Copy>(
+proof fn first_stand_ins<Kind: Owned, Separator: Owned + Key + Copy>(
   requests: [Request<Kind, Separator>],
   best: Int,
   table: Table<Separator>,
@@ -29,17 +29,17 @@ proof fn first_heirs<Kind: Owned, Separator: Owned + Key + Copy>(
 
   spec line = inherited(line_up(requests), table)
 
-  claim has_true_heirs(line_up(requests), requests[best].wants, [], table)
+  claim has_true_stand_ins(line_up(requests), requests[best].wants, [], table)
   claim line.size == requests.size and every at, request in requests {
     identical(line[at], Contender {
       separator: request.wants,
       rank: (request.depth, request.rule),
-      is_heir: at == best or table.absorbs(request.wants, requests[best].wants),
+      stands_for_best: at == best or table.absorbs(request.wants, requests[best].wants),
     })
   }
 }
 
-proof fn heirs_combine<Separator: Owned + Key + Copy>(
+proof fn stand_ins_combine<Separator: Owned + Key + Copy>(
   line: [Contender<Separator>],
   i: Int,
   j: Int,
@@ -48,43 +48,44 @@ proof fn heirs_combine<Separator: Owned + Key + Copy>(
   steps: [Step<Separator>],
   table: Table<Separator>,
 ) {
-  require 0 <= i < j < line.size, has_true_heirs(line, origin, steps, table)
+  require 0 <= i < j < line.size, has_true_stand_ins(line, origin, steps, table)
 
   spec next = line.without(j).with_item_at(i, line[i].joined(line[j], into))
   spec step = Step<Separator>.combines(line[i].separator, line[j].separator, into)
 
-  claim has_true_heirs(next, origin, steps + [step], table)
+  claim has_true_stand_ins(next, origin, steps + [step], table)
 }
 
-// Absorbing and repeating leave an heir, and only ones that come from an earlier heir.
-proof fn heirs_succeed<Separator: Owned + Key + Copy>(
+// Absorbing and repeating leave a stand-in, and only ones that come from an earlier stand-in.
+proof fn stand_ins_succeed<Separator: Owned + Key + Copy>(
   line: [Contender<Separator>],
   origin: Separator,
   steps: [Step<Separator>],
   later: [Step<Separator>],
   table: Table<Separator>,
 ) {
-  require has_true_heirs(line, origin, steps, table), steps.is_prefix_of(later)
+  require has_true_stand_ins(line, origin, steps, table), steps.is_prefix_of(later)
 
-  claim has_true_heirs(tidied(inherited(line, table), table), origin, later, table)
+  claim has_true_stand_ins(tidied(inherited(line, table), table), origin, later, table)
 
   all = inherited(line, table)
   left = unabsorbed(all, all, table)
   comes_from_stays(origin, steps, later, table)
   comes_from_by_absorbing(origin, later, table)
   prove every each in all {
-    if each.is_heir { comes_from(each.separator, origin, later, table) }
+    if each.stands_for_best { comes_from(each.separator, origin, later, table) }
   }
 
-  heir = line.find_where(each => each.is_heir) else return
-  top = strongest_over(all, heir, all.size, table)
-  prove all[top].is_heir and not is_absorbed(all[top].separator, all, table)
-  merged_keeps_heirs(left, table)
-  prove has_heir(left, all[top].separator) and has_heir(merged(left, table), all[top].separator)
+  stand_in = line.find_where(each => each.stands_for_best) else return
+  top = strongest_over(all, stand_in, all.size, table)
+  prove all[top].stands_for_best and not is_absorbed(all[top].separator, all, table)
+  merged_keeps_stand_ins(left, table)
+  prove has_stand_in(left, all[top].separator)
+    and has_stand_in(merged(left, table), all[top].separator)
   prove every each in merged(left, table) {
-    if each.is_heir { comes_from(each.separator, origin, later, table) }
+    if each.stands_for_best { comes_from(each.separator, origin, later, table) }
   } by {
-    prove has_heir(merged(left, table), each.separator)
+    prove has_stand_in(merged(left, table), each.separator)
   }
 }
 
@@ -109,20 +110,22 @@ spec fn strongest_over<Separator: Owned + Key + Copy>(
   if table.absorbs(line[few - 1].separator, line[top].separator) { few - 1 } else { top }
 }
 
-spec fn has_heir<Separator: Owned + Key + Copy>(
+spec fn has_stand_in<Separator: Owned + Key + Copy>(
   line: [Contender<Separator>],
   s: Separator,
 ) -> Bool {
-  line.any(each => each.is_heir and each.separator == s)
+  line.any(each => each.stands_for_best and each.separator == s)
 }
 
-proof fn merged_keeps_heirs<Separator: Owned + Key + Copy>(
+proof fn merged_keeps_stand_ins<Separator: Owned + Key + Copy>(
   line: [Contender<Separator>],
   table: Table<Separator>,
 ) {
-  claim every s: Separator { has_heir(merged(line, table), s) == has_heir(line, s) }
+  claim every s: Separator {
+    has_stand_in(merged(line, table), s) == has_stand_in(line, s)
+  }
 
-  if line.size > 0 { merged_keeps_heirs(line[..line.size - 1], table) }
+  if line.size > 0 { merged_keeps_stand_ins(line[..line.size - 1], table) }
 }
 
 proof fn comes_from_stays<Separator: Owned + Key + Copy>(
