@@ -9,7 +9,7 @@ must only panic explicitly
 
 import ./core/adjustments
 import ./core/contest
-import ./core/table
+import ./core/entries
 import ./core/punctuation
 import ./core/rules
 import ./core/style
@@ -24,9 +24,9 @@ pub type Style<Kind: Owned, Separator: Owned + Key> = style.Style<Kind, Separato
 pub type Rule<Kind: Owned, Separator: Owned> = rules.Rule<Kind, Separator>
 pub type Place<Kind: Owned> = rules.Place<Kind>
 pub type Reach = rules.Reach
-pub type Entry<Separator: Owned> = table.Entry<Separator>
-pub type Contradiction = table.Contradiction
-pub type Clash = table.Clash
+pub type Entry<Separator: Owned> = entries.Entry<Separator>
+pub type Contradiction = entries.Contradiction
+pub type Clash = entries.Clash
 
 // The adjustments.
 pub type Adjustment<Kind: Owned, Separator: Owned> = adjustments.Adjustment<Kind, Separator>

@@ -5,7 +5,7 @@
 
 part lemmas/absorptions
 
-import ./table { Contradiction, Entry, chains_join, chains_start_with_an_entry, is_chained }
+import ./entries { Contradiction, Entry, chains_join, chains_start_with_an_entry, is_chained }
 import ./number_set { NumberSet }
 
 pub type Absorptions<Separator: Owned + Key> {
@@ -119,6 +119,8 @@ fn Absorptions.add<Separator: Owned + Key + Copy>(
 ) {
   claim if not (old @numbers).has(strong) { @has_added(old self, strong, links) }
 
+  // An entry may say that a separator absorbs itself, which a table needs to know so as to refuse
+  // that it also combines with itself. Numbering it first lets that link be read like any other.
   @numbers.put(strong, @absorbed_by.size)
 
   // With the strongest first, a link that follows from the others is always skipped.
@@ -132,6 +134,8 @@ fn Absorptions.add<Separator: Owned + Key + Copy>(
     prove identical(direct[..at + 1], direct[..at] + [weak])
     if all.has(weak) { continue }
     all.add(weak)
+
+    // Only a link to `strong` itself has no set yet. That's the one being made, so it adds nothing.
     if @absorbed_by.get(weak) is some(absorbed) { all.add_all(absorbed) }
   }
 
@@ -149,14 +153,4 @@ pub fn Absorptions.has(self, strong: Separator, weak: Separator) -> Bool {
     and @absorbed_by.get(high) is some(absorbed)
     and @numbers.get(weak) is some(low)
     and absorbed.has(low)
-}
-
-// The claims are written in terms of this definition, which is never compiled.
-
-// These are just the chains that the entries make.
-pub spec fn Absorptions.follows<Separator: Owned + Key + Copy>(
-  self,
-  entries: [Entry<Separator>],
-) -> Bool {
-  every a: Separator, b: Separator { @has(a, b) == is_chained(entries, a, b) }
 }

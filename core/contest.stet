@@ -2,8 +2,8 @@
 
 part lemmas/contest, lemmas/stand_ins, lemmas/same_winner
 
-import ./table { Table }
 import ./rules { Request }
+import ./table { Table }
 
 // Each step turns two separators into one. In `absorbs` and `overrules`, the first is kept.
 pub type Step<Separator: Owned> =

@@ -1,6 +1,6 @@
-import ./table { Entry }
+import ./entries { Entry }
 
-const entries: List<Entry<Text>> = [
+const sample_entries: List<Entry<Text>> = [
   :absorbs(".", ","),
   :absorbs(",", " "),
   :absorbs("\n\n", "."),
@@ -22,7 +22,7 @@ fn settle_ranked(wishes: [(Str, Size, Size)]) -> Verdict<Text>? {
     depth,
   })
 
-  settle(requests, Table.new(entries))
+  settle(requests, Table.new(sample_entries))
 }
 
 // Settles requests of one depth, where the earlier ones are from earlier rules.

@@ -6,13 +6,14 @@ import ./adjustments {
   Adjuster, Adjustment, BadAdjustment, Replacement, Site, has_flaw, is_at_fault,
 }
 import ./contest { Step, explains, is_winner, keeps_the_best, settle }
-import ./table { Contradiction, Entry, Table }
+import ./entries { Contradiction, Entry }
 import ./pairs { Pair, find_pairs, tokens_keep_pairs, pairs_of }
 import ./punctuation { Side }
 import ./rules {
   Ask, Boundary, Gap, Request, Rule, asks_at, asks_in, has_fallback, needs_pairs,
   other_rules_ignore_the_pair, requests_at,
 }
+import ./table { Table }
 import ./tree { Content, Token, Node, Spot, flatten, item_in, items_of, spots_of, walk }
 
 // Why a separator is there: all that was requested, in reading order, how that became one, and

@@ -2,6 +2,14 @@
 
 part of absorptions
 
+// These are just the chains that the entries make.
+pub spec fn Absorptions.follows<Separator: Owned + Key + Copy>(
+  self,
+  entries: [Entry<Separator>],
+) -> Bool {
+  every a: Separator, b: Separator { @has(a, b) == is_chained(entries, a, b) }
+}
+
 // No two separators have the same number, and each number has a set.
 spec fn Absorptions.is_well_numbered<Separator: Owned + Key>(self) -> Bool {
   (every a: Separator {
