@@ -357,7 +357,7 @@ and `arrange` can't loop forever or panic, and no depth of nesting overflows the
 - The proofs trust your own `has_content` and `text_for_marks`: that they say what's empty and what a
   value shows, and that they neither panic nor loop forever.
 - The blank characters, "Rules", "The table" and "Adjustments" are restated for the prover, in the
-  definitions at the end of each file in core/. That those say what this page does is for a reader
+  definitions in core/definitions/. That those say what this page does is for a reader
   to judge. The lemmas in core/lemmas/ only help the prover.
 - Nothing is proved about time or memory, and running out of memory is still a panic.
 

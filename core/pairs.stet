@@ -1,6 +1,6 @@
 // Finds where the last two children of each group meet, and the last two nodes at the top.
 
-part lemmas/pairs
+part definitions/pairs, lemmas/pairs
 
 import ./tree { Content, Token, Node, is_empty, tokens_of, only_empty_has_no_tokens }
 
@@ -52,34 +52,4 @@ fn end_group(edit pairs: List<Pair>, tally: Tally) {
   if tally.children < 2 { return }
   edit pair = pairs.get(tally.latest_start) else return
   pair = if tally.children == 2 { :only } else { :last_of_several }
-}
-
-// The claims are written in terms of this definition, which is never compiled.
-
-// For each item with content in these nodes, the pair that meets just before it. The nodes are the
-// first children of a group, or all of them if `is_whole`. Nothing here is before their first item.
-pub spec fn pairs_of<Kind: Owned, Value: Owned + Content>(
-  nodes: [Node<Kind, Value>],
-  is_whole: Bool,
-) -> [Pair] {
-  claim (result.size == 0) == nodes.all(node => is_empty(node))
-  claim result.size == 0 or result[0] == :other
-
-  last = nodes.last() else return []
-  earlier = nodes[..nodes.size - 1]
-  if is_empty(last) { return pairs_of(earlier, is_whole) }
-
-  within: [Pair] = if last is :group(_, children) {
-    pairs_of(children, is_whole: true)
-  } else {
-    [:other]
-  }
-
-  count = nodes.count(node => not is_empty(node))
-  pairs_of(earlier, is_whole: false)
-    + if is_whole and count >= 2 {
-      within.with_item_at(0, if count == 2 { :only } else { :last_of_several })
-    } else {
-      within
-    }
 }

@@ -1,6 +1,6 @@
 // The tree that a user supplies, and what's left of it once the empty pieces are dropped.
 
-part lemmas/tree
+part definitions/tree, lemmas/tree
 
 // What an item may hold. A type that always has content needs only `Button is Content {}`.
 pub trait Content {
@@ -90,124 +90,6 @@ pub fn flatten<Kind: Owned + Copy, Value: Owned + Copy + Content>(
         outer.push(rest)
         rest = children
       }
-    }
-  }
-}
-
-// The claims are written in terms of these definitions, which are never compiled.
-
-// std's whitespace and zero-width characters, the soft hyphen, and the direction controls.
-pub spec fn is_listed_as_blank(code: Int) -> Bool {
-  is_blank_char(code)
-    or code == 0xad
-    or code == 0x61c
-    or code == 0x200e
-    or code == 0x200f
-    or 0x202a <= code <= 0x202e
-    or 0x2066 <= code <= 0x2069
-}
-
-pub spec fn tokens_of<Kind: Owned + Copy, Value: Owned + Copy + Content>(
-  node: Node<Kind, Value>,
-) -> [Token<Kind, Value>] {
-  match node {
-    :item(kind, value) => if value is some(content) and content.has_content() {
-      [:item(kind, content)]
-    } else {
-      []
-    }
-    :group(kind, children) => {
-      inner = children.flat_map(child => tokens_of(child))
-      if inner.size == 0 {
-        []
-      } else {
-        [Token<Kind, Value>.open(kind)] + inner + [Token<Kind, Value>.close]
-      }
-    }
-  }
-}
-
-pub spec fn is_empty<Kind: Owned, Value: Owned + Content>(node: Node<Kind, Value>) -> Bool {
-  match node {
-    :item(_, value) => not (value is some(content) and content.has_content())
-    :group(_, children) => children.all(child => is_empty(child))
-  }
-}
-
-// The items that have content, in reading order.
-pub spec fn items_of<Kind: Owned + Copy, Value: Owned + Copy + Content>(
-  node: Node<Kind, Value>,
-) -> [(Kind, Value)] {
-  match node {
-    :item(kind, value) => if value is some(content) and content.has_content() {
-      [(kind, content)]
-    } else {
-      []
-    }
-    :group(_, children) => children.flat_map(child => items_of(child))
-  }
-}
-
-pub spec fn item_in<Kind: Owned + Copy, Value: Owned + Copy>(
-  token: Token<Kind, Value>,
-) -> [(Kind, Value)] {
-  if token is :item(kind, value) { [(kind, value)] } else { [] }
-}
-
-// An item that has content, and where it stands. `groups` has the kinds of the groups around it,
-// outermost first, and the first `shared` of those groups also hold the item before it.
-pub spec data Spot<Kind: Owned, Value: Owned> {
-  kind: Kind,
-  value: Value,
-  groups: List<Kind>,
-  shared: Int,
-}
-
-// The spots of nodes that stand side by side in `groups`. Their first item shares `shared` of those
-// with the item before it.
-pub spec fn spots_of<Kind: Owned + Copy, Value: Owned + Copy + Content>(
-  nodes: [Node<Kind, Value>],
-  groups: [Kind],
-  shared: Int,
-) -> [Spot<Kind, Value>] {
-  last = nodes.last() else return []
-  earlier = spots_of(nodes[..nodes.size - 1], groups, shared)
-  common = if earlier.size == 0 { shared } else { groups.size }
-  match last {
-    :item(kind, value) => if value is some(content) and content.has_content() {
-      earlier + [Spot { kind, value: content, groups, shared: common }]
-    } else {
-      earlier
-    }
-    :group(kind, children) => earlier + spots_of(children, groups + [kind], common)
-  }
-}
-
-// What a reader of tokens knows: the spots so far, the groups that are open, and how many of those
-// have been open since the last item.
-pub spec data Walk<Kind: Owned, Value: Owned> {
-  spots: List<Spot<Kind, Value>>,
-  groups: List<Kind>,
-  shared: Int,
-}
-
-pub spec fn walk<Kind: Owned + Copy, Value: Owned + Copy>(
-  tokens: [Token<Kind, Value>],
-) -> Walk<Kind, Value> {
-  claim 0 <= result.shared <= result.groups.size
-
-  last = tokens.last() else return Walk { spots: [], groups: [], shared: 0 }
-  Walk { spots, groups, shared } = walk(tokens[..tokens.size - 1])
-  match last {
-    :open(kind) => Walk { spots, groups: groups + [kind], shared }
-    :item(kind, value) => Walk {
-      spots: spots + [Spot { kind, value, groups, shared }],
-      groups,
-      shared: groups.size,
-    }
-    :close => {
-      depth = max(groups.size - 1, 0)
-      Walk { spots, groups: groups[..depth], shared: min(shared, depth) }
     }
   }
 }

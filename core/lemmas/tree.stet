@@ -2,6 +2,61 @@
 
 part of tree
 
+pub spec fn tokens_of<Kind: Owned + Copy, Value: Owned + Copy + Content>(
+  node: Node<Kind, Value>,
+) -> [Token<Kind, Value>] {
+  match node {
+    :item(kind, value) => if value is some(content) and content.has_content() {
+      [:item(kind, content)]
+    } else {
+      []
+    }
+    :group(kind, children) => {
+      inner = children.flat_map(child => tokens_of(child))
+      if inner.size == 0 {
+        []
+      } else {
+        [Token<Kind, Value>.open(kind)] + inner + [Token<Kind, Value>.close]
+      }
+    }
+  }
+}
+
+pub spec fn item_in<Kind: Owned + Copy, Value: Owned + Copy>(
+  token: Token<Kind, Value>,
+) -> [(Kind, Value)] {
+  if token is :item(kind, value) { [(kind, value)] } else { [] }
+}
+
+// What a reader of tokens knows: the spots so far, the groups that are open, and how many of those
+// have been open since the last item.
+pub spec data Walk<Kind: Owned, Value: Owned> {
+  spots: List<Spot<Kind, Value>>,
+  groups: List<Kind>,
+  shared: Int,
+}
+
+pub spec fn walk<Kind: Owned + Copy, Value: Owned + Copy>(
+  tokens: [Token<Kind, Value>],
+) -> Walk<Kind, Value> {
+  claim 0 <= result.shared <= result.groups.size
+
+  last = tokens.last() else return Walk { spots: [], groups: [], shared: 0 }
+  Walk { spots, groups, shared } = walk(tokens[..tokens.size - 1])
+  match last {
+    :open(kind) => Walk { spots, groups: groups + [kind], shared }
+    :item(kind, value) => Walk {
+      spots: spots + [Spot { kind, value, groups, shared }],
+      groups,
+      shared: groups.size,
+    }
+    :close => {
+      depth = max(groups.size - 1, 0)
+      Walk { spots, groups: groups[..depth], shared: min(shared, depth) }
+    }
+  }
+}
+
 // What `flatten` returns if it goes on from here.
 spec fn finished<Kind: Owned + Copy, Value: Owned + Copy + Content>(
   tokens: [Token<Kind, Value>],
