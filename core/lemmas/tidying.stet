@@ -54,50 +54,6 @@ proof fn stays_tidy<Separator: Owned + Key + Copy>(
   claim is_tidy(line.without(at), table)
 }
 
-proof fn only_combiners_are_twice<Separator: Owned + Key + Copy>(
-  line: [Contender<Separator>],
-  i: Int,
-  j: Int,
-) {
-  require 0 <= i < line.size, 0 <= j < line.size, i != j
-
-  claim every table: Table<Separator> {
-    if is_tidy(line, table) and line[i].separator == line[j].separator {
-      table.combination(line[i].separator, line[j].separator) is not none
-    }
-  }
-}
-
-proof fn both_are_counted<Separator: Owned + Key + Copy>(
-  line: [Contender<Separator>],
-  best: Int,
-  at: Int,
-) {
-  require 0 <= best < line.size, 0 <= at < line.size
-
-  claim every s: Separator {
-    line[..at].count(each => each.separator == s)
-        + one_if(line[at].separator == s)
-        + one_if(at < best and line[best].separator == s)
-      <= line.count(each => each.separator == s)
-  }
-}
-
-proof fn only_the_absorbed_go<Separator: Owned + Key + Copy>(
-  line: [Contender<Separator>],
-  strong: Separator,
-  table: Table<Separator>,
-) {
-  spec kept = line.filter(other => not table.absorbs(strong, other.separator))
-
-  claim every s: Separator {
-    kept.count(each => each.separator == s)
-      == if table.absorbs(strong, s) { 0 } else { line.count(each => each.separator == s) }
-  }
-
-  if line.size > 0 { only_the_absorbed_go(line[..line.size - 1], strong, table) }
-}
-
 proof fn merged_without_repeats<Separator: Owned + Key + Copy>(
   line: [Contender<Separator>],
   table: Table<Separator>,
