@@ -1,4 +1,7 @@
 // Settles the requests that meet at one boundary into a single separator.
+//
+// `settle` admits the requests one at a time, which absorbs and merges them. Then it combines what
+// it can, and the best of the stand-ins overrules the rest.
 
 part definitions/winner, definitions/steps
 part lemmas/tidying, lemmas/stand_ins, lemmas/steps, lemmas/same_winner
@@ -31,10 +34,20 @@ pub data Verdict<Separator: Owned> { separator: Separator, steps: List<Step<Sepa
 type Rank = (Size, Size)
 
 // A separator that's still in the contest. One that stands for the best request is a "stand-in",
-// and only a stand-in can win.
+// and only a stand-in can win. The best request is the first, and any other comes of `inherit` or
+// `joined`.
 type Contender<Separator: Owned> { separator: Separator, rank: Rank, stands_for_best: Bool }
 
-// What two contenders become when they repeat or combine.
+// A contender that absorbs a stand-in's separator becomes a stand-in too.
+fn Contender.inherit<Separator: Owned + Key>(
+  edit self,
+  stand_in: Separator,
+  table: Table<Separator>,
+) {
+  if not @stands_for_best and table.absorbs(@separator, stand_in) { @stands_for_best = true }
+}
+
+// What two contenders become when they repeat or combine. It's a stand-in if either was.
 fn Contender.joined(
   self,
   other: Contender<Separator>,
@@ -65,7 +78,6 @@ pub fn settle<Kind: Owned, Separator: Owned + Key + Copy>(
 ) -> Verdict<Separator>? {
   claim (result is none) == requests.is_empty()
   claim if result is some(verdict) { explains(verdict.steps, requests, verdict.separator, table) }
-
   claim if result is some(verdict) { is_winner(verdict.separator, requests, table) }
   claim if result is some(verdict) {
     keeps_the_best(verdict.steps, requests, verdict.separator, table)
@@ -87,14 +99,14 @@ pub fn settle<Kind: Owned, Separator: Owned + Key + Copy>(
     // Admitting requests one at a time leaves what tidying them all at once would.
     invariant sums_up(contest.contenders, line[..at], table)
 
-    // The best request may be gone before one that absorbs it is admitted, or not be there yet.
-    stands_for_best = at == best or table.absorbs(request.wants, requests[best].wants)
-    contender = Contender {
+    var contender = Contender {
       separator: request.wants,
       rank: (request.depth, request.rule),
-      stands_for_best,
+      stands_for_best: at == best,
     }
 
+    // This can't look among the contenders, where the best request may be gone or not yet admitted.
+    contender.inherit(requests[best].wants, table)
     prove identical(line[..at + 1], line[..at] + [contender])
     proof tidying_can_wait(contest.contenders, line[..at], contender, table)
     contest.admit(contender, contest.contenders.size)
@@ -124,6 +136,9 @@ pub fn settle<Kind: Owned, Separator: Owned + Key + Copy>(
 
 // Puts a newcomer at a position, unless it's absorbed, and drops those that it absorbs. A repeat
 // merges with its twin, at the earlier position and with the better rank.
+//
+// A stand-in that's absorbed here is dropped like any other, so the caller first has all that
+// absorb it `inherit` from it. One that merges leaves its twin a stand-in.
 fn Contest.admit(edit self, take newcomer: Contender<Separator>, at: Size) {
   require at <= @contenders.size
 
@@ -246,7 +261,7 @@ fn Contest.combine_once(edit self) -> Bool {
   false
 }
 
-// Before a combination is admitted, makes a stand-in of each that's about to absorb one.
+// Before a combination is admitted, has the contenders inherit from it, and it from them.
 fn Contest.hand_down(edit self, edit newcomer: Contender<Separator>) {
   claim identical(@table, old @table) and identical(@steps, old @steps)
   claim @contenders.size == old @contenders.size and newcomer.separator == old newcomer.separator
@@ -259,15 +274,19 @@ fn Contest.hand_down(edit self, edit newcomer: Contender<Separator>) {
   }
 
   for edit other in @contenders {
-    if newcomer.stands_for_best and @table.absorbs(other.separator, newcomer.separator) {
-      other.stands_for_best = true
-    }
+    if newcomer.stands_for_best { other.inherit(newcomer.separator, @table) }
   }
 
-  if @contenders.any(
-    other => other.stands_for_best and @table.absorbs(newcomer.separator, other.separator)
-  ) {
-    newcomer.stands_for_best = true
+  for seen, other in @contenders {
+    invariant identical(newcomer, Contender {
+      ..old newcomer,
+      stands_for_best: old newcomer.stands_for_best
+        or @contenders[..seen].any(
+          each => each.stands_for_best and @table.absorbs(newcomer.separator, each.separator)
+        ),
+    })
+
+    if other.stands_for_best { newcomer.inherit(other.separator, @table) }
   }
 }
 
