@@ -10,6 +10,7 @@ must only panic explicitly
 import ./core/adjustments
 import ./core/contest
 import ./core/entries
+import ./core/output
 import ./core/punctuation
 import ./core/rules
 import ./core/style
@@ -35,8 +36,8 @@ pub type BadAdjustment = adjustments.BadAdjustment
 pub type Flaw = adjustments.Flaw
 
 // The output.
-pub type Piece<Kind: Owned, Value: Owned, Separator: Owned> = style.Piece<Kind, Value, Separator>
-pub type Reason<Kind: Owned, Separator: Owned> = style.Reason<Kind, Separator>
+pub type Piece<Kind: Owned, Value: Owned, Separator: Owned> = output.Piece<Kind, Value, Separator>
+pub type Reason<Kind: Owned, Separator: Owned> = output.Reason<Kind, Separator>
 pub type Request<Kind: Owned, Separator: Owned> = rules.Request<Kind, Separator>
 pub type Step<Separator: Owned> = contest.Step<Separator>
 pub type Replacement<Separator: Owned> = adjustments.Replacement<Separator>

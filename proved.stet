@@ -3,13 +3,12 @@
 import ./core/adjustments { Adjustment, Site, replaces_at_a_final_mark, replaces_at_a_real_mark }
 import ./core/contest { tables_that_agree_pick_one_winner }
 import ./core/entries { Entry }
+import ./core/output { Piece, Reason }
 import ./core/pairs { pairs_of }
 import ./core/rules {
   Ask, Boundary, Gap, Request, Rule, asks_are_exact, asks_at, asks_in, requests_at,
 }
-import ./core/style {
-  Piece, Reason, Style, a_separator_has_its_gaps_asks, adjuster_of, gap_after, table_of,
-}
+import ./core/style { Style, a_separator_has_its_gaps_asks, adjuster_of, gap_after, table_of }
 import ./core/table { same_entries_agree }
 import ./core/tree {
   Content, Node, is_empty, items_of, tokens_of, only_empty_has_no_tokens, spots_of,

@@ -2,38 +2,18 @@
 
 part lemmas/style
 
-import ./adjustments {
-  Adjuster, Adjustment, BadAdjustment, Replacement, Site, has_flaw, is_at_fault,
-}
-import ./contest { Step, explains, is_winner, keeps_the_best, settle }
+import ./adjusting { adjust, is_adjusted, unadjusted }
+import ./adjustments { Adjuster, Adjustment, BadAdjustment, has_flaw, is_at_fault }
+import ./contest { explains, is_winner, keeps_the_best, settle }
 import ./entries { Contradiction, Entry }
+import ./output { Piece, Reason, has_no_double, item_of, keeps_items_apart }
 import ./pairs { Pair, find_pairs, tokens_keep_pairs, pairs_of }
-import ./punctuation { Side }
 import ./rules {
-  Ask, Boundary, Gap, Request, Rule, asks_at, asks_in, has_fallback, needs_pairs,
+  Ask, Boundary, Gap, Rule, asks_at, asks_in, has_fallback, needs_pairs,
   other_rules_ignore_the_pair, requests_at,
 }
 import ./table { Table }
 import ./tree { Content, Token, Node, Spot, flatten, item_in, items_of, spots_of, walk }
-
-// Why a separator is there: all that was requested, in reading order, how that became one, and
-// what the items on either side then made of it.
-pub data Reason<Kind: Owned, Separator: Owned> {
-  requests: List<Request<Kind, Separator>>,
-  steps: List<Step<Separator>>,
-  replacements: List<Replacement<Separator>> = [],
-}
-
-pub Reason<Kind: Owned + Shown, Separator: Owned + Shown> is Shown {
-  fn text(self) -> Text {
-    settled = @requests.map(request => "{request}") + @steps.map(step => "{step}")
-    (settled + @replacements.map(replacement => "{replacement}")).join("; ")
-  }
-}
-
-pub type Piece<Kind: Owned, Value: Owned, Separator: Owned> =
-  | item(Kind, Value)
-  | separator(Separator, Reason<Kind, Separator>)
 
 // Rules, a table and any adjustments. Make one once, and use it for any number of trees.
 pub type Style<Kind: Owned, Separator: Owned + Key> {
@@ -96,7 +76,10 @@ pub fn Style.arrange<Kind: Owned + Copy + Equal, Separator: Owned + Key + Copy, 
     @justifies(unadjusted(piece), at_end: at == 0 or at == result.size - 1)
   }
 
-  claim every at, piece in result { @is_adjusted(piece, result.get(at - 1), result.get(at + 1)) }
+  claim every at, piece in result {
+    is_adjusted(@adjuster, piece, result.get(at - 1), result.get(at + 1))
+  }
+
   claim identical(
     outline(result),
     wanted(spots_of(nodes, [], 0), pairs_of(nodes, is_whole: true), @rules),
@@ -112,7 +95,7 @@ pub fn Style.arrange<Kind: Owned + Copy + Equal, Separator: Owned + Key + Copy, 
   tokens = flatten(nodes)
   pairs = if needs_pairs(@rules) { find_pairs(tokens) } else { [] }
   var pieces = @separate(tokens, pairs)
-  if not @adjuster.adjustments.is_empty() { @adjust(edit pieces) }
+  if not @adjuster.adjustments.is_empty() { adjust(@adjuster, edit pieces) }
   pieces
 }
 
@@ -190,63 +173,7 @@ fn Style.add_separator<Kind: Owned + Copy + Equal, Separator: Owned + Key + Copy
   pieces.push(:separator(verdict.separator, Reason { requests, steps: verdict.steps }))
 }
 
-// Empty pieces and the edges of groups are gone by now, so the pieces beside a separator are the
-// nearest items that have content.
-fn Style.adjust<Kind: Owned + Copy + Equal, Separator: Owned + Key + Copy, Value: Owned + Copy + Content>(
-  self,
-  edit pieces: List<Piece<Kind, Value, Separator>>,
-) {
-  spec settled = old pieces
-  spec is_fresh = every piece in settled { is_unadjusted(piece) }
-
-  claim pieces.size == settled.size
-  claim if is_fresh {
-    every at, piece in pieces { identical(unadjusted(piece), settled[at]) }
-  }
-
-  claim if is_fresh {
-    every at, piece in pieces {
-      @is_adjusted(piece, settled.get(at - 1), settled.get(at + 1))
-    }
-  }
-
-  for at in 0..pieces.size {
-    invariant if is_fresh {
-      every done in 0..at { identical(unadjusted(pieces[done]), settled[done]) }
-    }
-
-    invariant if is_fresh {
-      every done in 0..at {
-        @is_adjusted(pieces[done], settled.get(done - 1), settled.get(done + 1))
-      }
-    }
-
-    if at > 0 { @give_way(edit pieces[at], :ends_with, pieces[at - 1]) }
-    if at + 1 < pieces.size { @give_way(edit pieces[at], :starts_with, pieces[at + 1]) }
-  }
-}
-
-// If the piece is a separator, makes the replacement that its neighbor on that side calls for.
-fn Style.give_way<Kind: Owned + Equal, Separator: Owned + Key + Copy, Value: Owned + Content>(
-  self,
-  edit piece: Piece<Kind, Value, Separator>,
-  side: Side,
-  neighbor: Piece<Kind, Value, Separator>,
-) {
-  if edit piece is :separator(separator, reason) and neighbor is :item(kind, value) {
-    replacement = @adjuster.replacement(separator, side, kind, value) else return
-    separator = replacement.becomes
-    reason.replacements.push(replacement)
-  }
-}
-
 // The claims are written in terms of these definitions, which are never compiled.
-
-spec fn item_of<Kind: Owned + Copy, Value: Owned + Copy, Separator: Owned>(
-  piece: Piece<Kind, Value, Separator>,
-) -> [(Kind, Value)] {
-  if piece is :item(kind, value) { [(kind, value)] } else { [] }
-}
 
 // A piece, with a separator known only by what asked for it.
 spec type Slot<Kind: Owned, Value: Owned> = item(Kind, Value) | separator(List<Ask>)
@@ -297,22 +224,6 @@ spec fn last_path<Kind: Owned + Copy, Value: Owned>(spots: [Spot<Kind, Value>]) 
   if spots.last() is some(last) { last.groups + [last.kind] } else { [] }
 }
 
-// No two separators stand side by side.
-spec fn has_no_double<Kind: Owned, Value: Owned, Separator: Owned>(
-  pieces: [Piece<Kind, Value, Separator>],
-) -> Bool {
-  every i in 1..pieces.size { pieces[i - 1] is :item(_, _) or pieces[i] is :item(_, _) }
-}
-
-// No two items run together.
-spec fn keeps_items_apart<Kind: Owned, Value: Owned, Separator: Owned>(
-  pieces: [Piece<Kind, Value, Separator>],
-) -> Bool {
-  every i in 1..pieces.size {
-    pieces[i - 1] is :separator(_, _) or pieces[i] is :separator(_, _)
-  }
-}
-
 // If the piece is a separator, some rules asked for one, it's the winner of their requests, it
 // comes from the best of them, and its reason leads from those to it.
 spec fn Style.justifies<Kind: Owned, Separator: Owned + Key + Copy, Value: Owned>(
@@ -342,57 +253,4 @@ pub spec fn table_of<Kind: Owned + Copy, Separator: Owned + Key + Copy>(
   style: Style<Kind, Separator>,
 ) -> Table<Separator> {
   style.table
-}
-
-// The piece as it was before any replacement, by its reason's account.
-spec fn unadjusted<Kind: Owned + Copy, Value: Owned + Copy, Separator: Owned + Copy>(
-  piece: Piece<Kind, Value, Separator>,
-) -> Piece<Kind, Value, Separator> {
-  :separator(_, reason) = piece else return piece
-  first = reason.replacements.first() else return piece
-  :separator(first.separator, Reason { ..reason, replacements: [] })
-}
-
-spec fn is_unadjusted<Kind: Owned, Value: Owned, Separator: Owned>(
-  piece: Piece<Kind, Value, Separator>,
-) -> Bool {
-  :separator(_, reason) = piece else return true
-  reason.replacements.size == 0
-}
-
-// If the piece is a separator, its reason lists what the item before calls for, then what the item
-// after does against the separator as it then stands, and no more. The last of those left it.
-spec fn Style.is_adjusted<Kind: Owned + Copy + Equal, Separator: Owned + Key + Copy, Value: Owned + Copy + Content>(
-  self,
-  piece: Piece<Kind, Value, Separator>,
-  before: Piece<Kind, Value, Separator>?,
-  after: Piece<Kind, Value, Separator>?,
-) -> Bool {
-  :separator(separator, reason) = piece else return true
-  made = reason.replacements
-  settled = if made.size > 0 { made[0].separator } else { separator }
-  has_first = made.size > 0 and made[0].side == :ends_with
-  first: Replacement<Separator>? = if has_first { made[0] } else { none }
-  (standing, rest) = if has_first { (made[0].becomes, made[1..]) } else { (settled, made[..]) }
-  rest.size <= 1
-    and @calls_for(first, settled, :ends_with, before)
-    and @calls_for(rest.first(), standing, :starts_with, after)
-    and identical(separator, if rest.size > 0 { rest[0].becomes } else { standing })
-}
-
-// At an end of the output there's no item on one side, and so no replacement.
-spec fn Style.calls_for<Kind: Owned + Copy + Equal, Separator: Owned + Key + Copy, Value: Owned + Content>(
-  self,
-  replacement: Replacement<Separator>?,
-  separator: Separator,
-  side: Side,
-  neighbor: Piece<Kind, Value, Separator>?,
-) -> Bool {
-  some(:item(kind, value)) = neighbor else return replacement is none
-  @adjuster.calls_for(replacement, Site {
-    separator,
-    side,
-    kind,
-    text: value.text_for_marks().bytes,
-  })
 }
