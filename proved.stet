@@ -8,7 +8,8 @@ import ./core/pairs { pairs_of }
 import ./core/rules {
   Ask, Boundary, Gap, Request, Rule, asks_are_exact, asks_at, asks_in, requests_at,
 }
-import ./core/style { Style, a_separator_has_its_gaps_asks, adjuster_of, gap_after, table_of }
+import ./core/separating { a_separator_has_its_gaps_asks, gap_after }
+import ./core/style { Style, adjuster_of, table_of }
 import ./core/table { same_entries_agree }
 import ./core/tree {
   Content, Node, is_empty, items_of, tokens_of, only_empty_has_no_tokens, spots_of,

@@ -1,8 +1,8 @@
 // How the pairs bear on the outline that the rules call for.
 
-part of style
+part of separating
 
-proof fn pairs_can_be_skipped<Kind: Owned + Copy + Equal, Separator: Owned + Copy, Value: Owned + Copy>(
+pub proof fn pairs_can_be_skipped<Kind: Owned + Copy + Equal, Separator: Owned + Copy, Value: Owned + Copy>(
   spots: [Spot<Kind, Value>],
   pairs: [Pair],
   rules: [Rule<Kind, Separator>],
