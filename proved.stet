@@ -4,7 +4,7 @@ import ./core/adjustments { Adjustment, Site, replaces_at_a_final_mark, replaces
 import ./core/contest { tables_that_agree_pick_one_winner }
 import ./core/entries { Entry }
 import ./core/output { Piece, Reason }
-import ./core/pairs { pairs_of }
+import ./core/pairs { each_spot_has_a_pair, pairs_of }
 import ./core/rules {
   Ask, Boundary, Gap, Request, Rule, asks_are_exact, asks_at, asks_in, requests_at,
 }
@@ -141,6 +141,7 @@ pub proof fn the_last_two_meet_only_once(
 
   some(:separator(_, reason)) = pieces.get(at) else return
   gap = gap_of(nodes, pieces[..at])
+  each_spot_has_a_pair(nodes, is_whole: true, groups: [], shared: 0)
   a_separator_has_its_gaps_asks(
     pieces,
     spots_of(nodes, [], 0),
@@ -171,6 +172,7 @@ pub proof fn the_only_two_are_the_last_two(
 
   some(:separator(_, reason)) = pieces.get(at) else return
   gap = gap_of(nodes, pieces[..at])
+  each_spot_has_a_pair(nodes, is_whole: true, groups: [], shared: 0)
   a_separator_has_its_gaps_asks(
     pieces,
     spots_of(nodes, [], 0),

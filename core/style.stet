@@ -5,9 +5,9 @@ import ./adjusting { adjust, is_adjusted, unadjusted }
 import ./adjustments { Adjuster, Adjustment, BadAdjustment, has_flaw, is_at_fault }
 import ./entries { Contradiction, Entry }
 import ./output { Piece, has_no_double, item_of, keeps_items_apart }
-import ./pairs { find_pairs, pairs_of, tokens_keep_pairs }
-import ./rules { Rule, has_fallback, needs_pairs }
-import ./separating { is_justified, outline, pairs_can_be_skipped, separate, wanted }
+import ./pairs { each_spot_has_a_pair, pairs_of, tokens_keep_pairs }
+import ./rules { Rule, has_fallback }
+import ./separating { is_justified, outline, separate, wanted }
 import ./table { Table }
 import ./tree { Content, Node, flatten, items_of, spots_of }
 
@@ -85,12 +85,9 @@ pub fn Style.arrange<Kind: Owned + Copy + Equal, Separator: Owned + Key + Copy, 
   claim never panics
 
   proof tokens_keep_pairs(nodes)
-  proof pairs_can_be_skipped(spots_of(nodes, [], 0), pairs_of(nodes, is_whole: true), @rules)
+  proof each_spot_has_a_pair(nodes, is_whole: true, groups: [], shared: 0)
 
-  // Finding the pairs can add a tenth to the time, so only a style that needs them pays for it.
-  tokens = flatten(nodes)
-  pairs = if needs_pairs(@rules) { find_pairs(tokens) } else { [] }
-  var pieces = separate(@rules, @table, tokens, pairs)
+  var pieces = separate(@rules, @table, flatten(nodes))
   if not @adjuster.adjustments.is_empty() { adjust(@adjuster, edit pieces) }
   pieces
 }

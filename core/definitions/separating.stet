@@ -15,6 +15,7 @@ pub spec fn outline<Kind: Owned + Copy, Value: Owned + Copy, Separator: Owned>(
 }
 
 // The outline that the rules call for: each item, and a separator at each gap where any rule asks.
+// `pairs` has one for each spot.
 pub spec fn wanted<Kind: Owned + Copy + Equal, Separator: Owned + Copy, Value: Owned + Copy>(
   spots: [Spot<Kind, Value>],
   pairs: [Pair],
@@ -31,7 +32,7 @@ spec fn wanted_up_to_last<Kind: Owned + Copy + Equal, Separator: Owned + Copy, V
 ) -> [Slot<Kind, Value>] {
   last = spots.last() else return []
   earlier = spots[..spots.size - 1]
-  pair = pairs.get(earlier.size) else :other
+  pair = pairs.get(earlier.size) else return []
   gap = Gap { left: last_path(earlier), right: last_path(spots), shared: last.shared, pair }
   wanted_up_to_last(earlier, pairs, rules)
     + wanted_at<Kind, Separator, Value>(gap, rules)

@@ -110,3 +110,20 @@ proof fn reading_children<Kind: Owned + Copy, Value: Owned + Copy + Content>(
     )
   }
 }
+
+pub proof fn each_spot_has_a_pair<Kind: Owned + Copy, Value: Owned + Copy + Content>(
+  nodes: [Node<Kind, Value>],
+  is_whole: Bool,
+  groups: [Kind],
+  shared: Int,
+) {
+  claim pairs_of(nodes, is_whole).size == spots_of(nodes, groups, shared).size
+
+  last = nodes.last() else return
+  earlier = nodes[..nodes.size - 1]
+  each_spot_has_a_pair(earlier, is_whole and is_empty(last), groups, shared)
+  if last is :group(kind, children) {
+    common = if spots_of(earlier, groups, shared).size == 0 { shared } else { groups.size }
+    each_spot_has_a_pair(children, is_whole: true, groups: groups + [kind], shared: common)
+  }
+}

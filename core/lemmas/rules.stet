@@ -96,12 +96,9 @@ proof fn count_before<Kind: Owned + Copy + Equal, Separator: Owned + Copy>(
 
 pub proof fn other_rules_ignore_the_pair<Kind: Owned + Copy + Equal, Separator: Owned + Copy>(
   gap: Gap<Kind>,
-  pair: Pair,
   rules: [Rule<Kind, Separator>],
 ) {
-  spec paired = Gap { ..gap, pair }
-
   claim if not rules.any(rule => rule.place is :between_last_two | :between_only_two) {
-    asks_at(gap, rules) == asks_at(paired, rules)
+    every pair: Pair { asks_at(gap, rules) == asks_at(Gap { ..gap, pair }, rules) }
   }
 }

@@ -1,22 +1,6 @@
-// How the pairs bear on the outline that the rules call for.
+// Why each separator of the outline has the requests of its own gap.
 
 part of separating
-
-pub proof fn pairs_can_be_skipped<Kind: Owned + Copy + Equal, Separator: Owned + Copy, Value: Owned + Copy>(
-  spots: [Spot<Kind, Value>],
-  pairs: [Pair],
-  rules: [Rule<Kind, Separator>],
-) {
-  claim if not rules.any(rule => rule.place is :between_last_two | :between_only_two) {
-    identical(wanted_up_to_last(spots, [], rules), wanted_up_to_last(spots, pairs, rules))
-  }
-
-  last = spots.last() else return
-  earlier = spots[..spots.size - 1]
-  pairs_can_be_skipped(earlier, pairs, rules)
-  gap = Gap { left: last_path(earlier), right: last_path(spots), shared: last.shared }
-  other_rules_ignore_the_pair(gap, pairs.get(earlier.size) else :other, rules)
-}
 
 // The gap that has this many items before it.
 pub spec fn gap_after<Kind: Owned + Copy, Value: Owned + Copy>(
@@ -24,12 +8,13 @@ pub spec fn gap_after<Kind: Owned + Copy, Value: Owned + Copy>(
   pairs: [Pair],
   items: Int,
 ) -> Gap<Kind> {
-  next = spots.get(items) else return Gap { left: last_path(spots), right: [], shared: 0 }
+  (some(next), some(pair)) = (spots.get(items), pairs.get(items))
+    else return Gap { left: last_path(spots), right: [], shared: 0 }
   Gap {
     left: last_path(spots[..items]),
     right: last_path(spots[..items + 1]),
     shared: next.shared,
-    pair: pairs.get(items) else :other,
+    pair,
   }
 }
 
@@ -41,6 +26,7 @@ pub proof fn a_separator_has_its_gaps_asks<Kind: Owned + Copy + Equal, Separator
   at: Int,
 ) {
   require identical(outline(pieces), wanted(spots, pairs, rules)), 0 <= at < pieces.size
+  require spots.size == pairs.size
 
   spec items = pieces[..at].count(piece => piece is :item(_, _))
 
@@ -59,6 +45,8 @@ proof fn a_slot_has_its_gaps_asks<Kind: Owned + Copy + Equal, Separator: Owned +
   rules: [Rule<Kind, Separator>],
   at: Int,
 ) {
+  require spots.size <= pairs.size
+
   spec slots = wanted_up_to_last(spots, pairs, rules)
 
   claim slots.count(slot => slot is :item(_, _)) == spots.size
