@@ -1,4 +1,11 @@
-// This file is only here for its proofs, and the package's users can't import it.
+// The claims that follow from those of `Style.arrange` and its helpers, or that compare two calls.
+// Each `pub proof fn` is one that README.md names under "What's proved", and any spec functions
+// after it are the terms that it's stated in. The lemmas that only help to prove them are in the
+// parts.
+//
+// This file is never built, and the package's users can't import it.
+
+part core/lemmas/empty_pieces, core/lemmas/depths, core/lemmas/last_two
 
 import ./core/adjustments { Adjustment, Site, replaces_at_a_final_mark, replaces_at_a_real_mark }
 import ./core/contest { tables_that_agree_pick_one_winner }
@@ -49,36 +56,6 @@ pub proof fn an_empty_piece_changes_nothing(
   tokens_stay(before, after, path)
 }
 
-proof fn tokens_stay(before: [Tree], after: [Tree], path: [Int]) {
-  require adds_empty_at(before, after, path)
-  decreases path.size
-
-  claim identical(before.flat_map(node => tokens_of(node)), after.flat_map(node => tokens_of(node)))
-
-  at = path[0]
-  split_tokens(after, at)
-  if path.size == 1 {
-    only_empty_has_no_tokens(after[at])
-  } else {
-    split_tokens(before, at)
-    prove identical(before[..at], after[..at]) and identical(before[at + 1..], after[at + 1..])
-    if before[at] is :group(_, children) and after[at] is :group(_, more_children) {
-      tokens_stay(children, more_children, path[1..])
-    }
-  }
-}
-
-proof fn split_tokens(nodes: [Tree], at: Int) {
-  require 0 <= at < nodes.size
-
-  claim identical(
-    nodes.flat_map(node => tokens_of(node)),
-    nodes[..at].flat_map(node => tokens_of(node))
-      + tokens_of(nodes[at])
-      + nodes[at + 1..].flat_map(node => tokens_of(node)),
-  )
-}
-
 // A request between two groups outranks one between kinds that are found only inside both of them,
 // in whichever order the rules come. The groups are at `left_depth` and `right_depth`.
 pub proof fn groups_outrank_their_contents(
@@ -103,19 +80,7 @@ pub proof fn groups_outrank_their_contents(
     }
   }
 
-  prove every request in requests { is_as_deep_as_named(request, boundary) } by {
-    ask = Ask { rule: request.rule, depth: request.depth }
-    asks_are_exact(boundary.gap(), rules, ask)
-  }
-}
-
-// A request between two kinds is at the first depth where either of them touches the boundary.
-spec fn is_as_deep_as_named(request: Request<Int, Text>, boundary: Boundary<Int>) -> Bool {
-  :between(first, second) = request.place else return true
-  Boundary { left, right, shared, pair: _ } = boundary
-  shared <= request.depth < min(left.size, right.size)
-    and (left[request.depth] == first or right[request.depth] == second)
-    and every level in shared..request.depth { left[level] != first and right[level] != second }
+  requests_are_as_deep_as_named(boundary, rules)
 }
 
 // Among the children of the group at `path`, a rule between the last two asks at most once, and
@@ -140,16 +105,8 @@ pub proof fn the_last_two_meet_only_once(
   }
 
   some(:separator(_, reason)) = pieces.get(at) else return
-  gap = gap_of(nodes, pieces[..at])
-  each_spot_has_a_pair(nodes, is_whole: true, groups: [], shared: 0)
-  a_separator_has_its_gaps_asks(
-    pieces,
-    spots_of(nodes, [], 0),
-    pairs_of(nodes, is_whole: true),
-    style.rules,
-    at,
-  )
-  asks_once_at_a_pair(reason.requests, gap, style.rules, rule)
+  requests_are_the_gaps(style, nodes, at)
+  asks_once_at_a_pair(reason.requests, gap_at(nodes, pieces, at), style.rules, rule)
   only_the_last_has_a_pair(nodes, path, child, is_whole: true)
 }
 
@@ -171,16 +128,8 @@ pub proof fn the_only_two_are_the_last_two(
   }
 
   some(:separator(_, reason)) = pieces.get(at) else return
-  gap = gap_of(nodes, pieces[..at])
-  each_spot_has_a_pair(nodes, is_whole: true, groups: [], shared: 0)
-  a_separator_has_its_gaps_asks(
-    pieces,
-    spots_of(nodes, [], 0),
-    pairs_of(nodes, is_whole: true),
-    style.rules,
-    at,
-  )
-  asks_at_every_only_pair(reason.requests, gap, style.rules, only, last)
+  requests_are_the_gaps(style, nodes, at)
+  asks_at_every_only_pair(reason.requests, gap_at(nodes, pieces, at), style.rules, only, last)
 }
 
 // Whether these are a rule between the only two, and one between the last two with its conditions.
@@ -219,79 +168,6 @@ spec fn item_count(nodes: [Tree]) -> Int { nodes.flat_map(node => items_of(node)
 
 spec fn follows_a_sibling(children: [Tree], child: Int) -> Bool {
   0 <= child < children.size and not is_empty(children[child]) and item_count(children[..child]) > 0
-}
-
-// The gap that follows these pieces of the output.
-spec fn gap_of(nodes: [Tree], pieces: [Piece<Int, Text, Text>]) -> Gap<Int> {
-  items = pieces.count(piece => piece is :item(_, _))
-  gap_after(spots_of(nodes, [], 0), pairs_of(nodes, is_whole: true), items)
-}
-
-proof fn asks_once_at_a_pair(
-  requests: [Request<Int, Text>],
-  gap: Gap<Int>,
-  rules: [Rule<Int, Text>],
-  rule: Size,
-) {
-  require asks_in(requests) == asks_at(gap, rules)
-  require rule < rules.size and rules[rule].place is :between_last_two
-
-  claim requests.count(request => request.rule == rule) <= if gap.pair == :other { 0 } else { 1 }
-
-  prove every request in requests { request.rule != rule or request.depth == gap.shared } by {
-    asks_are_exact(gap, rules, Ask { rule, depth: request.depth })
-  }
-
-  asks_are_exact(gap, rules, Ask { rule, depth: gap.shared })
-}
-
-proof fn asks_at_every_only_pair(
-  requests: [Request<Int, Text>],
-  gap: Gap<Int>,
-  rules: [Rule<Int, Text>],
-  only: Size,
-  last: Size,
-) {
-  require asks_in(requests) == asks_at(gap, rules), are_twins(rules, only, last)
-
-  claim if requests.any(request => request.rule == only) {
-    requests.any(request => request.rule == last)
-  }
-
-  asked = requests.first_where(request => request.rule == only) else return
-  asks_are_exact(gap, rules, Ask { rule: only, depth: asked.depth })
-  asks_are_exact(gap, rules, Ask { rule: last, depth: asked.depth })
-  prove asks_in(requests).has(Ask { rule: only, depth: asked.depth })
-  prove asks_in(requests).has(Ask { rule: last, depth: asked.depth })
-}
-
-proof fn each_item_has_a_pair(nodes: [Tree], is_whole: Bool) {
-  claim pairs_of(nodes, is_whole).size == item_count(nodes)
-
-  last = nodes.last() else return
-  each_item_has_a_pair(nodes[..nodes.size - 1], is_whole and is_empty(last))
-  if last is :group(_, children) { each_item_has_a_pair(children, is_whole: true) }
-}
-
-proof fn only_the_last_has_a_pair(nodes: [Tree], path: [Int], child: Int, is_whole: Bool) {
-  require follows_a_sibling(children_at(nodes, path), child)
-  decreases (path.size, nodes.size)
-
-  spec pairs = pairs_of(nodes, is_whole)
-  spec items = items_before(nodes, path, child)
-  spec is_last = children_at(nodes, path)[child + 1..].all(later => is_empty(later))
-
-  claim 0 < items < pairs.size
-    and (pairs[items] == :other or (is_last and (is_whole or path.size > 0)))
-
-  last = nodes.last() else return
-  earlier = nodes[..nodes.size - 1]
-  each_item_has_a_pair(earlier, is_whole: false)
-  if (path.first() else child) < earlier.size {
-    only_the_last_has_a_pair(earlier, path, child, is_whole and is_empty(last))
-  } else if path.size > 0 and last is :group(_, children) {
-    only_the_last_has_a_pair(children, path[1..], child, is_whole: true)
-  }
 }
 
 // The other claims take `has_content` as the meaning of empty, so they'd hold even if it dropped
