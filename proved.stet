@@ -1,9 +1,8 @@
 // The claims that follow from those of `Style.arrange` and its helpers, or that compare two calls.
-// Each `pub proof fn` is one that README.md names under "What's proved", and any spec functions
-// after it are the terms that it's stated in. The lemmas that only help to prove them are in the
-// parts.
+// README.md names each `pub proof fn` under "What's proved", and the headings here are the same.
+// Any spec functions after one are the terms that it's stated in. The helpers are in core/lemmas/.
 //
-// This file is never built, and the package's users can't import it.
+// This file is only here for its proofs, and the package's users can't import it.
 
 part core/lemmas/empty_pieces, core/lemmas/depths, core/lemmas/last_two
 
@@ -19,10 +18,26 @@ import ./core/separating { a_separator_has_its_gaps_asks, gap_after }
 import ./core/style { Style, adjuster_of, table_of }
 import ./core/table { same_entries_agree }
 import ./core/tree {
-  Content, Node, is_empty, items_of, tokens_of, only_empty_has_no_tokens, spots_of,
+  Content, Node, is_empty, items_of, only_empty_has_no_tokens, spots_of, tokens_of,
 }
 
 type Tree = Node<Int, Text>
+
+// Items.
+
+// Adding an empty item or group, at any depth, changes no piece and no reason.
+pub proof fn an_empty_piece_changes_nothing(
+  style: Style<Int, Text>,
+  before: [Tree],
+  after: [Tree],
+  path: [Int],
+) {
+  require adds_empty_at(before, after, path)
+
+  claim identical(style.arrange(before), style.arrange(after))
+
+  tokens_stay(before, after, path)
+}
 
 // Whether `after` is `before` with one more piece, which is empty. `path` has the index of each
 // group on the way down to it, and then its own.
@@ -43,45 +58,11 @@ spec fn adds_empty_at(before: [Tree], after: [Tree], path: [Int]) -> Bool {
     and adds_empty_at(children, more_children, path[1..])
 }
 
-pub proof fn an_empty_piece_changes_nothing(
-  style: Style<Int, Text>,
-  before: [Tree],
-  after: [Tree],
-  path: [Int],
-) {
-  require adds_empty_at(before, after, path)
+// The other claims take `has_content` as the meaning of empty, so they'd hold even if it dropped
+// real items. This also covers a user's type that leaves `has_content` out, as Int does.
+pub proof fn no_number_is_empty(number: Int) { claim number.has_content() }
 
-  claim identical(style.arrange(before), style.arrange(after))
-
-  tokens_stay(before, after, path)
-}
-
-// A request between two groups outranks one between kinds that are found only inside both of them,
-// in whichever order the rules come. The groups are at `left_depth` and `right_depth`.
-pub proof fn groups_outrank_their_contents(
-  boundary: Boundary<Int>,
-  rules: [Rule<Int, Text>],
-  left_depth: Int,
-  right_depth: Int,
-) {
-  require boundary.shared <= left_depth < boundary.left.size
-  require boundary.shared <= right_depth < boundary.right.size
-
-  spec requests = requests_at(boundary, rules)
-
-  claim every outer in requests {
-    every inner in requests {
-      if outer.place == :between(boundary.left[left_depth], boundary.right[right_depth])
-          and inner.place is :between(first, second)
-          and not boundary.left[boundary.shared..=left_depth].has(first)
-          and not boundary.right[boundary.shared..=right_depth].has(second) {
-        outer.depth < inner.depth
-      }
-    }
-  }
-
-  requests_are_as_deep_as_named(boundary, rules)
-}
+// Where separators go.
 
 // Among the children of the group at `path`, a rule between the last two asks at most once, and
 // only just before the last that has content. Piece `at` stands between `child` and an earlier one.
@@ -108,6 +89,35 @@ pub proof fn the_last_two_meet_only_once(
   requests_are_the_gaps(style, nodes, at)
   asks_once_at_a_pair(reason.requests, gap_at(nodes, pieces, at), style.rules, rule)
   only_the_last_has_a_pair(nodes, path, child, is_whole: true)
+}
+
+// The children of the group that `path` leads to, by its index at each level, or the nodes at the
+// top if it's empty.
+spec fn children_at(nodes: [Tree], path: [Int]) -> [Tree] {
+  decreases path.size
+
+  at = path.first() else return nodes
+  if nodes.get(at) is some(:group(_, children)) { children_at(children, path[1..]) } else { [] }
+}
+
+// How many items with content come before that group's `child`, in the whole tree.
+spec fn items_before(nodes: [Tree], path: [Int], child: Int) -> Int {
+  decreases path.size
+
+  at = path.first() else child
+  node = nodes.get(at) else return 0
+  item_count(nodes[..at])
+    + if path.size > 0 and node is :group(_, children) {
+      items_before(children, path[1..], child)
+    } else {
+      0
+    }
+}
+
+spec fn item_count(nodes: [Tree]) -> Int { nodes.flat_map(node => items_of(node)).size }
+
+spec fn follows_a_sibling(children: [Tree], child: Int) -> Bool {
+  0 <= child < children.size and not is_empty(children[child]) and item_count(children[..child]) > 0
 }
 
 // Wherever a rule between the only two asks, one between the last two with its conditions does too.
@@ -141,63 +151,76 @@ spec fn are_twins(rules: [Rule<Int, Text>], only: Int, last: Int) -> Bool {
     and (narrow.parent, narrow.inside, narrow.depth) == (wide.parent, wide.inside, wide.depth)
 }
 
-// The children of the group that `path` leads to, by its index at each level, or the nodes at the
-// top if it's empty.
-spec fn children_at(nodes: [Tree], path: [Int]) -> [Tree] {
-  decreases path.size
+// Which separator you get.
 
-  at = path.first() else return nodes
-  if nodes.get(at) is some(:group(_, children)) { children_at(children, path[1..]) } else { [] }
-}
+// A request between two groups outranks one between kinds that are found only inside both of them,
+// in whichever order the rules come. The groups are at `left_depth` and `right_depth`.
+pub proof fn groups_outrank_their_contents(
+  boundary: Boundary<Int>,
+  rules: [Rule<Int, Text>],
+  left_depth: Int,
+  right_depth: Int,
+) {
+  require boundary.shared <= left_depth < boundary.left.size
+  require boundary.shared <= right_depth < boundary.right.size
 
-// How many items with content come before that group's `child`, in the whole tree.
-spec fn items_before(nodes: [Tree], path: [Int], child: Int) -> Int {
-  decreases path.size
+  spec requests = requests_at(boundary, rules)
 
-  at = path.first() else child
-  node = nodes.get(at) else return 0
-  item_count(nodes[..at])
-    + if path.size > 0 and node is :group(_, children) {
-      items_before(children, path[1..], child)
-    } else {
-      0
+  claim every outer in requests {
+    every inner in requests {
+      if outer.place == :between(boundary.left[left_depth], boundary.right[right_depth])
+          and inner.place is :between(first, second)
+          and not boundary.left[boundary.shared..=left_depth].has(first)
+          and not boundary.right[boundary.shared..=right_depth].has(second) {
+        outer.depth < inner.depth
+      }
     }
+  }
+
+  requests_are_as_deep_as_named(boundary, rules)
 }
 
-spec fn item_count(nodes: [Tree]) -> Int { nodes.flat_map(node => items_of(node)).size }
+// The table.
 
-spec fn follows_a_sibling(children: [Tree], child: Int) -> Bool {
-  0 <= child < children.size and not is_empty(children[child]) and item_count(children[..child]) > 0
-}
-
-// The other claims take `has_content` as the meaning of empty, so they'd hold even if it dropped
-// real items. This also covers a user's type that leaves `has_content` out, as Int does.
-pub proof fn no_number_is_empty(number: Int) { claim number.has_content() }
-
-// They also take `text_for_marks` as what an item shows. Int leaves that out too.
-pub proof fn no_number_has_marks(number: Int) { claim number.text_for_marks() == "" }
-
-// Two styles with the same rules give the same items, and the same requests at the same boundaries,
-// whatever their adjustments are.
-pub proof fn adjustments_change_only_separators(
+// The order of a table's entries, or repeating some, never changes which separator is settled on.
+pub proof fn the_order_of_entries_changes_no_separator(
   one: Style<Int, Text>,
   other: Style<Int, Text>,
+  entries: [Entry<Text>],
+  reordered: [Entry<Text>],
   nodes: [Tree],
   at: Size,
 ) {
   require identical(one.rules, other.rules)
+  require table_of(one).follows(entries), table_of(other).follows(reordered)
+  require every entry: Entry<Text> { entries.has(entry) == reordered.has(entry) }
 
   spec (ours, theirs) = (one.arrange(nodes), other.arrange(nodes))
 
-  claim ours.size == theirs.size
-  claim if at < ours.size {
-    match ours[at] {
-      :item(_, _) => identical(ours[at], theirs[at])
-      :separator(_, reason) =>
-        theirs[at] is :separator(_, same) and identical(reason.requests, same.requests)
-    }
+  claim if ours.get(at) is some(:separator(separator, reason)) {
+    theirs.get(at) is some(:separator(same, same_reason))
+      and settled(separator, reason) == settled(same, same_reason)
   }
+
+  adjustments_change_only_separators(one, other, nodes, at)
+  same_entries_agree(table_of(one), table_of(other), entries, reordered)
+  some(:separator(separator, reason)) = ours.get(at) else return
+  some(:separator(same, same_reason)) = theirs.get(at) else return
+  tables_that_agree_pick_one_winner(
+    settled(separator, reason),
+    settled(same, same_reason),
+    reason.requests,
+    table_of(one),
+    table_of(other),
+  )
 }
+
+// The separator before any adjustment replaced it.
+spec fn settled(separator: Text, reason: Reason<Int, Text>) -> Text {
+  if reason.replacements.first() is some(made) { made.separator } else { separator }
+}
+
+// Adjustments.
 
 // Punctuation is never lost to a mark that isn't there: the item on that side has it in its text.
 pub proof fn a_separator_yields_only_to_a_real_mark(
@@ -249,43 +272,32 @@ pub proof fn no_mark_is_overlooked(style: Style<Int, Text>, nodes: [Tree], at: S
   }
 }
 
-// The order of a table's entries, or repeating some, never changes which separator is settled on.
-pub proof fn the_order_of_entries_changes_no_separator(
+// Two styles with the same rules give the same items, and the same requests at the same boundaries,
+// whatever their adjustments are.
+pub proof fn adjustments_change_only_separators(
   one: Style<Int, Text>,
   other: Style<Int, Text>,
-  entries: [Entry<Text>],
-  reordered: [Entry<Text>],
   nodes: [Tree],
   at: Size,
 ) {
   require identical(one.rules, other.rules)
-  require table_of(one).follows(entries), table_of(other).follows(reordered)
-  require every entry: Entry<Text> { entries.has(entry) == reordered.has(entry) }
 
   spec (ours, theirs) = (one.arrange(nodes), other.arrange(nodes))
 
-  claim if ours.get(at) is some(:separator(separator, reason)) {
-    theirs.get(at) is some(:separator(same, same_reason))
-      and settled(separator, reason) == settled(same, same_reason)
+  claim ours.size == theirs.size
+  claim if at < ours.size {
+    match ours[at] {
+      :item(_, _) => identical(ours[at], theirs[at])
+      :separator(_, reason) =>
+        theirs[at] is :separator(_, same) and identical(reason.requests, same.requests)
+    }
   }
-
-  adjustments_change_only_separators(one, other, nodes, at)
-  same_entries_agree(table_of(one), table_of(other), entries, reordered)
-  some(:separator(separator, reason)) = ours.get(at) else return
-  some(:separator(same, same_reason)) = theirs.get(at) else return
-  tables_that_agree_pick_one_winner(
-    settled(separator, reason),
-    settled(same, same_reason),
-    reason.requests,
-    table_of(one),
-    table_of(other),
-  )
 }
 
-// The separator before any adjustment replaced it.
-spec fn settled(separator: Text, reason: Reason<Int, Text>) -> Text {
-  if reason.replacements.first() is some(made) { made.separator } else { separator }
-}
+// The other claims take `text_for_marks` as what an item shows. Int leaves that out.
+pub proof fn no_number_has_marks(number: Int) { claim number.text_for_marks() == "" }
+
+// The types that the proofs cover.
 
 // Generic code is proved for the types that it's called with.
 pub fn arrange(style: Style<Int, Text>, nodes: [Tree]) -> List<Piece<Int, Text, Text>> {

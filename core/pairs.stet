@@ -2,7 +2,7 @@
 
 part definitions/pairs, lemmas/pairs
 
-import ./tree { Content, Token, Node, is_empty, tokens_of, only_empty_has_no_tokens, spots_of }
+import ./tree { Content, Token, Node, is_empty, only_empty_has_no_tokens, spots_of, tokens_of }
 
 // Which two children meet at a boundary, in the innermost group that holds both sides. An end of
 // the output is `other`.
