@@ -1,13 +1,21 @@
 # neighbors
-Chooses the separator or spacing between adjacent items, so that citations, toolbars and generated
-documents don't sprout doubled commas and stray dividers when optional pieces vanish.
+This package chooses the separator or spacing between adjacent items, so that citations, toolbars and
+generated documents don't sprout doubled commas and stray dividers when optional parts vanish.
 
-You supply a tree, rules for what's wanted before, after and between kinds, and a table of which
-separators absorb or combine with others. You get back a flat list without the empty pieces, with at
-most one separator at each boundary, and the reason for each. Adjustments can also let a separator
-give way to an item's own punctuation.
+You give it a tree of items and groups. Each has a **kind**, which is a label of your own, such as
+`author` or `citation`. The package drops whatever is empty, and then looks at each **boundary**: the
+place between two items that are left, or the start or the end of the output.
 
-Add it to your project with `stet add PATH/TO/THIS/FOLDER local/neighbors`. Then:
+Your **rules** say which separator is wanted before, after or between kinds. A rule that matches at a
+boundary makes a **request** there for its separator. Several requests often meet, so your **table**
+says which separators absorb or combine with others. The rules and the table make up a **style**.
+
+You get back a flat list of the items, with at most one separator at each boundary, and the reason for
+each separator.
+
+## A first example
+Add the package to your project with `stet add PATH/TO/THIS/FOLDER local/neighbors`. Then save this as
+main.stet, and run it with `stet run main.stet`.
 
 ```stet
 import local/neighbors { Node, Rule, Style }
@@ -43,6 +51,9 @@ fn main() {
   }
 }
 ```
+
+It prints the two citations, and then the reason for each of their four separators.
+
 ```text
 Okafor. On tides. Lind. Salt.
 rule 0 wants ', ' after author; rule 1 wants '. ' before title; '. ' absorbs ', '
@@ -51,12 +62,37 @@ rule 0 wants ', ' after author; rule 1 wants '. ' before title; '. ' absorbs ', 
 rule 3 wants '.' after citation
 ```
 
+The second author and the year are empty, so they're dropped, and no rule asks for anything on their
+account. That leaves four items, and five boundaries. Rules are numbered from 0.
+1. At the start, no rule asks, so there's no separator.
+2. After "Okafor", rule 0 requests ", " because an author ends, and rule 1 requests ". " because a title
+   starts. The table says that ". " absorbs ".", which absorbs ", ", so ". " is left.
+3. After "On tides", one citation ends and another starts. Rule 3 requests "." and rule 4 requests
+   ". ", which absorbs it.
+4. After "Lind", the same happens as after "Okafor".
+5. At the end, rule 3 requests "." alone. It can ask there because it says `reach: :ends`.
+
 Kinds, values and separators can all be your own types. A separator has to be able to key a Map, so
-give a width as an Int or a Decimal, and not as a float. demo/main.stet also draws a toolbar.
+give a width as an Int or a Decimal, and not as a float. demo/main.stet also draws a toolbar. If an
+item may have punctuation of its own, as "Why tides?" does, see "Adjustments".
+
+## What to watch for
+- **A repeat is merged even with another separator between the two, which can lose a bracket.** If
+  ")", "]" and ")" meet, the second ")" is dropped, unless your table combines ")" with itself.
+- **Some invisible characters are content,** such as U+FE0F and U+3164. An item that has only those
+  stays, with a separator on each side. "The tree" lists the characters that are blank.
+- **Marks aren't normalized.** An adjustment for "é" misses an "e" with a combining accent, and one for
+  "…" misses "...".
+- **An adjustment misses a separator that has combined.** If "." and " " combine into ". ", an
+  adjustment for "." doesn't apply, so write one for ". " too.
+- **A `distinct Text` is never empty unless its `has_content` says so.** To drop blank ones, have that
+  return `Text(self).has_content()`.
+- **An `export fn` that wraps this package has to catch its failures,** since a `Contradiction` or a
+  `BadAdjustment` can't be passed to another language. It can then fail with a type of its own.
 
 ## The tree
 A `Node` is `:item(kind, value)` or `:group(kind, children)`. An item is empty if its value is `none`
-or blank text, and a group is empty if all its children are. An empty piece asks for nothing.
+or blank text, and a group is empty if all its children are. No rule asks for an empty one.
 
 Text is blank if it has no characters but these. Other text comes out unchanged, blanks and all.
 
@@ -122,6 +158,9 @@ fn main() {
   }
 }
 ```
+
+It prints this:
+
 ```text
 Ada, Bo, and Cy
 Ada and Bo
@@ -159,12 +198,16 @@ fn main() {
   }
 }
 ```
+
+It prints this:
+
 ```text
 Okafor (2004)
 (2004)
 ```
 
 ## The table
+The table is a list of entries, each of which says what happens when two separators meet.
 - `:absorbs(a, b)` drops b when it meets a, in either order. What b absorbs, a absorbs too.
 - `:combines(a, b, c)` turns a and then b into c. It covers b and then a as well, unless that order
   has its own entry. A separator may combine with itself, as in `:combines(")", ")", "))")`.
@@ -208,8 +251,8 @@ both sides, so it can be less than the depth of its request.
 To forbid a separator somewhere, ask there for one that prints nothing, and have it absorb the others.
 
 ## Adjustments
-An adjustment replaces a separator where the item beside it has punctuation of its own. Without
-them, this citation would be "Lind, B.. “Why tides?”. Coasts Inc..".
+An adjustment replaces a separator where the item beside it has punctuation of its own, which is
+called a **mark**. Without adjustments, this citation would be "Lind, B.. “Why tides?”. Coasts Inc..".
 
 ```stet
 import local/neighbors { Adjustment, Node, Rule, Style }
@@ -243,6 +286,9 @@ fn main() {
   }
 }
 ```
+
+It prints this:
+
 ```text
 Lind, B. “Why tides?” Coasts Inc.
 rule 0 wants '. ' between any two; the item before ends with '.', so '. ' becomes ' '
@@ -280,6 +326,7 @@ them as one text. A `Reason` has the `requests` that met there, each with its ru
 depth, and the `steps` that settled them. Then come its `replacements`, each with its adjustment's
 index, the side, the mark that won, and both separators. It prints as in the examples.
 
+## Time and memory
 A million items take about a second. Only memory limits the nesting, but time can grow with the
 square of the depth, which shows at about ten thousand levels. Every adjustment is tried at every
 separator, and checking them takes time that grows with the square of their marks: 10,000 take about
