@@ -25,8 +25,8 @@
     `proved require`, which my release would have to prove again.
 
 ## Other rules
-- A character is a Unicode code point, in a mark's length too. Nothing is normalized, so "…" isn't
-  "...", and an "e" with a combining accent starts with the mark "e".
+- A character is a Unicode code point, in a mark's length too. So an "e" with a combining accent is
+  two characters, and starts with the mark "e".
 - If several adjustments are at fault, the failure names the earliest. Of two that disagree, the later
   one is at fault.
 - A rule between two kinds makes one request at a boundary, however many nested pairs match there.
