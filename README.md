@@ -342,57 +342,87 @@ of the next layer, take about a tenth of a second, and three of 4,000 take about
 These hold for every tree, set of rules, table and list of adjustments, of any size. They're proved
 only for a few types of kinds, values and separators: see "Where the proofs stop".
 
+Each says where to find its claim. "`Style.arrange`, by `items_of`" means a claim at the top of that
+function, which rests on that definition in core/definitions/. `Style`'s functions are in
+core/style.stet, and `has_content` and `text_for_marks` are in core/tree.stet. The definitions
+`is_winner`, `keeps_the_best` and `explains` are claimed through `is_justified`.
+
 **Items**
 - The items that have content all come out unchanged, once each and in order, and no others do.
+  (See `Style.arrange`, by `items_of`.)
 - A Text has content exactly when it has a character that isn't listed as blank under "The tree", and
   an Int always does.
+  (See `has_content`, by `is_listed_as_blank`, and `no_number_is_empty` in proved.stet.)
 - Adding an empty item or group, at any depth, changes nothing in the output, including the reasons.
+  (See `an_empty_piece_changes_nothing` in proved.stet.)
 
 **Where separators go**
 - A boundary has a separator exactly when one of your rules asks for one there, as "Rules" describes.
   Its reason has the requests of all the rules that match there, in reading order, and no others.
+  (See `Style.arrange`, by `wanted`.)
 - No two separators stand side by side, and at either end of the output, only rules with
   `reach: :ends` ask.
+  (See `Style.arrange`, by `has_no_double` and `is_justified`.)
 - If you have a `:between_any` rule with no `parent`, `inside` or `depth`, there's a separator
   between every two items, though an adjustment may make it one that prints nothing.
+  (See `Style.arrange`, by `keeps_items_apart`.)
 - A `:between_last_two` rule asks at most once among the children of one group, and only just before
   the last of them that isn't empty.
+  (See `the_last_two_meet_only_once` in proved.stet.)
 - Wherever a `:between_only_two` rule asks, so does a `:between_last_two` rule with the same `parent`,
   `inside` and `depth`.
+  (See `the_only_two_are_the_last_two` in proved.stet.)
 
 **Which separator you get**
 - Each request has the depth that "The table" gives it. A request between two groups is less deep
   than one between kinds that are found only inside both of them, in any order of the rules. Depth
   only decides what the table leaves unsettled.
+  (See `Style.arrange`, by `wanted`, and `groups_outrank_their_contents` in proved.stet.)
 - Requests are settled by the four steps under "The table", including who wins the last of them. You
   get the separator that's left, unless the reason shows that an adjustment replaced it.
+  (See `Style.arrange`, by `is_winner`.)
 - The best request is never lost to one that it outranks. The settled separator is its own, or comes
   from it by absorbing, and by combinations that the reason lists.
+  (See `Style.arrange`, by `keeps_the_best`.)
 - A reason's steps are true. Start with all that was requested, take the steps in order, and just the
   settled separator is left. Each step uses two separators that are there by then, in a way that your
   table allows. One overrules another only if they differ, and your table neither absorbs nor combines
   them.
+  (See `Style.arrange`, by `explains`.)
 
 **The table**
 - One separator absorbs another exactly when a chain of your entries says so, and two combine exactly
   as your entries say.
+  (See `Style.new`, by `Table.follows`.)
 - The order of your entries never changes which separator is settled on.
+  (See `the_order_of_entries_changes_no_separator` in proved.stet.)
 - `Style.new` fails exactly when your entries contradict each other, and names one that takes part.
+  (See `Style.new`, by `Entry.clashes`.)
 
 **Adjustments**
 - On each side, a separator is replaced exactly when an adjustment applies there, and by the one that
   wins, as "Adjustments" describes. The reason's replacements lead from the settled separator to the
   one that you get, and each has the true adjustment, side, mark and separators.
+  (See `Style.arrange`, by `is_adjusted`.)
 - A mark that a reason names is in the text of the item on that side.
+  (See `a_separator_yields_only_to_a_real_mark` in proved.stet.)
 - An `:ends_with` adjustment with no kind is never overlooked. If an item's last characters are one
   of its marks, you get its `separator` after that item only as the result of a replacement.
+  (See `no_mark_is_overlooked` in proved.stet.)
 - Adjustments never change an item, which boundaries have a separator, or what was requested there.
+  (See `adjustments_change_only_separators` in proved.stet.)
 - Adjustments see a Text just as you gave it, and find no marks in an Int.
+  (See `text_for_marks`, and `no_number_has_marks` in proved.stet.)
 - `with_adjustments` fails exactly when "Adjustments" says so, and names an adjustment and a flaw
   that it really has. Otherwise it keeps your rules and table.
+  (See `Style.with_adjustments`, by `is_at_fault` and `has_flaw`.)
 
-`join` writes every piece as it prints, in order, and nothing else. `Style.new`, `with_adjustments`
-and `arrange` can't loop forever or panic, and no depth of nesting overflows the stack.
+**Writing the output, and finishing**
+- `join` writes every piece as it prints, in order, and nothing else.
+  (See `join` in neighbors.stet.)
+- `Style.new`, `with_adjustments` and `arrange` can't loop forever or panic, and no depth of nesting
+  overflows the stack.
+  (See `claim terminates` and `claim never panics` on each.)
 
 ### Where the proofs stop
 - The proofs are for Int kinds, with Text values and separators, and most also cover the demo's types.
@@ -404,17 +434,19 @@ and `arrange` can't loop forever or panic, and no depth of nesting overflows the
 - The proofs trust your own `has_content` and `text_for_marks`: that they say what's empty and what a
   value shows, and that they neither panic nor loop forever.
 - The blank characters, "Rules", "The table" and "Adjustments" are restated for the prover, in the
-  definitions in core/definitions/. That those say what this page does is for a reader
-  to judge. The lemmas in core/lemmas/ only help the prover.
+  definitions in core/definitions/. That those, and the terms in proved.stet, say what this page does
+  is for a reader to judge. What's in core/lemmas/ only helps the prover.
 - Nothing is proved about time or memory, and running out of memory is still a panic.
 
 ## What's only tested
+The tests check these, but no proof covers them.
 - The defaults of a rule's optional fields, an adjustment's `kind` and `looks_past`.
 - Which steps a reason lists, where several lists would be true, and that adjustments don't change
   that choice.
 - Which `clash` a `Contradiction` reports, which adjustment is named if several are at fault, and the
   wording of failures and reasons.
 - The examples on this page, which test/readme.sh runs from an empty project.
+- The warnings under "What to watch for", apart from the one about `export fn`, which no test checks.
 - That a program with its own types can be released, and can prove a claim of its own.
 - A million items, and three million levels.
 - That tables of many shapes, with up to two million entries, are each made or refused within five

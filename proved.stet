@@ -1,5 +1,5 @@
-// The claims that follow from those of `Style.arrange` and its helpers, or that compare two calls.
-// README.md names each `pub proof fn` under "What's proved", and the headings here are the same.
+// The claims that README.md relies on, apart from those that stand on a function of the package.
+// It names each `pub proof fn` under "What's proved", and the headings here are the same.
 // Any spec functions after one are the terms that it's stated in. The helpers are in core/lemmas/.
 //
 // This file is only here for its proofs, and the package's users can't import it.
