@@ -74,8 +74,4 @@ pub proof fn same_entries_make_the_same_chains<Separator: Owned + Key + Copy>(
   claim every a: Separator, b: Separator {
     is_chained(entries, a, b) == is_chained(reordered, a, b)
   }
-
-  prove every chain: Chain<Separator>, a: Separator, b: Separator {
-    chain.joins(entries, a, b) == chain.joins(reordered, a, b)
-  }
 }
