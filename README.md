@@ -81,8 +81,8 @@ item may have punctuation of its own, as "Why tides?" does, see "Adjustments".
   ")", "]" and ")" meet, the second ")" is dropped, unless your table combines ")" with itself.
 - **Some invisible characters are content,** such as U+FE0F and U+3164. An item that has only those
   stays, with a separator on each side. "The tree" lists the characters that are blank.
-- **Marks aren't normalized.** An adjustment for "é" misses an "e" with a combining accent, and one for
-  "…" misses "...".
+- **Marks aren't normalized.** They're the punctuation that an adjustment looks for. One for "é" misses
+  an "e" with a combining accent, and one for "…" misses "...".
 - **An adjustment misses a separator that has combined.** If "." and " " combine into ". ", an
   adjustment for "." doesn't apply, so write one for ". " too.
 - **A `distinct Text` is never empty unless its `has_content` says so.** To drop blank ones, have that
@@ -252,7 +252,8 @@ To forbid a separator somewhere, ask there for one that prints nothing, and have
 
 ## Adjustments
 An adjustment replaces a separator where the item beside it has punctuation of its own, which is
-called a **mark**. Without adjustments, this citation would be "Lind, B.. “Why tides?”. Coasts Inc..".
+called a **mark**. Without adjustments, this citation would be
+"Lind, B.. “Why tides?”. Coasts Inc..".
 
 ```stet
 import local/neighbors { Adjustment, Node, Rule, Style }
