@@ -4,15 +4,15 @@ part of contest
 
 pub proof fn tables_that_agree_pick_one_winner<Kind: Owned, Separator: Owned + Key + Copy>(
   ours: Separator,
-  tstand_ins: Separator,
+  theirs: Separator,
   requests: [Request<Kind, Separator>],
   one: Table<Separator>,
   other: Table<Separator>,
 ) {
   require one.agrees_with(other)
-  require is_winner(ours, requests, one), is_winner(tstand_ins, requests, other)
+  require is_winner(ours, requests, one), is_winner(theirs, requests, other)
 
-  claim ours == tstand_ins
+  claim ours == theirs
 
   same_tidied(line_up(requests), one, other)
   same_winner(tidied(inherited(line_up(requests), one), one), one, other)
